@@ -1,0 +1,180 @@
+// A compiled transaction, and the machine that runs it.
+//
+// The machine never looks at a store. It stops whenever it needs a record, and its caller supplies
+// the value. That lets a worker be interrupted, or paused, between any two reads.
+
+pub data Transaction { name: Text, code: List<Instruction> }
+
+pub data Instruction { action: Action, line: Int }
+
+// Skips only go forward, so a transaction ends whatever it reads.
+pub type Action =
+  | push(Int)
+  | load(Size)  // Pushes the local that's at this depth from the bottom of the stack.
+  | drop(Size)
+  | compute(Operator)
+  | skip(Size)
+  | skip_if_zero(Size)
+  | get(KeyPattern)
+  | exists(KeyPattern)
+  | set(KeyPattern)
+  | delete(KeyPattern)
+  | abort(Text)
+  | raise(Text)
+
+// A key such as `stock[2,7]`, whose subscripts are on the stack.
+pub data KeyPattern { name: Text, subscripts: Size = 0 }
+
+pub table Operator | symbol: Str {
+  add              | "+"
+  subtract         | "-"
+  multiply         | "*"
+  divide           | "/"
+  remainder        | "%"
+  equal            | "=="
+  unequal          | "!="
+  at_most          | "<="
+  at_least         | ">="
+  less             | "<"
+  greater          | ">"
+}
+
+// A value of none deletes the record.
+pub data Write { key: Text, value: Int? }
+
+pub type Problem = missing(Text) | division_by_zero | overflow | raised(Text)
+pub data Fault { problem: Problem, line: Int }
+
+// Only a transaction that's applied has writes, and it has one for each key that it changed.
+pub type Outcome = applied(List<Write>) | aborted(Text) | failed(Fault)
+
+pub fn Outcome.writes(self) -> [Write] {
+  match self {
+    :applied(writes) => writes
+    :aborted(_) | :failed(_) => []
+  }
+}
+
+pub type Status = needs(Text) | ended(Outcome)
+
+pub type Machine { pub readonly status: Status, pub readonly at: Size, memory: Memory }
+
+// `known` has each record that the transaction has read or written, as it now sees it.
+type Memory { stack: List<Int> = [], known: Map<Text, Int?> = Map(), written: Set<Text> = Set() }
+
+// Runs a transaction up to its first read, or to its end.
+pub fn start(transaction: Transaction) -> Machine { run_from(transaction.code, 0, Memory {}) }
+
+// Supplies the record that the machine needs, and runs up to the next read, or to the end.
+pub fn resume(transaction: Transaction, take machine: Machine, value: Int?) -> Machine {
+  :needs(key) = machine.status else panic("a machine that has ended was resumed")
+  var memory = take machine.memory
+  memory.known[key] = value
+  run_from(transaction.code, machine.at, memory)
+}
+
+fn run_from(code: [Instruction], first: Size, take memory: Memory) -> Machine {
+  var at: Size = first
+  while at < code.size {
+    instruction = code[at]
+    match memory.perform(instruction.action) {
+      :next => at += 1
+      :skip(count) => at += 1 + count
+      :wait_for(key) => return Machine { status: :needs(key), at, memory }
+      :abort(reason) => return ended(:aborted(reason), at)
+      :raise(problem) => return ended(:failed(Fault { problem, line: instruction.line }), at)
+    }
+  }
+
+  writes = memory.written.map(key => Write { key, value: memory.known[key] })
+  ended(:applied(writes), at)
+}
+
+fn ended(take outcome: Outcome, at: Size) -> Machine {
+  Machine { status: :ended(outcome), at, memory: Memory {} }
+}
+
+// After `wait_for`, nothing has changed, and the same instruction is tried again.
+type Flow = next | skip(Size) | wait_for(Text) | abort(Text) | raise(Problem)
+
+fn Memory.perform(edit self, action: Action) -> Flow {
+  match action {
+    :push(number) => @stack.push(number)
+    :load(depth) => @stack.push(@stack[depth])
+    :drop(count) => @drop(count)
+    :compute(operator) => {
+      right = @pop()
+      left = @pop()
+      @stack.push(compute(operator, left, right) catch problem { return :raise(problem) })
+    }
+    :skip(count) => return :skip(count)
+    :skip_if_zero(count) => if @pop() == 0 { return :skip(count) }
+    :get(pattern) => {
+      key = @key_for(pattern)
+      value = @known.get(key) else return :wait_for(key)
+      number = value else return :raise(:missing(key))
+      @drop(pattern.subscripts)
+      @stack.push(number)
+    }
+    :exists(pattern) => {
+      key = @key_for(pattern)
+      value = @known.get(key) else return :wait_for(key)
+      @drop(pattern.subscripts)
+      @stack.push(truth(value is not none))
+    }
+    :set(pattern) => {
+      number = @pop()
+      @write(pattern, number)
+    }
+    :delete(pattern) => @write(pattern, none)
+    :abort(reason) => return :abort(reason)
+    :raise(message) => return :raise(:raised(message))
+  }
+
+  :next
+}
+
+fn Memory.pop(edit self) -> Int { @stack.pop() else panic("the code popped an empty stack") }
+
+fn Memory.drop(edit self, count: Size) { @stack.truncate(@stack.size - count) }
+
+fn Memory.key_for(self, pattern: KeyPattern) -> Text {
+  key_of(pattern.name, @stack[@stack.size - pattern.subscripts..])
+}
+
+fn Memory.write(edit self, pattern: KeyPattern, value: Int?) {
+  key = @key_for(pattern)
+  @drop(pattern.subscripts)
+  @written.add(key)
+  @known[key] = value
+}
+
+// The one spelling of a record's key.
+pub fn key_of(name: Str, subscripts: [Int]) -> Text {
+  if subscripts.is_empty() { return name }
+  "{name}[{subscripts.map(number => "{number}").join(",")}]"
+}
+
+fn compute(operator: Operator, left: Int, right: Int) -> Int {
+  if operator is :divide | :remainder and right == 0 { fail Problem.division_by_zero }
+
+  exact: i128 = match operator {
+    :add => i128(left) + right
+    :subtract => i128(left) - right
+    :multiply => i128(left) * right
+    :divide => i128(left) / right
+    :remainder => i128(left) % right
+    :equal => truth(left == right)
+    :unequal => truth(left != right)
+    :at_most => truth(left <= right)
+    :at_least => truth(left >= right)
+    :less => truth(left < right)
+    :greater => truth(left > right)
+  }
+
+  Int.of(exact) else fail Problem.overflow
+}
+
+fn truth(holds: Bool) -> Int {
+  if holds { 1 } else { 0 }
+}
