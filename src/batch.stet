@@ -1,0 +1,280 @@
+// Reads a batch file, and compiles its transactions. README.md describes the language.
+import scan
+import ./transaction { Action, Instruction, KeyPattern, Operator, Transaction }
+
+// A transaction's position is its index. `positions` finds it by name.
+pub data Batch { name: Text, transactions: List<Transaction>, positions: Map<Text, Size> }
+
+const digits = ascii_set("0123456789")
+const word_bytes = ascii_set_where(c => c is 'a'..='z' | 'A'..='Z' | '0'..='9' | '_')
+const title_bytes = ascii_set_where(c => word_bytes.has(c) or c is '-' | '.')
+
+const keywords: Set<Text> =
+  Set.of("batch txn let set delete if else abort fail exists and or not".words().map(w => Text(w)))
+
+const comparisons: List<Operator> = [:equal, :unequal, :at_most, :at_least, :less, :greater]
+
+type Parser {
+  input: scan.Scanner,
+  lines: scan.LineIndex,
+  line: Int = 1,  // where the current statement begins
+  code: List<Instruction> = [],
+  locals: Map<Text, Size> = Map(),  // the locals in scope, and their places on the stack
+}
+
+pub fn parse(text: Str) -> Batch fails scan.ParseError {
+  input = scan.new(text, scan.Comments { line: "#" })
+  var parser = Parser { input, lines: scan.LineIndex.new(text) }
+  parser.batch() catch TooDeep { .. } { fail parser.input.error("this is nested too deeply") }
+}
+
+fn Parser.batch(edit self) -> Batch {
+  if not @keyword("batch") { fail @input.error("expected `batch` and the batch's name") }
+  var batch = Batch { name: @title(), transactions: [], positions: Map() }
+  while @input.skip_to_token() is not none {
+    start = @input.offset()
+    if not @keyword("txn") { fail @input.error("expected `txn`") }
+    name = @title()
+    if batch.positions.has(name) {
+      fail @input.error_at(start, "two transactions are named {name}")
+    }
+
+    @block()
+    batch.positions[name] = batch.transactions.size
+    batch.transactions.push(Transaction { name, code: @code })
+    @code.clear()
+  }
+
+  batch
+}
+
+fn Parser.block(edit self) {
+  max_depth 1000
+
+  outer = @locals.size
+  @input.expect_token("\{")
+  while not @input.eat_token("}") { @statement() }
+  if @locals.size > outer {
+    @emit(:drop(@locals.size - outer))
+    @locals.retain((_, depth) => depth < outer)
+  }
+}
+
+fn Parser.statement(edit self) {
+  @note_line()
+  if @keyword("let") {
+    name = @free_name()
+    @input.expect_token("=")
+    @expression()
+    depth = @locals.size
+    @locals[name] = depth
+  } else if @keyword("set") {
+    pattern = @key()
+    @input.expect_token("=")
+    @expression()
+    @emit(:set(pattern))
+  } else if @keyword("delete") {
+    @emit(:delete(@key()))
+  } else if @keyword("if") {
+    @branches()
+  } else if @keyword("abort") {
+    @emit(:abort(@message()))
+  } else if @keyword("fail") {
+    @emit(:raise(@message()))
+  } else {
+    fail @input.error("expected let, set, delete, if, abort, fail or }")
+  }
+}
+
+// Compiles what follows an `if`, with its `else if`s and its `else`.
+fn Parser.branches(edit self) {
+  var exits = List<Size>()
+  loop {
+    @expression()
+    test = @begin_skip(:skip_if_zero(0))
+    @block()
+    has_else = @keyword("else")
+    if has_else { exits.push(@begin_skip(:skip(0))) }
+    @end_skip(test)
+    if not has_else { break }
+
+    @note_line()
+    if not @keyword("if") {
+      @block()
+      break
+    }
+  }
+
+  for exit in exits { @end_skip(exit) }
+}
+
+// `or` and `and` skip their right side if they can, so that it reads no record.
+fn Parser.expression(edit self) {
+  max_depth 1000
+
+  @conjunction()
+  while @keyword("or") {
+    @emit(:skip_if_zero(2))
+    @emit(:push(1))
+    exit = @begin_skip(:skip(0))
+    @conjunction()
+    @compare_with_zero(:unequal)
+    @end_skip(exit)
+  }
+}
+
+fn Parser.conjunction(edit self) {
+  @negation()
+  while @keyword("and") {
+    test = @begin_skip(:skip_if_zero(0))
+    @negation()
+    @compare_with_zero(:unequal)
+    @emit(:skip(1))
+    @end_skip(test)
+    @emit(:push(0))
+  }
+}
+
+fn Parser.negation(edit self) {
+  var count = 0
+  while @keyword("not") { count += 1 }
+  @sum()
+  if @operator(comparisons) is some(operator) {
+    @sum()
+    @emit(:compute(operator))
+  }
+
+  for _ in 0..count { @compare_with_zero(:equal) }
+}
+
+fn Parser.sum(edit self) {
+  @product()
+  while @operator([:add, :subtract]) is some(operator) {
+    @product()
+    @emit(:compute(operator))
+  }
+}
+
+fn Parser.product(edit self) {
+  @operand()
+  while @operator([:multiply, :divide, :remainder]) is some(operator) {
+    @operand()
+    @emit(:compute(operator))
+  }
+}
+
+fn Parser.operand(edit self) {
+  max_depth 1000
+
+  _ = @input.skip_to_token()
+  start = @input.offset()
+  is_negative = @input.eat("-")
+  if not @input.eat_while(digits).is_empty() {
+    _ = @input.eat_while(word_bytes)  // So 12abc is refused, and isn't read as two words.
+    number = @input.text_since(start).to_int()
+      else fail @input.error_at(start, "expected a whole number that fits in 64 bits")
+    @emit(:push(number))
+  } else if is_negative {
+    @emit(:push(0))
+    @operand()
+    @emit(:compute(:subtract))
+  } else if @input.eat("(") {
+    @expression()
+    @input.expect_token(")")
+  } else if @keyword("exists") {
+    @emit(:exists(@key()))
+  } else {
+    name = @name()
+    if @locals.get(name) is some(depth) {
+      @emit(:load(depth))
+    } else {
+      @emit(:get(KeyPattern { name, subscripts: @subscripts() }))
+    }
+  }
+}
+
+fn Parser.key(edit self) -> KeyPattern {
+  name = @free_name()
+  KeyPattern { name, subscripts: @subscripts() }
+}
+
+// Compiles a key's subscripts, if it has any, and returns how many there are.
+fn Parser.subscripts(edit self) -> Size {
+  if not @input.eat_token("[") { return 0 }
+  var count: Size = 0
+  while count == 0 or @input.eat_token(",") {
+    @expression()
+    count += 1
+  }
+
+  @input.expect_token("]")
+  count
+}
+
+fn Parser.keyword(edit self, word: Str) -> Bool { @input.eat_keyword(word, word_bytes) }
+
+fn Parser.operator(edit self, choices: [Operator]) -> Operator? {
+  for choice in choices {
+    if @input.eat_token(choice.symbol) { return choice }
+  }
+
+  none
+}
+
+// The name of a batch or a transaction.
+fn Parser.title(edit self) -> Text {
+  title = @input.eat_word(title_bytes)
+  if title.is_empty() { fail @input.error("expected a name") }
+  title
+}
+
+// The name of a record or a local.
+fn Parser.name(edit self) -> Text {
+  name = @input.eat_word(word_bytes)
+  if name.is_empty() or name[0].is_digit() or keywords.has(name) {
+    fail @input.error_at(@input.offset() - name.size, "expected a record's or a local's name")
+  }
+
+  name
+}
+
+fn Parser.free_name(edit self) -> Text {
+  name = @name()
+  if @locals.has(name) {
+    fail @input.error_at(@input.offset() - name.size, "{name} is already a local's name")
+  }
+
+  name
+}
+
+fn Parser.message(edit self) -> Text {
+  @input.expect_token("\"")
+  message = @input.eat_chars_while(c => c != '"' and c != '\n' and not c.is_unsafe_to_print())
+  if not @input.eat("\"") { fail @input.error("expected the message's closing quote") }
+  message
+}
+
+fn Parser.note_line(edit self) {
+  _ = @input.skip_to_token()
+  @line = @lines.line_at(@input.offset())
+}
+
+fn Parser.emit(edit self, take action: Action) { @code.push(Instruction { action, line: @line }) }
+
+fn Parser.compare_with_zero(edit self, operator: Operator) {
+  @emit(:push(0))
+  @emit(:compute(operator))
+}
+
+// Adds a skip whose length isn't known yet, and returns its index for `end_skip`.
+fn Parser.begin_skip(edit self, take skip: Action) -> Size {
+  @emit(skip)
+  @code.size - 1
+}
+
+// Makes that skip land on the next instruction to be added.
+fn Parser.end_skip(edit self, at: Size) {
+  count = @code.size - at - 1
+  edit action = @code[at].action
+  action = if action is :skip(_) { :skip(count) } else { :skip_if_zero(count) }
+}

@@ -1,0 +1,93 @@
+import tasks
+import ./transaction { Fault, Outcome, Write }
+
+// Runs these statements as a transaction, where a is 5, b[5] is 7, and there's nothing else.
+fn outcome_of(statements: Str) -> Outcome {
+  compiled = parse("batch b txn t \{ {statements} }").transactions[0]
+  var machine = transaction.start(compiled)
+  loop {
+    match machine.status {
+      :ended(outcome) => return outcome
+      :needs(key) => {
+        value: Int? = match key {
+          "a" => 5
+          "b[5]" => 7
+          else => none
+        }
+
+        machine = transaction.resume(compiled, machine, value)
+      }
+    }
+  }
+}
+
+fn sets(key: Str, value: Int?) -> Outcome { :applied([Write { key, value }]) }
+
+fn value_of(expression: Str) -> Int? { outcome_of("set x = {expression}").writes().first()?.value }
+
+fn refusal(text: Str) -> Text {
+  _ = parse(text) catch e { return "{e.line}:{e.column} {e.message}" }
+  "accepted"
+}
+
+test "operators bind as they do in arithmetic" {
+  expect value_of("1 + 2 * 3") == 7 and value_of("(1 + 2) * 3") == 9
+  expect value_of("10 - 3 - 2") == 5 and value_of("10 -3") == 7 and value_of("- -a") == 5
+  expect value_of("17 / 5 * 5 + 17 % 5") == 17 and value_of("-a * 2") == -10
+  expect value_of("1 or 0 and 0") == 1 and value_of("not 1 == 2") == 1
+  expect value_of("not not a") == 1 and value_of("a and a") == 1 and value_of("0 or a") == 1
+  expect value_of("-9223372036854775808") == Int.min_value()
+}
+
+test "`and` and `or` don't read what they don't need" {
+  expect value_of("exists c and c > 0") == 0
+  expect value_of("exists b[a] or c") == 1
+}
+
+test "keys are worked out as the transaction runs" {
+  expect outcome_of("set c[b[a], -1] = b[2 + 3]") == sets("c[7,-1]", 7)
+  expect outcome_of("delete b[a]") == sets("b[5]", none)
+}
+
+test "one branch is taken, and its locals end with it" {
+  a = each(1, 2, 3)
+  expect outcome_of("""
+    let n = {a}
+    if n == 1 \{ let m = 10  set x = m } else if n == 2 \{ let m = 20  set x = m }
+    else \{ let k = 3  let m = 10  set x = m * k }
+    let m = 1
+    set x = x + m + n
+    """)
+    == sets("x", 11 * a + 1)
+}
+
+test "an error has its statement's line" {
+  expect outcome_of("set x = 1\n# a comment\nset y = 1 / (a - 5)")
+    == :failed(Fault { problem: :division_by_zero, line: 3 })
+  expect outcome_of(`fail "broken"`) == :failed(Fault { problem: :raised("broken"), line: 1 })
+  expect outcome_of(`set x = 1 abort "no # thanks"`) == :aborted("no # thanks")
+}
+
+test "a mistake is refused, with its place" {
+  expect refusal("") == "1:1 expected `batch` and the batch's name"
+  expect refusal("batch b\ntxn t \{}\ntxn t \{}") == "3:1 two transactions are named t"
+  expect refusal("batch b txn t \{") == "1:16 expected let, set, delete, if, abort, fail or }"
+  expect refusal(`batch b txn t { let x = 1 set x = 2 }`) == "1:31 x is already a local's name"
+  expect refusal(`batch b txn t { set if = 2 }`) == "1:21 expected a record's or a local's name"
+  expect refusal(`batch b txn t { abort "x }`) == "1:27 expected the message's closing quote"
+  expect refusal(`batch b txn t { set x = 9223372036854775808 }`)
+    == "1:25 expected a whole number that fits in 64 bits"
+
+  opening = each("(", "a[", "- ")
+  expect refusal("batch b txn t \{ set x = {opening.repeat(100_000)}").ends_with("too deeply")
+  expect refusal("batch b txn t \{ {"if 1 \{".repeat(100_000)}").ends_with("too deeply")
+}
+
+test "a damaged file is refused, or else it runs" (position: u8, new_byte: Ascii?) {
+  var source = copy `let n = b[a] if n > 1 and exists c { delete c[n, 2] } else { abort "x" }`.bytes
+  index = Int(position) % source.size
+  if new_byte is some(byte) { source[index] = byte } else { _ = source.remove(index) }
+  tasks.isolated(limits: tasks.Limits { cpu: :total(1s) }, () => {
+    _ = outcome_of(source.utf8_lossy()) catch _ {}
+  })
+}
