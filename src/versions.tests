@@ -1,0 +1,34 @@
+type Position = Int where 0 <= it <= 3
+type Record = a | ab | b
+type Step = publish(Position, Map<Record, Int?>) | warn(Position) | withdraw(Position)
+
+test "a reader sees the nearest earlier writer, and nothing of its older runs" (steps: List<Step>) {
+  var versions = Versions.new(), model = List.filled(4, Map<Record, Version>())
+  for step in steps {
+    match step {
+      :publish(writer, values) => {
+        versions.publish(writer, values.map((record, value) => Write { key: record.name, value }))
+        model[writer].clear()
+        for record, value in values { model[writer][record] = :provisional(value) }
+      }
+      :warn(writer) => if not model[writer].is_empty() {
+        versions.warn(writer)
+        for record in model[writer].keys() { model[writer][record] = :warning }
+      }
+      :withdraw(writer) => {
+        versions.withdraw(writer)
+        model[writer].clear()
+      }
+    }
+
+    for record in Record.all {
+      var expected: Tagged? = none
+      for reader in 0..4 {
+        expect versions.latest_before(record.name, reader) == expected
+        if model[reader].get(record) is some(version) {
+          expected = Tagged { writer: reader, version }
+        }
+      }
+    }
+  }
+}
