@@ -49,7 +49,7 @@ fn Parser.batch(edit self) -> Batch {
 }
 
 fn Parser.block(edit self) {
-  max_depth 1000
+  max_depth 256
 
   outer = @locals.size
   @input.expect_token("\{")
@@ -110,7 +110,7 @@ fn Parser.branches(edit self) {
 
 // `or` and `and` skip their right side if they can, so that it reads no record.
 fn Parser.expression(edit self) {
-  max_depth 1000
+  max_depth 256
 
   @conjunction()
   while @keyword("or") {
@@ -164,7 +164,7 @@ fn Parser.product(edit self) {
 }
 
 fn Parser.operand(edit self) {
-  max_depth 1000
+  max_depth 256
 
   _ = @input.skip_to_token()
   start = @input.offset()

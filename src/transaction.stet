@@ -67,13 +67,23 @@ pub fn start(transaction: Transaction) -> Machine { run_from(transaction.code, 0
 
 // Supplies the record that the machine needs, and runs up to the next read, or to the end.
 pub fn resume(transaction: Transaction, take machine: Machine, value: Int?) -> Machine {
+  claim result.status is :ended(_) or old machine.at < result.at < transaction.code.size
+
   :needs(key) = machine.status else panic("a machine that has ended was resumed")
+  at = machine.at
+  instruction = transaction.code[at]
   var memory = take machine.memory
   memory.known[key] = value
-  run_from(transaction.code, machine.at, memory)
+  if memory.push_record(instruction.action, key, value) is :raise(problem) {
+    return ended(:failed(Fault { problem, line: instruction.line }), at)
+  }
+
+  run_from(transaction.code, at + 1, memory)
 }
 
 fn run_from(code: [Instruction], first: Size, take memory: Memory) -> Machine {
+  claim result.status is :ended(_) or first <= result.at < code.size
+
   var at: Size = first
   while at < code.size {
     instruction = code[at]
@@ -94,7 +104,6 @@ fn ended(take outcome: Outcome, at: Size) -> Machine {
   Machine { status: :ended(outcome), at, memory: Memory {} }
 }
 
-// After `wait_for`, nothing has changed, and the same instruction is tried again.
 type Flow = next | skip(Size) | wait_for(Text) | abort(Text) | raise(Problem)
 
 fn Memory.perform(edit self, action: Action) -> Flow {
@@ -109,18 +118,10 @@ fn Memory.perform(edit self, action: Action) -> Flow {
     }
     :skip(count) => return :skip(count)
     :skip_if_zero(count) => if @pop() == 0 { return :skip(count) }
-    :get(pattern) => {
-      key = @key_for(pattern)
+    :get(pattern) | :exists(pattern) => {
+      key = @pop_key(pattern)
       value = @known.get(key) else return :wait_for(key)
-      number = value else return :raise(:missing(key))
-      @drop(pattern.subscripts)
-      @stack.push(number)
-    }
-    :exists(pattern) => {
-      key = @key_for(pattern)
-      value = @known.get(key) else return :wait_for(key)
-      @drop(pattern.subscripts)
-      @stack.push(truth(value is not none))
+      return @push_record(action, key, value)
     }
     :set(pattern) => {
       number = @pop()
@@ -138,13 +139,25 @@ fn Memory.pop(edit self) -> Int { @stack.pop() else panic("the code popped an em
 
 fn Memory.drop(edit self, count: Size) { @stack.truncate(@stack.size - count) }
 
-fn Memory.key_for(self, pattern: KeyPattern) -> Text {
-  key_of(pattern.name, @stack[@stack.size - pattern.subscripts..])
+fn Memory.pop_key(edit self, pattern: KeyPattern) -> Text {
+  key = key_of(pattern.name, @stack[@stack.size - pattern.subscripts..])
+  @drop(pattern.subscripts)
+  key
+}
+
+// Completes a `get` or an `exists`.
+fn Memory.push_record(edit self, action: Action, key: Str, value: Int?) -> Flow {
+  if action is :exists(_) {
+    @stack.push(truth(value is not none))
+  } else {
+    @stack.push(value else return :raise(:missing(key)))
+  }
+
+  :next
 }
 
 fn Memory.write(edit self, pattern: KeyPattern, value: Int?) {
-  key = @key_for(pattern)
-  @drop(pattern.subscripts)
+  key = @pop_key(pattern)
   @written.add(key)
   @known[key] = value
 }

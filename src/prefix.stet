@@ -1,0 +1,67 @@
+// The validated prefix: the transactions whose outcomes are final, and the records that they leave.
+//
+// Nothing else in the engine has to be right for the result to be. An attempt only gets in here if
+// every value that it read is the one that the transactions before it really left.
+import ./attempt { Attempt, Read }
+import ./in_order { outcome_on, records_after, with_writes }
+import ./transaction { Fault, Outcome, Transaction, Write }
+
+pub type Prefix {
+  pub readonly batch: [Transaction],
+  pub readonly first: Size,  // Those before this position were committed by an earlier run.
+  pub readonly end: Size,
+  pub readonly records: Map<Text, Int>,
+  pub readonly fault: Fault?,  // the error of the transaction at `end`, which stops the batch
+  pub readonly initial: ProofOnly<SpecMap<Text, Int>>,
+}
+  claim @first <= @end <= @batch.size
+
+  // The records are those of the given order.
+  claim identical(records_after(@initial, @batch[@first..@end]), some(SpecMap.of(@records)))
+
+  // The batch only fails with an error that the given order has too.
+  claim if @fault is some(fault) {
+    @end < @batch.size and outcome_on(SpecMap.of(@records), @batch[@end]) == :failed(fault)
+  }
+
+pub fn Prefix.new(batch: [Transaction], first: Size, take records: Map<Text, Int>) -> Prefix {
+  require first <= batch.size
+  claim result.batch == batch and result.first == first and result.end == first
+  claim identical(result.initial, SpecMap.of(old records))
+
+  spec initial = SpecMap.of(records)
+  Prefix { batch, first, end: first, records, fault: none, initial: proof_only(initial) }
+}
+
+pub fn Prefix.is_finished(self) -> Bool { @end == @batch.size or @fault is not none }
+
+// Makes an attempt at the next transaction final, or else returns its first wrong read.
+pub fn Prefix.extend(edit self, attempt: Attempt) -> Read? {
+  proved require @end < @batch.size and attempt.source == @batch[@end]
+  require not @is_finished()
+
+  :ended(outcome) = attempt.machine.status else panic("only an attempt that has ended can be final")
+  if attempt.wrong_read(@records) is some(wrong) { return wrong }
+  if outcome is :failed(fault) {
+    @fault = fault
+  } else {
+    apply(edit @records, outcome.writes())
+    @end += 1
+  }
+
+  none
+}
+
+pub fn apply(edit records: Map<Text, Int>, writes: [Write]) {
+  claim identical(SpecMap.of(records), with_writes(SpecMap.of(old records), writes))
+
+  for at, write in writes {
+    invariant identical(SpecMap.of(records), with_writes(SpecMap.of(old records), writes[..at]))
+
+    if write.value is some(value) {
+      records[write.key] = value
+    } else {
+      _ = records.swap_remove(write.key)
+    }
+  }
+}
