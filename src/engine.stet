@@ -1,0 +1,159 @@
+// Runs a batch speculatively. The engine chooses nothing: its caller says which worker does what.
+import ./attempt { Attempt, Found, Read }
+import ./events { Cause, Change, Event, Verdict, Worker }
+import ./prefix { Prefix }
+import ./transaction { Transaction }
+import ./versions { Versions }
+
+// A transaction that pauses keeps its progress but frees its worker. Otherwise every worker could
+// end up waiting for a rerun that none was left to do.
+pub table Stage | description: Str {
+  fresh         | "hasn't begun"
+  running       | "is running"
+  paused        | "is paused at a warning"
+  resumable     | "is ready to resume"
+  executed      | "has run, and no read has proved wrong"
+  invalid       | "has to rerun"
+  final         | "is final"
+}
+
+// A step that makes no sense just now. It changes nothing.
+pub type Refusal = busy | idle | wrong_stage(Stage)
+
+pub type Engine {
+  pub readonly prefix: Prefix,
+  pub readonly stages: List<Stage>,
+  pub readonly jobs: Map<Worker, Size> = Map(),  // what each busy worker is running
+  attempts: Map<Size, Attempt> = Map(),
+  versions: Versions = Versions.new(),
+  final_writers: Map<Text, Size> = Map(),  // who last wrote each record, for the report
+  waiters: Map<Size, List<Size>> = Map(),  // who is paused at each transaction's warnings
+  causes: Map<Size, Cause> = Map(),        // one for each invalid transaction
+  events: List<Event> = [],
+}
+  claim every position, attempt in @attempts {
+    position < @prefix.batch.size and attempt.source == @prefix.batch[position]
+  }
+
+// `records` is what the transactions before `first` left.
+pub fn Engine.new(batch: [Transaction], first: Size, take records: Map<Text, Int>) -> Engine {
+  stages = List.filled_by(batch.size, at => if at < first { Stage.final } else { Stage.fresh })
+  Engine { prefix: Prefix.new(batch, first, records), stages }
+}
+
+// What has happened since the last call.
+pub fn Engine.take_events(edit self) -> List<Event> { replace(edit @events, []) }
+
+// A free worker begins, reruns or resumes a transaction.
+pub fn Engine.start(edit self, worker: Worker, position: Size) fails Refusal {
+  if @jobs.has(worker) { fail Refusal.busy }
+  stage = @stages[position]
+  change: Change = match stage {
+    :fresh => :began(worker)
+    :invalid => :reran(worker, @causes.swap_remove(position) else panic("a rerun has no cause"))
+    :resumable => :resumed(worker)
+    :running | :paused | :executed | :final => fail Refusal.wrong_stage(stage)
+  }
+
+  if stage is not :resumable { @attempts[position] = Attempt.new(@prefix.batch[position]) }
+  @jobs[worker] = position
+  @move(position, :running, change)
+}
+
+// A busy worker makes its transaction's next read, or publishes its writes if there's none left.
+pub fn Engine.step(edit self, worker: Worker) fails Refusal {
+  position = @jobs.get(worker) else fail Refusal.idle
+  match copy @attempts[position].machine.status {
+    :needs(key) => match @look_up(key, position) {
+      :found(found) => {
+        @attempts[position].supply(found)
+        @note(position, :fetched(worker, Read { key, found }))
+      }
+      :warning(writer) => {
+        _ = @jobs.swap_remove(worker)
+        @waiters.get_or_insert(writer, []).push(position)
+        @move(position, :paused, :paused(worker, key, writer))
+      }
+    }
+    :ended(outcome) => {
+      _ = @jobs.swap_remove(worker)
+      @versions.publish(position, outcome.writes())
+      @move(position, :executed, :published(worker, outcome))
+      for waiter in @waiters.swap_remove(position) else [] { @set_stage(waiter, :resumable) }
+    }
+  }
+}
+
+// A free worker repeats a transaction's reads. That finds a wrong one early, but a pass isn't
+// final, since the transactions before it can still change.
+pub fn Engine.validate(edit self, worker: Worker, position: Size) fails Refusal {
+  if @jobs.has(worker) { fail Refusal.busy }
+  if @stages[position] is not :executed { fail Refusal.wrong_stage(@stages[position]) }
+
+  var verdict = Verdict.holds
+  for guess in @attempts[position].reads {
+    match @look_up(guess.key, position) {
+      :found(found) => if found.value != guess.found.value {
+        return @invalidate(position, copy guess, found)
+      }
+      :warning(_) => verdict = :undecided
+    }
+  }
+
+  @note(position, :validated(worker, verdict))
+}
+
+// Extends the validated prefix, up to a transaction that hasn't run, guessed wrong or really fails.
+pub fn Engine.settle(edit self) {
+  while not @prefix.is_finished() and @stages[@prefix.end] is :executed {
+    position = @prefix.end
+    if @prefix.extend(@attempts[position]) is some(guess) {
+      return @invalidate(position, guess, @final_value(guess.key))
+    }
+
+    if @prefix.fault is none { @retire(position) }
+  }
+}
+
+// Forgets what was provisional about a transaction that has joined the prefix.
+fn Engine.retire(edit self, position: Size) {
+  attempt = @attempts.swap_remove(position) else panic("an executed transaction has no attempt")
+  :ended(outcome) = attempt.machine.status else panic("an executed transaction hasn't ended")
+  for write in outcome.writes() { @final_writers[write.key] = position }
+  @versions.withdraw(position)
+  @move(position, :final, :settled(if outcome is :aborted(reason) { reason } else { none }))
+}
+
+fn Engine.invalidate(edit self, position: Size, take guess: Read, found: Found) {
+  attempt = @attempts.swap_remove(position) else panic("an executed transaction has no attempt")
+  dropped = if attempt.machine.status is :ended(:failed(fault)) { some(fault) } else { none }
+  cause = Cause { guess, found, dropped }
+  @versions.warn(position)
+  @causes[position] = cause
+  @move(position, :invalid, :invalidated(cause))
+}
+
+type Lookup = found(Found) | warning(writer: Size)
+
+fn Engine.look_up(self, key: Str, reader: Size) -> Lookup {
+  tagged = @versions.latest_before(key, reader) else return :found(@final_value(key))
+  match tagged.version {
+    :provisional(value) => :found(Found { value, writer: tagged.writer })
+    :warning => :warning(tagged.writer)
+  }
+}
+
+fn Engine.final_value(self, key: Str) -> Found {
+  Found { value: @prefix.records.get(key), writer: @final_writers.get(key) }
+}
+
+fn Engine.move(edit self, position: Size, stage: Stage, take change: Change) {
+  @set_stage(position, stage)
+  @note(position, change)
+}
+
+fn Engine.set_stage(edit self, position: Size, stage: Stage) { @stages[position] = stage }
+
+fn Engine.note(edit self, position: Size, take change: Change) {
+  @events.push(Event { position, change })
+}

@@ -1,0 +1,100 @@
+import ./batch
+import ./transaction { Fault }
+
+// `pay` finds out whom to pay from `choose`, and `audit` reads what it may have paid.
+const payday = `
+  batch payday
+  txn choose { set payee = 2 }
+  txn pay { set paid[payee] = 10 }
+  txn audit { set first_was_paid = exists paid[1] }
+  `
+
+fn records(pairs: [(Text, Int)]) -> Map<Text, Int> { Map.of_pairs(pairs) }
+
+// Worker 1 runs a transaction until it ends or pauses.
+fn Engine.run(edit self, position: Size) {
+  @start(1, position)
+  while @jobs.has(1) { @step(1) }
+}
+
+fn Engine.rerun_causes(edit self) -> List<Cause> {
+  @take_events().filter_map(e => if e.change is :reran(_, cause) { some(cause) } else { none })
+}
+
+test "a wrong read turns writes into warnings, which pause a reader until the rerun" {
+  transactions = batch.parse(payday).transactions
+  var engine = Engine.new(transactions, 0, records([("payee", 1)]))
+  engine.run(1)
+  engine.run(0)
+  engine.validate(1, 1)
+  engine.run(2)
+  expect engine.stages == [:executed, :invalid, :paused]
+  expect engine.start(1, 2) fails Refusal.wrong_stage(:paused)
+
+  // The warning stays for as long as the rerun takes.
+  engine.start(2, 1)
+  engine.step(2)
+  expect engine.stages[2] == :paused
+  engine.step(2)
+  engine.run(2)
+  engine.settle()
+
+  expect engine.prefix.records == records([("payee", 2), ("paid[2]", 10), ("first_was_paid", 0)])
+  guess = Read { key: "payee", found: Found { value: 1, writer: none } }
+  expect engine.rerun_causes()
+    == [Cause { guess, found: Found { value: 2, writer: 0 }, dropped: none }]
+}
+
+test "a reader of an abandoned write reruns, even if no worker validates anything" {
+  transactions = batch.parse(payday).transactions
+  var engine = Engine.new(transactions, 0, records([("payee", 1)]))
+  for position in [1, 2, 0, 1, 2] {
+    engine.run(position)
+    engine.settle()
+  }
+
+  expect engine.prefix.records == records([("payee", 2), ("paid[2]", 10), ("first_was_paid", 0)])
+  expect engine.rerun_causes().map(cause => cause.guess.key) == ["payee", "paid[1]"]
+}
+
+test "a read that now meets a warning isn't wrong yet" {
+  transactions = batch.parse(payday).transactions
+  var engine = Engine.new(transactions, 0, records([("payee", 1)]))
+  for position in [1, 2, 0] { engine.run(position) }
+  engine.validate(1, 1)
+  engine.validate(1, 2)
+  expect engine.take_events().last() == Event { position: 2, change: :validated(1, :undecided) }
+}
+
+test "a write of the value that was guessed causes no rerun" {
+  transactions = batch.parse(payday).transactions
+  var engine = Engine.new(transactions, 0, records([("payee", 2)]))
+  for position in [2, 1, 0] { engine.run(position) }
+  engine.settle()
+  expect engine.prefix.end == 3
+}
+
+test "an error from a wrong guess is dropped" {
+  transactions = batch.parse(payday).transactions
+  var engine = Engine.new(transactions, 0, Map())
+  for position in [1, 0, 1, 2] {
+    engine.run(position)
+    engine.settle()
+  }
+
+  expect engine.prefix.end == 3
+  expect engine.rerun_causes().map(cause => cause.dropped)
+    == [Fault { problem: :missing("payee"), line: 3 }]
+}
+
+test "a step that makes no sense is refused" {
+  transactions = batch.parse(payday).transactions
+  var engine = Engine.new(transactions, 1, Map())
+  expect engine.step(1) fails Refusal.idle
+  expect engine.start(1, 0) fails Refusal.wrong_stage(:final)
+  expect engine.validate(1, 1) fails Refusal.wrong_stage(:fresh)
+
+  engine.start(1, 1)
+  expect engine.start(1, 2) fails Refusal.busy
+  expect engine.start(2, 1) fails Refusal.wrong_stage(:running)
+}

@@ -1,0 +1,28 @@
+// What the engine tells its driver. Workers are numbered from 1, and positions from 0.
+import ./attempt { Found, Read }
+import ./transaction { Fault, Outcome }
+
+pub type Worker = Int where it >= 1
+
+// Why a transaction has to rerun.
+pub data Cause {
+  guess: Read,
+  found: Found,     // what that read finds now
+  dropped: Fault?,  // the error that the abandoned run ended in
+}
+
+pub data Event { position: Size, change: Change }
+
+pub type Change =
+  | began(Worker)
+  | reran(Worker, Cause)
+  | paused(Worker, key: Text, writer: Size)
+  | resumed(Worker)
+  | fetched(Worker, Read)
+  | published(Worker, Outcome)
+  | validated(Worker, Verdict)
+  | invalidated(Cause)
+  | settled(abort_reason: Text?)
+
+// A read can't be judged while it would meet a warning.
+pub type Verdict = holds | undecided
