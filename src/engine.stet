@@ -1,4 +1,5 @@
 // Runs a batch speculatively. The engine chooses nothing: its caller says which worker does what.
+import sorted { SortedSet }
 import ./attempt { Attempt, Found, Read }
 import ./events { Cause, Change, Event, Verdict, Worker }
 import ./prefix { Prefix }
@@ -20,6 +21,8 @@ pub table Stage | description: Str {
 // A step that makes no sense just now. It changes nothing.
 pub type Refusal = busy | idle | wrong_stage(Stage)
 
+pub type Task = start(Size) | validate(Size)
+
 pub type Engine {
   pub readonly prefix: Prefix,
   pub readonly stages: List<Stage>,
@@ -29,6 +32,9 @@ pub type Engine {
   final_writers: Map<Text, Size> = Map(),  // who last wrote each record, for the report
   waiters: Map<Size, List<Size>> = Map(),  // who is paused at each transaction's warnings
   causes: Map<Size, Cause> = Map(),        // one for each invalid transaction
+  startable: SortedSet<Size>,
+  executed: SortedSet<Size> = SortedSet.new(),
+  unchecked_from: Size = 0,  // Those from here on may have missed a new version.
   events: List<Event> = [],
 }
   claim every position, attempt in @attempts {
@@ -38,7 +44,24 @@ pub type Engine {
 // `records` is what the transactions before `first` left.
 pub fn Engine.new(batch: [Transaction], first: Size, take records: Map<Text, Int>) -> Engine {
   stages = List.filled_by(batch.size, at => if at < first { Stage.final } else { Stage.fresh })
-  Engine { prefix: Prefix.new(batch, first, records), stages }
+  var startable = SortedSet<Size>()
+  for position in first..batch.size { _ = startable.add(position) }
+  Engine { prefix: Prefix.new(batch, first, records), stages, startable }
+}
+
+// The earliest work that's waiting for a worker. Later work is likelier to be wasted.
+pub fn Engine.next_task(self) -> Task? {
+  to_start = @startable.first()
+  if @next_unchecked() is some(position) and not (to_start is some(other) and other < position) {
+    return :validate(position)
+  }
+
+  :start(try to_start)
+}
+
+fn Engine.next_unchecked(self) -> Size? {
+  var later = @executed.iter().at_least(@unchecked_from)
+  try later.next()
 }
 
 // What has happened since the last call.
@@ -78,6 +101,7 @@ pub fn Engine.step(edit self, worker: Worker) fails Refusal {
     :ended(outcome) => {
       _ = @jobs.swap_remove(worker)
       @versions.publish(position, outcome.writes())
+      @unchecked_from = min(@unchecked_from, position)
       @move(position, :executed, :published(worker, outcome))
       for waiter in @waiters.swap_remove(position) else [] { @set_stage(waiter, :resumable) }
     }
@@ -89,6 +113,7 @@ pub fn Engine.step(edit self, worker: Worker) fails Refusal {
 pub fn Engine.validate(edit self, worker: Worker, position: Size) fails Refusal {
   if @jobs.has(worker) { fail Refusal.busy }
   if @stages[position] is not :executed { fail Refusal.wrong_stage(@stages[position]) }
+  if @next_unchecked() == position { @unchecked_from = position + 1 }
 
   var verdict = Verdict.holds
   for guess in @attempts[position].reads {
@@ -152,7 +177,15 @@ fn Engine.move(edit self, position: Size, stage: Stage, take change: Change) {
   @note(position, change)
 }
 
-fn Engine.set_stage(edit self, position: Size, stage: Stage) { @stages[position] = stage }
+fn Engine.set_stage(edit self, position: Size, stage: Stage) {
+  was = replace(edit @stages[position], stage)
+  if was.is_startable() { _ = @startable.remove(position) }
+  if was is :executed { _ = @executed.remove(position) }
+  if stage.is_startable() { _ = @startable.add(position) }
+  if stage is :executed { _ = @executed.add(position) }
+}
+
+fn Stage.is_startable(self) -> Bool { self is :fresh | :resumable | :invalid }
 
 fn Engine.note(edit self, position: Size, take change: Change) {
   @events.push(Event { position, change })

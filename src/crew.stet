@@ -1,0 +1,33 @@
+// Workers that choose their own work, and take turns at it.
+import random
+import ./engine { Engine }
+import ./events { Worker }
+
+pub type Crew { size: Worker, dice: random.Rng? }
+
+// With no seed the workers keep in step. With one, a busy worker sits out about half of its turns.
+pub fn Crew.new(size: Worker, seed: Int?) -> Crew {
+  Crew { size, dice: seed.map(number => random.new(number)) }
+}
+
+// Busy workers take a step, the prefix grows if it can, and free workers take the earliest tasks.
+pub fn Crew.play_round(edit self, edit engine: Engine) {
+  for worker in engine.jobs.keys().sorted() {
+    if edit @dice is some(dice) and dice.below(2) == 0 { continue }
+    engine.step(worker) catch _ { panic("a busy worker couldn't step") }
+  }
+
+  engine.settle()
+  if engine.prefix.is_finished() { return }
+
+  for worker in 1..=@size {
+    if engine.jobs.has(worker) { continue }
+    task = engine.next_task() else break
+    match task {
+      :start(position) => engine.start(worker, position)
+      :validate(position) => engine.validate(worker, position)
+    } catch _ {
+      panic("the engine refused a task that it offered")
+    }
+  }
+}
