@@ -1,0 +1,100 @@
+// The store: a folder with one file, which is read whole into memory.
+//
+// A run adds a frame to the file for each commit, and ends by folding them into a new snapshot. So
+// the file only has commits after its snapshot during a run, or after one that was interrupted.
+import bytes { Bytes }
+import io
+import ./framing { Damaged, Tail }
+import ./in_order { with_writes }
+import ./prefix
+import ./transaction { Write }
+
+pub data Contents { records: Map<Text, Int> = Map() }
+Contents is Bytes { is_saved = true }
+
+pub data Commit { writes: List<Write> }
+Commit is Bytes { is_saved = true }
+
+// The folder stays locked until this is dropped, so other commands wait their turn.
+pub unique type Store {
+  pub readonly contents: Contents,
+  file: Path,
+  tail: Tail,
+  has_commits: Bool = false,
+  lock: io.Lock,
+}
+
+// What a store holds. This changes nothing, even after a crash.
+pub fn read(folder: Path) -> Contents {
+  _lock = io.lock("{folder}/", shared: true)
+  replay(framing.split(io.read(file_in(folder))))
+}
+
+pub fn open_or_create(folder: Path) -> Store {
+  io.make_folders(folder)
+  lock = io.lock("{folder}/")
+  if not io.exists(file_in(folder)) { _ = save_snapshot(file_in(folder), Contents {}) }
+  recover(file_in(folder), lock)
+}
+
+// An interrupted run may have left bytes, or a name, that read back but aren't on the disk yet.
+// Nothing may be built on those until they are.
+fn recover(take file: Path, take lock: io.Lock) -> Store {
+  saved = io.read(file)
+  frames = framing.split(saved)
+  contents = replay(frames)
+  var tail = frames.tail
+  if frames.commits.is_empty() and tail.offset == saved.size {
+    io.sync_parent(file)
+  } else {
+    tail = save_snapshot(file, contents)
+  }
+
+  Store { contents, file, tail, lock }
+}
+
+// Returns once the commit is on the disk.
+pub fn Store.commit(edit self, commit: Commit) {
+  claim if succeeds {
+    identical(
+      SpecMap.of(@contents.records),
+      with_writes(SpecMap.of(old @contents.records), commit.writes),
+    )
+  }
+
+  var log = io.open_appender(@file), tail = @tail
+  if log.size != tail.offset { fail io.error(@file, :changed) }
+  log.add(tail.frame(bytes.encode(commit)))
+  log.sync()
+  @tail = tail
+  @has_commits = true
+  @contents.apply(commit)
+}
+
+// The commits are safe without this. It frees their room, and lets any later damage to the last of
+// them be told from a crash.
+pub fn Store.close(take self) {
+  if @has_commits { _ = save_snapshot(@file, @contents) }
+}
+
+fn file_in(folder: Path) -> Path { "{folder}/store" }
+
+fn save_snapshot(file: Path, contents: Contents) -> Tail {
+  (whole, tail) = framing.new_file(bytes.encode(contents))
+  io.save(file, whole)
+  tail
+}
+
+// A frame has the right checksum, and yet isn't one that this version writes.
+pub data Unreadable {}
+
+fn replay(frames: framing.Frames) -> Contents {
+  var contents = bytes.try_decode<Contents>(frames.snapshot) else fail Unreadable {}
+  for frame in frames.commits {
+    contents.apply(bytes.try_decode<Commit>(frame) else fail Unreadable {})
+  }
+
+  contents
+}
+
+fn Contents.apply(edit self, commit: Commit) { prefix.apply(edit @records, commit.writes) }

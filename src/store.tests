@@ -1,0 +1,46 @@
+import system { FakeDisk }
+
+with Fs, Disk, FileInfo, FileControl = FakeDisk.new()
+
+fn setting(key: Str, value: Int?) -> Commit { Commit { writes: [Write { key, value }] } }
+
+// Leaves the store as a run does that's killed after its commits.
+fn commit_all(commits: [Commit]) {
+  var store = open_or_create("db")
+  for commit in commits { store.commit(commit) }
+}
+
+test "commits survive a power cut, whether or not the store was closed" {
+  commit_all([setting("a", 1), setting("b", 2)])
+  var store = open_or_create("db")
+  store.commit(setting("a", none))
+  if each(true, false) { store.close() } else { _ = take store }
+
+  Disk.restart(each(0..10))
+  expect read("db").records == Map.of_pairs([("b", 2)])
+}
+
+test "a torn commit is left out, and the next run builds on what came before it" {
+  commit_all([setting("a", 1), setting("b", 2)])
+  _ = Fs.files["db/store"].pop()
+  expect read("db").records == Map.of_pairs([("a", 1)])
+
+  commit_all([setting("c", 3)])
+  expect read("db").records == Map.of_pairs([("a", 1), ("c", 3)])
+}
+
+test "a damaged store is refused, and left as it is" {
+  commit_all([setting("a", 1), setting("b", 2)])
+  Fs.files["db/store"][20] ^= 1
+  damaged = copy Fs.files["db/store"]
+  expect read("db") fails Damaged { .. }
+  expect commit_all([]) fails Damaged { .. }
+  expect Fs.files["db/store"] == damaged
+}
+
+test "closing frees the room that the commits took" {
+  var store = open_or_create("db")
+  for n in 0..50 { store.commit(setting("a", n)) }
+  store.close()
+  expect Fs.files["db/store"].size < 80
+}
