@@ -3,7 +3,7 @@ import sorted { SortedSet }
 import ./attempt { Attempt, Found, Read }
 import ./events { Cause, Change, Event, Verdict, Worker }
 import ./prefix { Prefix }
-import ./transaction { Transaction }
+import ./transaction { Transaction, Write }
 import ./versions { Versions }
 
 // A transaction that pauses keeps its progress but frees its worker. Otherwise every worker could
@@ -66,6 +66,9 @@ fn Engine.next_unchecked(self) -> Size? {
 
 // What has happened since the last call.
 pub fn Engine.take_events(edit self) -> List<Event> { replace(edit @events, []) }
+
+// The validated prefix's writes since the last call, which the caller has to commit.
+pub fn Engine.take_unsaved(edit self) -> List<Write> { @prefix.take_unsaved() }
 
 // A free worker begins, reruns or resumes a transaction.
 pub fn Engine.start(edit self, worker: Worker, position: Size) fails Refusal {

@@ -12,6 +12,7 @@ pub type Prefix {
   pub readonly end: Size,
   pub readonly records: Map<Text, Int>,
   pub readonly fault: Fault?,  // the error of the transaction at `end`, which stops the batch
+  pub readonly unsaved: List<Write> = [],  // the writes that haven't been taken for a commit
   pub readonly initial: ProofOnly<SpecMap<Text, Int>>,
 }
   claim @first <= @end <= @batch.size
@@ -46,11 +47,14 @@ pub fn Prefix.extend(edit self, attempt: Attempt) -> Read? {
     @fault = fault
   } else {
     apply(edit @records, outcome.writes())
+    @unsaved.extend(outcome.writes())
     @end += 1
   }
 
   none
 }
+
+pub fn Prefix.take_unsaved(edit self) -> List<Write> { replace(edit @unsaved, []) }
 
 pub fn apply(edit records: Map<Text, Int>, writes: [Write]) {
   claim identical(SpecMap.of(records), with_writes(SpecMap.of(old records), writes))

@@ -34,23 +34,25 @@ pub fn Report.totals(self) -> Text {
   "{@applied.with_commas()} applied, {@aborted.with_commas()} aborted, {work}"
 }
 
-pub fn Report.label(self, position: Size) -> Text { "#{position + 1} {@batch[position].name}" }
+pub fn label(batch: [Transaction], position: Size) -> Text {
+  "#{position + 1} {batch[position].name}"
+}
 
 fn Report.line(self, event: Event) -> Text {
-  label = @label(event.position)
+  subject = label(@batch, event.position)
   match event.change {
-    :began(worker) => "begin {label} on w{worker}"
-    :reran(worker, cause) => "rerun {label} on w{worker}: {@explain(cause)}"
+    :began(worker) => "begin {subject} on w{worker}"
+    :reran(worker, cause) => "rerun {subject} on w{worker}: {@explain(cause)}"
     :paused(worker, key, writer) =>
-      "pause {label} on w{worker}: {key} has a warning from {@label(writer)}"
-    :resumed(worker) => "resume {label} on w{worker}"
-    :fetched(worker, seen) => "read {label} on w{worker}: {@reading(seen.key, seen.found)}"
-    :published(worker, outcome) => "publish {label} on w{worker}: {describe_outcome(outcome)}"
-    :validated(worker, :holds) => "validate {label} on w{worker}: its reads hold so far"
-    :validated(worker, :undecided) => "validate {label} on w{worker}: a warning leaves it open"
-    :invalidated(cause) => "invalidate {label}: {@explain(cause)}"
-    :settled(none) => "apply {label}"
-    :settled(some(reason)) => "abort {label}: {reason}"
+      "pause {subject} on w{worker}: {key} has a warning from {label(@batch, writer)}"
+    :resumed(worker) => "resume {subject} on w{worker}"
+    :fetched(worker, seen) => "read {subject} on w{worker}: {@reading(seen.key, seen.found)}"
+    :published(worker, outcome) => "publish {subject} on w{worker}: {describe_outcome(outcome)}"
+    :validated(worker, :holds) => "validate {subject} on w{worker}: its reads hold so far"
+    :validated(worker, :undecided) => "validate {subject} on w{worker}: a warning leaves it open"
+    :invalidated(cause) => "invalidate {subject}: {@explain(cause)}"
+    :settled(none) => "apply {subject}"
+    :settled(some(reason)) => "abort {subject}: {reason}"
   }
 }
 
@@ -62,7 +64,7 @@ fn Report.explain(self, cause: Cause) -> Text {
 }
 
 fn Report.reading(self, key: Str, found: Found) -> Text {
-  source = if found.writer is some(writer) { @label(writer) } else { "the store" }
+  source = if found.writer is some(writer) { label(@batch, writer) } else { "the store" }
   "{describe_record(key, found.value)} from {source}"
 }
 
