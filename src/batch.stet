@@ -1,9 +1,16 @@
 // Reads a batch file, and compiles its transactions. README.md describes the language.
 import scan
+import sha256
 import ./transaction { Action, Instruction, KeyPattern, Operator, Transaction }
 
-// A transaction's position is its index. `positions` finds it by name.
-pub data Batch { name: Text, transactions: List<Transaction>, positions: Map<Text, Size> }
+pub type Digest = [u8; 32]
+
+pub data Batch {
+  name: Text,
+  transactions: List<Transaction> = [],  // A transaction's position is its index.
+  positions: Map<Text, Size> = Map(),    // by name
+  digests: List<Digest> = [[0; 32]],     // Item n identifies the text of the first n transactions.
+}
 
 const digits = ascii_set("0123456789")
 const word_bytes = ascii_set_where(c => c is 'a'..='z' | 'A'..='Z' | '0'..='9' | '_')
@@ -30,7 +37,7 @@ pub fn parse(text: Str) -> Batch fails scan.ParseError {
 
 fn Parser.batch(edit self) -> Batch {
   if not @keyword("batch") { fail @input.error("expected `batch` and the batch's name") }
-  var batch = Batch { name: @title(), transactions: [], positions: Map() }
+  var batch = Batch { name: @title() }
   while @input.skip_to_token() is not none {
     start = @input.offset()
     if not @keyword("txn") { fail @input.error("expected `txn`") }
@@ -40,6 +47,8 @@ fn Parser.batch(edit self) -> Batch {
     }
 
     @block()
+    earlier = batch.digests[batch.transactions.size]
+    batch.digests.push(sha256.sha256(concat([earlier, @input.text_since(start)])))
     batch.positions[name] = batch.transactions.size
     batch.transactions.push(Transaction { name, code: @code })
     @code.clear()

@@ -3,6 +3,7 @@ import ./batch { Batch }
 import ./crew { Crew }
 import ./engine { Engine }
 import ./events { Worker }
+import ./progress
 import ./report { Report }
 import ./store { Commit, Store }
 import ./transaction { Fault }
@@ -14,18 +15,23 @@ pub data Settings { workers: Worker, seed: Int?, commit_every: GroupSize, is_tra
 pub type Ending = complete | failed(position: Size, Fault)
 
 pub fn run_batch(edit store: Store, batch: Batch, settings: Settings) -> Ending {
-  var engine = Engine.new(batch.transactions, 0, store.contents.records)
+  first = progress.first_to_run(store.contents.batches, batch)
+  if first > 0 {
+    Console.print("already committed {first} of {batch.transactions.size}")
+  }
+
+  var engine = Engine.new(batch.transactions, first, store.contents.records)
   var report = Report.new(batch.transactions, settings.is_tracing)
-  var crew = Crew.new(settings.workers, settings.seed), committed: Size = 0
+  var crew = Crew.new(settings.workers, settings.seed)
   while not engine.prefix.is_finished() {
     crew.play_round(edit engine)
     print_events(edit engine, edit report)
-    if engine.prefix.end - committed >= settings.commit_every {
-      commit(edit store, edit engine, batch, edit committed)
+    if engine.prefix.end - committed(store, batch) >= settings.commit_every {
+      commit(edit store, edit engine, batch)
     }
   }
 
-  commit(edit store, edit engine, batch, edit committed)
+  commit(edit store, edit engine, batch)
   Console.print("batch {batch.name}: {report.totals()}")
   if engine.prefix.fault is some(fault) { :failed(engine.prefix.end, fault) } else { :complete }
 }
@@ -36,16 +42,21 @@ fn print_events(edit engine: Engine, edit report: Report) {
   }
 }
 
+fn committed(store: Store, batch: Batch) -> Size {
+  store.contents.batches.get(batch.name)?.committed else 0
+}
+
 // Stores the part of the validated prefix that isn't stored yet.
-fn commit(edit store: Store, edit engine: Engine, batch: Batch, edit committed: Size) {
+fn commit(edit store: Store, edit engine: Engine, batch: Batch) {
   end = engine.prefix.end
-  if end == committed { return }
+  reached = progress.of(batch, end)
+  if store.contents.batches.get(batch.name) == reached { return }
+  if end == 0 and not reached.is_complete() { return }  // It needn't hold up other batches yet.
 
   // The reruns go out first, so that a crash can't leave a commit whose reruns nobody heard of.
   // If output is lost, the runtime says so as the program exits.
   _ = Stdout.flush()
-  store.commit(Commit { writes: engine.take_unsaved() })
-  committed = end
+  store.commit(Commit { batch: batch.name, progress: reached, writes: engine.take_unsaved() })
   Console.print("committed {end} of {batch.transactions.size}")
   _ = Stdout.flush()
 }

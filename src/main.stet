@@ -7,6 +7,7 @@ import ./batch
 import ./driver { GroupSize, Settings }
 import ./events { Worker }
 import ./framing { Damaged }
+import ./progress { Conflict }
 import ./report
 import ./store { Unreadable }
 
@@ -77,7 +78,10 @@ fn run(folder: Path, file: cli.File, options: RunOptions) {
   }
 
   var opened = store.open_or_create(folder)
-  ending = driver.run_batch(edit opened, given, settings)
+  ending = driver.run_batch(edit opened, given, settings) catch Conflict(conflict) {
+    fail Failure { trouble: :bad_input, message: "batch {given.name} can't run: {conflict}" }
+  }
+
   opened.close()
   if ending is :failed(position, fault) {
     label = report.label(given.transactions, position)

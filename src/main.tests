@@ -77,3 +77,31 @@ test "bad input and a bad store have their own exit codes" with scenarios {
     expect run_command("run other payday") == refused(3, "the store is damaged at byte 0")
   })
 }
+
+test "a batch that's run again changes nothing" with scenarios {
+  with_tool(() => {
+    expect run_command("run db payday").exit_code == 0
+    expect run_command("run db payday") == CommandResult {
+      stdout: "already committed 4 of 4\nbatch payday: 0 applied, 0 aborted, 0 reruns, 0 pauses\n",
+    }
+
+    expect run_command("show db").stdout == after_payday
+  })
+}
+
+test "a batch that failed holds others up, and goes on once it's mended or cut short"
+    with scenarios {
+  (rest, result) = each((`txn b { set n = n + 1 }`, "n = 2\n"), ("", "n = 1\n"))
+  opening = `batch bad txn a { set n = 1 + exists n }`
+  with_tool(() => {
+    write_file("bad", opening + ` txn b { fail "oops" }`)
+    expect run_command("run db bad").exit_code == 1
+    expect run_command("run db payday")
+      == refused(2, "batch payday can't run: batch bad has to be finished or abandoned first")
+
+    write_file("bad", "{opening} {rest}")
+    expect run_command("run db bad").exit_code == 0
+    expect run_command("show db").stdout == result
+    expect run_command("run db payday").exit_code == 0
+  })
+}

@@ -7,12 +7,14 @@ import io
 import ./framing { Damaged, Tail }
 import ./in_order { with_writes }
 import ./prefix
+import ./progress { Progress }
 import ./transaction { Write }
 
-pub data Contents { records: Map<Text, Int> = Map() }
+pub data Contents { records: Map<Text, Int> = Map(), batches: Map<Text, Progress> = Map() }
 Contents is Bytes { is_saved = true }
 
-pub data Commit { writes: List<Write> }
+// A batch's progress is stored with its writes, so that neither is ever ahead of the other.
+pub data Commit { batch: Text, progress: Progress, writes: List<Write> }
 Commit is Bytes { is_saved = true }
 
 // The folder stays locked until this is dropped, so other commands wait their turn.
@@ -97,4 +99,7 @@ fn replay(frames: framing.Frames) -> Contents {
   contents
 }
 
-fn Contents.apply(edit self, commit: Commit) { prefix.apply(edit @records, commit.writes) }
+fn Contents.apply(edit self, commit: Commit) {
+  prefix.apply(edit @records, commit.writes)
+  @batches[commit.batch] = commit.progress
+}

@@ -2,7 +2,10 @@ import system { FakeDisk }
 
 with Fs, Disk, FileInfo, FileControl = FakeDisk.new()
 
-fn setting(key: Str, value: Int?) -> Commit { Commit { writes: [Write { key, value }] } }
+fn setting(key: Str, value: Int?) -> Commit {
+  progress = Progress { committed: 1, total: 1, digest: [0; 32] }
+  Commit { batch: "b", progress, writes: [Write { key, value }] }
+}
 
 // Leaves the store as a run does that's killed after its commits.
 fn commit_all(commits: [Commit]) {
@@ -39,8 +42,12 @@ test "a damaged store is refused, and left as it is" {
 }
 
 test "closing frees the room that the commits took" {
-  var store = open_or_create("db")
-  for n in 0..50 { store.commit(setting("a", n)) }
-  store.close()
-  expect Fs.files["db/store"].size < 80
+  sizes = [1, 50].map(count => {
+    var store = open_or_create("db")
+    for _ in 0..count { store.commit(setting("a", 1)) }
+    store.close()
+    Fs.files["db/store"].size
+  })
+
+  expect sizes[0] == sizes[1]
 }
