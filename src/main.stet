@@ -7,14 +7,16 @@ import ./batch
 import ./driver { GroupSize, Settings }
 import ./events { Worker }
 import ./framing { Damaged }
-import ./progress { Conflict }
+import ./progress { Conflict, Progress }
 import ./report
-import ./store { Unreadable }
+import ./store { Commit, Unreadable }
 
 // Runs a batch of transactions speculatively, and stores the result of their given order.
 type Command =
   | run(store: cli.File, batch: cli.File, RunOptions)  // run a batch
   | show(store: cli.File, keys: List<Text>)            // print these records, or all of them
+  | status(store: cli.File)                            // print how far each batch has got
+  | abandon(store: cli.File, name: Text)               // give up the rest of an unfinished batch
 
 Command is cli.Cli
 
@@ -62,6 +64,8 @@ fn perform(command: Command) {
   match command {
     :run(folder, file, options) => run(folder.path(), file, options)
     :show(folder, keys) => show(folder.path(), keys)
+    :status(folder) => status(folder.path())
+    :abandon(folder, name) => abandon(folder.path(), name)
   }
 }
 
@@ -107,4 +111,23 @@ fn show(folder: Path, keys: [Text]) {
   if not missing.is_empty() {
     fail Failure { trouble: :no_record, message: "there's no record {missing.join(" or ")}" }
   }
+}
+
+fn status(folder: Path) {
+  for name, reached in store.read(folder).batches { Console.print("{name}: {reached.describe()}") }
+}
+
+// What the batch has committed stays.
+fn abandon(folder: Path, name: Str) {
+  var opened = store.open(folder)
+  reached = opened.contents.batches.get(name)
+    else fail Failure { trouble: :bad_input, message: "batch {name} has committed nothing here" }
+  if reached.is_complete() {
+    fail Failure { trouble: :bad_input, message: "batch {name} is already complete" }
+  }
+
+  abandoned = Progress { ..reached, is_abandoned: true }
+  opened.commit(Commit { batch: name, progress: abandoned, writes: [] })
+  opened.close()
+  Console.print("{name}: {abandoned.describe()}")
 }

@@ -105,3 +105,23 @@ test "a batch that failed holds others up, and goes on once it's mended or cut s
     expect run_command("run db payday").exit_code == 0
   })
 }
+
+test "an abandoned batch keeps its prefix, and lets others run" with scenarios {
+  with_tool(() => {
+    write_file("bad", `batch bad txn a { set n = 1 } txn b { fail "oops" }`)
+    expect run_command("run db bad").exit_code == 1
+    expect run_command("status db").stdout == "bad: unfinished, committed 1 of 2\n"
+    expect run_command("abandon db bad")
+      == CommandResult { stdout: "bad: abandoned, committed 1 of 2\n" }
+
+    expect run_command("run db bad")
+      == refused(2, "batch bad can't run: it was abandoned, so its name can't be used again")
+    expect run_command("run db payday").exit_code == 0
+    expect run_command("show db n").stdout == "n = 1\n"
+    expect run_command("status db").stdout
+      == "bad: abandoned, committed 1 of 2\npayday: complete, committed 4 of 4\n"
+
+    expect run_command("abandon db payday") == refused(2, "batch payday is already complete")
+    expect run_command("abandon db x") == refused(2, "batch x has committed nothing here")
+  })
+}

@@ -32,6 +32,8 @@ pub fn read(folder: Path) -> Contents {
   replay(framing.split(io.read(file_in(folder))))
 }
 
+pub fn open(folder: Path) -> Store { recover(file_in(folder), io.lock("{folder}/")) }
+
 pub fn open_or_create(folder: Path) -> Store {
   io.make_folders(folder)
   lock = io.lock("{folder}/")
