@@ -5,6 +5,7 @@ import ./engine { Engine }
 import ./events { Worker }
 import ./progress
 import ./report { Report }
+import ./schedule { Step }
 import ./store { Commit, Store }
 import ./transaction { Fault }
 
@@ -12,9 +13,10 @@ pub type GroupSize = Int where it >= 1
 
 pub data Settings { workers: Worker, seed: Int?, commit_every: GroupSize, is_tracing: Bool }
 
-pub type Ending = complete | failed(position: Size, Fault)
+pub type Ending = complete | stopped(line: Int) | failed(position: Size, Fault)
 
-pub fn run_batch(edit store: Store, batch: Batch, settings: Settings) -> Ending {
+// The workers follow the schedule for as long as it lasts, and then choose their own work.
+pub fn run_batch(edit store: Store, batch: Batch, steps: [Step], settings: Settings) -> Ending {
   first = progress.first_to_run(store.contents.batches, batch)
   if first > 0 {
     Console.print("already committed {first} of {batch.transactions.size}")
@@ -22,6 +24,20 @@ pub fn run_batch(edit store: Store, batch: Batch, settings: Settings) -> Ending 
 
   var engine = Engine.new(batch.transactions, first, store.contents.records)
   var report = Report.new(batch.transactions, settings.is_tracing)
+  for step in steps {
+    if engine.prefix.is_finished() { break }
+    match step.order {
+      :work(worker, work) => schedule.perform(edit engine, worker, work) catch refusal {
+        Console.print("skip line {step.line}: {schedule.explain(refusal, worker)}")
+      }
+      :commit => engine.settle()
+      :stop => return :stopped(step.line)
+    }
+
+    print_events(edit engine, edit report)
+    if step.order is :commit { commit(edit store, edit engine, batch) }
+  }
+
   var crew = Crew.new(settings.workers, settings.seed)
   while not engine.prefix.is_finished() {
     crew.play_round(edit engine)

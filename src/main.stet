@@ -3,12 +3,13 @@ import cli
 import io
 import scan
 import system
-import ./batch
+import ./batch { Batch }
 import ./driver { GroupSize, Settings }
 import ./events { Worker }
 import ./framing { Damaged }
 import ./progress { Conflict, Progress }
 import ./report
+import ./schedule { Mistake, Step }
 import ./store { Commit, Unreadable }
 
 // Runs a batch of transactions speculatively, and stores the result of their given order.
@@ -21,6 +22,7 @@ type Command =
 Command is cli.Cli
 
 data RunOptions {
+  schedule: cli.File?,             // what the workers do first
   workers: Worker = 4,             // how many workers there are
   seed: Int?,                      // let the workers dawdle at random, as this seed decides
   commit_every: GroupSize = 1000,  // commit when this many more transactions are validated
@@ -34,6 +36,7 @@ table Trouble  | exit_code: u8 {
   no_record    | 1
   bad_input    | 2
   bad_store    | 3
+  stopped      | 4
 }
 
 data Failure { trouble: Trouble, message: Text }
@@ -74,6 +77,12 @@ fn run(folder: Path, file: cli.File, options: RunOptions) {
     fail Failure { trouble: :bad_input, message: "{file.text()}:{e.line}:{e.column}: {e.message}" }
   }
 
+  steps: List<Step> = if options.schedule is some(script) {
+    read_schedule(script, given, options.workers)
+  } else {
+    []
+  }
+
   settings = Settings {
     workers: options.workers,
     seed: options.seed,
@@ -82,17 +91,28 @@ fn run(folder: Path, file: cli.File, options: RunOptions) {
   }
 
   var opened = store.open_or_create(folder)
-  ending = driver.run_batch(edit opened, given, settings) catch Conflict(conflict) {
+  ending = driver.run_batch(edit opened, given, steps, settings) catch Conflict(conflict) {
     fail Failure { trouble: :bad_input, message: "batch {given.name} can't run: {conflict}" }
   }
 
   opened.close()
-  if ending is :failed(position, fault) {
-    label = report.label(given.transactions, position)
-    fail Failure {
-      trouble: :batch_failed,
-      message: "{label} failed: {report.describe_fault(fault)}",
+  match ending {
+    :complete => {}
+    :stopped(line) => fail Failure {
+      trouble: :stopped,
+      message: "stopped by line {line} of the schedule",
     }
+    :failed(position, fault) => {
+      message =
+        "{report.label(given.transactions, position)} failed: {report.describe_fault(fault)}"
+      fail Failure { trouble: :batch_failed, message }
+    }
+  }
+}
+
+fn read_schedule(file: cli.File, given: Batch, workers: Worker) -> List<Step> {
+  schedule.parse(read_input(file), given, workers) catch Mistake(e) {
+    fail Failure { trouble: :bad_input, message: "{file.text()}:{e.line}: {e.message}" }
   }
 }
 

@@ -1,4 +1,5 @@
 // These tests run the real main on a simulated machine.
+import random
 import server/scenarios { CommandResult, run_command, write_file }
 import ./model { Plan }
 
@@ -123,5 +124,93 @@ test "an abandoned batch keeps its prefix, and lets others run" with scenarios {
 
     expect run_command("abandon db payday") == refused(2, "batch payday is already complete")
     expect run_command("abandon db x") == refused(2, "batch x has committed nothing here")
+  })
+}
+
+const example_accounts: [u8] = embed "../examples/accounts.batch"
+const example_payday: [u8] = embed "../examples/payday.batch"
+const example_schedule: [u8] = embed "../examples/payday.schedule"
+const example_trace: [u8] = embed "../examples/payday.trace"
+
+test "a schedule brings about an abandoned write, a pause and a dropped error" with scenarios {
+  with_tool(() => {
+    write_file("accounts", example_accounts)
+    write_file("payday", example_payday)
+    write_file("schedule", example_schedule)
+    expect run_command("run db accounts").exit_code == 0
+    expect run_command("run db payday --schedule schedule --trace")
+      == CommandResult { stdout: example_trace.utf8_lossy() }
+    expect run_command("show db").stdout
+      == "balance[1] = 0\nbalance[2] = 30\nbonus = 20\npayee = 2\nstaff = 3\n"
+  })
+}
+
+test "a stop keeps only what was committed, and steps for that part are then skipped"
+    with scenarios {
+  with_tool(() => {
+    write_file("first", "w1 run open\nw2 run pay\ncommit\nw1 run choose\nstop\n")
+    expect run_command("run db payday --schedule first") == CommandResult {
+      ..refused(4, "stopped by line 5 of the schedule"),
+      stdout: "committed 1 of 4\n",
+    }
+
+    expect run_command("show db").stdout == "balance[1] = 100\npayee = 1\n"
+
+    write_file("second", "w1 run open\nw1 step\n")
+    expect run_command("run db payday --schedule second").stdout.starts_with("""
+      already committed 1 of 4
+      skip line 1: the transaction is final
+      skip line 2: w1 has no transaction
+      """)
+    expect run_command("show db").stdout == after_payday
+  })
+}
+
+test "a mistake in the schedule is found before the store is touched" with scenarios {
+  with_tool(() => {
+    write_file("typo", "w1 run open\ncommit\nw1 run chose\n")
+    expect run_command("run db payday --schedule typo")
+      == refused(2, "typo:3: the batch has no transaction chose")
+    expect run_command("show db") == refused(3, "db/: no such file or folder")
+  })
+}
+
+// A schedule of every kind of step but `stop`, for three workers.
+fn random_schedule(seed: Int, transactions: Int) -> Text {
+  var dice = random.new(seed)
+  List
+    .filled_by(60, _ => {
+      worker = "w{1 + dice.below(3)}"
+      name = "t{dice.below(transactions)}"
+      match dice.below(9) {
+        0 => "commit"
+        1 => "{worker} start {name}"
+        2 | 3 => "{worker} step"
+        4 => "{worker} finish"
+        5 | 6 => "{worker} run {name}"
+        else => "{worker} validate {name}"
+      }
+    })
+    .join("\n")
+}
+
+test "any schedule stores the model's result, and reports each rerun" (plan: Plan, seed: u16)
+    with scenarios {
+  history = model.history_of(plan)
+  with_tool(() => {
+    write_file("generated", model.source_of(plan))
+    write_file("schedule", random_schedule(seed, plan.size + 1))
+    ran = run_command("run db generated --schedule schedule")
+    expect ran.exit_code == if history.size == plan.size + 2 { 0 } else { 1 }
+    expect run_command("show db").stdout == listing(history[history.size - 1])
+
+    // A trace of the same run shows how often each transaction really ran to its end.
+    traced = run_command("run again generated --schedule schedule --trace").stdout.lines()
+    reruns = ran.stdout.lines().filter(line => line.starts_with("rerun "))
+    expect traced.filter(line => line.starts_with("rerun ")) == reruns
+    for at in 1..=plan.size + 1 {
+      runs = traced.count(line => line.starts_with("publish #{at} "))
+      expect runs <= 1 + reruns.count(line => line.starts_with("rerun #{at} "))
+    }
   })
 }

@@ -1,0 +1,42 @@
+import ./batch as batches
+
+const source = `batch b txn a { set n = exists x + exists y } txn b {}`
+
+test "each kind of step is read, with its line" {
+  text = "w1 start b\n\n# a comment\n  w2  step # another\nw1 finish\nw2 run a\nw1 validate a\ncommit\nstop"
+  steps = parse(text, batches.parse(source), 2)
+  expect steps.map(step => step.line) == [1, 4, 5, 6, 7, 8, 9]
+  expect steps.map(step => step.order) == [
+    :work(1, :start(1)),
+    :work(2, :step),
+    :work(1, :finish),
+    :work(2, :run(0)),
+    :work(1, :validate(0)),
+    :commit,
+    :stop,
+  ]
+}
+
+test "a mistake is refused, with its line" {
+  (text, message) = each(
+    ("w3 step", "expected commit, stop, or a worker from w1 to w2"),
+    ("w0 step", "expected commit, stop, or a worker from w1 to w2"),
+    ("commit a", "expected commit, stop, or a worker from w1 to w2"),
+    ("w1", "expected start NAME, step, finish, run NAME or validate NAME"),
+    ("w1 run c", "the batch has no transaction c"),
+  )
+
+  expect parse("commit\n{text}", batches.parse(source), 2) fails Mistake { line: 2, message }
+}
+
+test "a step is one read, and a finish is all the rest" {
+  given = batches.parse(source)
+  var engine = Engine.new(given.transactions, 0, Map())
+  for work in [Work.start(0), Work.step, Work.step] { perform(edit engine, 1, work) }
+  perform(edit engine, 2, :run(1))
+  expect engine.stages == [:running, :executed]
+
+  perform(edit engine, 1, :finish)
+  expect engine.stages == [:executed, :executed]
+  expect perform(edit engine, 1, :finish) fails Refusal.idle
+}
