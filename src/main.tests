@@ -1,6 +1,8 @@
 // These tests run the real main on a simulated machine.
 import random
-import server/scenarios { CommandResult, run_command, write_file }
+import server/scenarios {
+  CommandResult, check_all_or_nothing, check_concurrent, power_loss, run_command, write_file,
+}
 import ./model { Plan }
 
 const payday = `
@@ -212,5 +214,84 @@ test "any schedule stores the model's result, and reports each rerun" (plan: Pla
       runs = traced.count(line => line.starts_with("publish #{at} "))
       expect runs <= 1 + reruns.count(line => line.starts_with("rerun #{at} "))
     }
+  })
+}
+
+// Each transaction appends its own digit to n, so n shows exactly which ran, and in what order.
+const digits = `
+  batch digits
+  txn one { set n = 1 + 10 * exists n  set last = 1 }
+  txn two { set n = n * 10 + 2  set last = 2 }
+  txn three { set n = n * 10 + 3  set last = 3 }
+  `
+
+const digit_prefixes = ["", "last = 1\nn = 1\n", "last = 2\nn = 12\n", "last = 3\nn = 123\n"]
+
+// How many of those transactions the store holds. It fails the test if that isn't a whole prefix.
+fn stored_digits() -> Int {
+  shown = run_command("show db")
+  expect shown.exit_code == 0 or shown.stderr.ends_with("no such file or folder\n")
+  count = digit_prefixes.find_where(prefix => prefix == shown.stdout)
+    else panic("the store holds {shown.stdout}")
+  expect run_command("status db").stdout.ends_with("committed {count} of 3\n") == (count > 0)
+  count
+}
+
+fn reported_digits(ran: CommandResult) -> Int {
+  [1, 2, 3].filter(count => ran.stdout.contains("committed {count} of 3\n")).max() else 0
+}
+
+test "whatever fails, what was reported stays, and the batch can be finished" with scenarios {
+  set_time_limit(120s)
+  with_tool(() => {
+    write_file("digits", digits)
+    reported = simulate(() => {
+      first = reported_digits(run_command("run db digits --commit-every 1"))
+      max(first, reported_digits(run_command("run db digits --commit-every 1")))
+    })
+
+    if each(true, false) { power_loss() }
+    expect stored_digits() >= reported
+
+    expect run_command("run db digits").exit_code == 0
+    power_loss()
+    expect stored_digits() == 3
+  })
+}
+
+test "whatever fails, one commit is stored whole or not at all" with scenarios {
+  set_time_limit(120s)
+  command = each("run db digits", "abandon db digits")
+  with_tool(() => {
+    write_file("digits", digits)
+    write_file("halfway", "w1 run one\ncommit\nstop")
+    expect run_command("run db digits --schedule halfway").exit_code == 4
+    check_all_or_nothing(command, reads: ["show db", "status db"])
+  })
+}
+
+table Concurrent | arguments: Str {
+  digits         | "run db digits --commit-every 1"
+  double         | "run db double"
+  abandon        | "abandon db digits"
+  show           | "show db"
+}
+
+test "two commands at once act as if one ran after the other" with scenarios {
+  set_time_limit(120s)
+  first = each(Concurrent.all)
+  second = each(Concurrent.all)
+  with_tool(() => {
+    write_file("digits", digits)
+    write_file("double", `batch double txn double { if exists n { set n = n * 2 } }`)
+    expect run_command("run db payday").exit_code == 0
+    check_concurrent(first.arguments, second.arguments, reads: ["show db", "status db"])
+  })
+}
+
+test "two runs that both create the store apply their batch once" with scenarios {
+  with_tool(() => {
+    write_file("digits", digits)
+    check_concurrent("run db digits", "run db digits", reads: ["show db", "status db"])
   })
 }
