@@ -27,6 +27,7 @@ type Parser {
   line: Int = 1,  // where the current statement begins
   code: List<Instruction> = [],
   locals: Map<Text, Size> = Map(),  // the locals in scope, and their places on the stack
+  local_names: List<Text> = [],  // the same in order, so that a block's end needn't visit them all
 }
 
 pub fn parse(text: Str) -> Batch fails scan.ParseError {
@@ -65,7 +66,7 @@ fn Parser.block(edit self) {
   while not @input.eat_token("}") { @statement() }
   if @locals.size > outer {
     @emit(:drop(@locals.size - outer))
-    @locals.retain((_, depth) => depth < outer)
+    for name in @local_names.split_off(outer) { _ = @locals.swap_remove(name) }
   }
 }
 
@@ -77,6 +78,7 @@ fn Parser.statement(edit self) {
     @expression()
     depth = @locals.size
     @locals[name] = depth
+    @local_names.push(name)
   } else if @keyword("set") {
     pattern = @key()
     @input.expect_token("=")
