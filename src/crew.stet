@@ -2,6 +2,7 @@
 import random
 import ./engine { Engine }
 import ./events { Worker }
+import ./prefix { same_commit }
 
 pub type Crew { size: Worker, dice: random.Rng? }
 
@@ -12,6 +13,8 @@ pub fn Crew.new(size: Worker, seed: Int?) -> Crew {
 
 // Busy workers take a step, the prefix grows if it can, and free workers take the earliest tasks.
 pub fn Crew.play_round(edit self, edit engine: Engine) {
+  claim same_commit(engine.prefix, old engine.prefix)
+
   for worker in engine.jobs.keys().sorted() {
     if edit @dice is some(dice) and dice.below(2) == 0 { continue }
     engine.step(worker) catch _ { panic("a busy worker couldn't step") }

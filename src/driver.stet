@@ -3,10 +3,12 @@ import ./batch { Batch }
 import ./crew { Crew }
 import ./engine { Engine }
 import ./events { Worker }
+import ./in_order { outcome_on, records_after, with_writes }
+import ./prefix { Prefix, same_run }
 import ./progress
 import ./report { Report }
 import ./schedule { Step }
-import ./store { Commit, Store }
+import ./store { Commit, Contents, Store }
 import ./transaction { Fault }
 
 pub type GroupSize = Int where it >= 1
@@ -15,8 +17,57 @@ pub data Settings { workers: Worker, seed: Int?, commit_every: GroupSize, is_tra
 
 pub type Ending = complete | stopped(line: Int) | failed(position: Size, Fault)
 
+spec fn committed(contents: Contents, batch: Batch) -> Int {
+  contents.batches.get(batch.name)?.committed else 0
+}
+
+// Whether `records` are what a store that held `start` gets by running the batch's uncommitted
+// transactions one at a time, up to position `end`.
+spec fn is_given_order(
+  start: Contents,
+  batch: Batch,
+  end: Int,
+  records: SpecMap<Text, Int>,
+) -> Bool {
+  first = committed(start, batch)
+  first <= end <= batch.transactions.size
+    and identical(
+      records_after(SpecMap.of(start.records), batch.transactions[first..end]),
+      some(records),
+    )
+}
+
 // The workers follow the schedule for as long as it lasts, and then choose their own work.
 pub fn run_batch(edit store: Store, batch: Batch, steps: [Step], settings: Settings) -> Ending {
+  spec start = (old store).contents
+
+  // Each commit brings the records to exactly those of the given order, as far as it says it goes.
+  claim before Store.commit(target, change) {
+    records = with_writes(SpecMap.of(target.contents.records), change.writes)
+    change.batch == batch.name and is_given_order(start, batch, change.progress.committed, records)
+  }
+
+  claim if succeeds {
+    is_given_order(
+      start,
+      batch,
+      committed(store.contents, batch),
+      SpecMap.of(store.contents.records),
+    )
+  }
+
+  claim if succeeds and result is :complete {
+    committed(store.contents, batch) == batch.transactions.size
+  }
+
+  // The batch only fails where the given order does, and with the same error.
+  claim if succeeds and result is :failed(position, fault) {
+    position == committed(store.contents, batch)
+      and position < batch.transactions.size
+      and outcome_on(SpecMap.of(store.contents.records), batch.transactions[position])
+        == :failed(fault)
+  }
+
   first = progress.first_to_run(store.contents.batches, batch)
   if first > 0 {
     Console.print("already committed {first} of {batch.transactions.size}")
@@ -25,6 +76,9 @@ pub fn run_batch(edit store: Store, batch: Batch, steps: [Step], settings: Setti
   var engine = Engine.new(batch.transactions, first, store.contents.records)
   var report = Report.new(batch.transactions, settings.is_tracing)
   for step in steps {
+    invariant began_from(start, engine.prefix, batch)
+      and in_step(store.contents, engine.prefix, batch)
+
     if engine.prefix.is_finished() { break }
     match step.order {
       :work(worker, work) => schedule.perform(edit engine, worker, work) catch refusal {
@@ -40,9 +94,12 @@ pub fn run_batch(edit store: Store, batch: Batch, steps: [Step], settings: Setti
 
   var crew = Crew.new(settings.workers, settings.seed)
   while not engine.prefix.is_finished() {
+    invariant began_from(start, engine.prefix, batch)
+      and in_step(store.contents, engine.prefix, batch)
+
     crew.play_round(edit engine)
     print_events(edit engine, edit report)
-    if engine.prefix.end - committed(store, batch) >= settings.commit_every {
+    if engine.prefix.end - engine.prefix.saved_end >= settings.commit_every {
       commit(edit store, edit engine, batch)
     }
   }
@@ -58,12 +115,17 @@ fn print_events(edit engine: Engine, edit report: Report) {
   }
 }
 
-fn committed(store: Store, batch: Batch) -> Size {
-  store.contents.batches.get(batch.name)?.committed else 0
-}
-
 // Stores the part of the validated prefix that isn't stored yet.
 fn commit(edit store: Store, edit engine: Engine, batch: Batch) {
+  proved require in_step(store.contents, engine.prefix, batch)
+  claim if succeeds {
+    in_step(store.contents, engine.prefix, batch) and engine.prefix.saved_end == engine.prefix.end
+  }
+
+  claim same_run(engine.prefix, old engine.prefix)
+  claim engine.prefix.end == old engine.prefix.end
+    and engine.prefix.fault == old engine.prefix.fault
+
   end = engine.prefix.end
   reached = progress.of(batch, end)
   if store.contents.batches.get(batch.name) == reached { return }
@@ -75,4 +137,15 @@ fn commit(edit store: Store, edit engine: Engine, batch: Batch) {
   store.commit(Commit { batch: batch.name, progress: reached, writes: engine.take_unsaved() })
   Console.print("committed {end} of {batch.transactions.size}")
   _ = Stdout.flush()
+}
+
+// Whether the store holds just what the engine has handed over for commits.
+spec fn in_step(contents: Contents, prefix: Prefix, batch: Batch) -> Bool {
+  prefix.batch == batch.transactions
+    and prefix.saved_end == committed(contents, batch)
+    and identical(prefix.saved_records(), some(SpecMap.of(contents.records)))
+}
+
+spec fn began_from(start: Contents, prefix: Prefix, batch: Batch) -> Bool {
+  identical(prefix.initial, SpecMap.of(start.records)) and prefix.first == committed(start, batch)
 }

@@ -2,7 +2,7 @@
 import sorted { SortedSet }
 import ./attempt { Attempt, Found, Read }
 import ./events { Cause, Change, Event, Verdict, Worker }
-import ./prefix { Prefix }
+import ./prefix { Prefix, same_commit }
 import ./transaction { Transaction, Write }
 import ./versions { Versions }
 
@@ -41,8 +41,13 @@ pub type Engine {
     position < @prefix.batch.size and attempt.source == @prefix.batch[position]
   }
 
+  claim every method except [take_unsaved] { same_commit(@prefix, old @prefix) }
+
 // `records` is what the transactions before `first` left.
 pub fn Engine.new(batch: [Transaction], first: Size, take records: Map<Text, Int>) -> Engine {
+  claim result.prefix.batch == batch and identical(result.prefix.initial, SpecMap.of(old records))
+  claim result.prefix.first == first and result.prefix.saved_end == first
+
   stages = List.filled_by(batch.size, at => if at < first { Stage.final } else { Stage.fresh })
   var startable = SortedSet<Size>()
   for position in first..batch.size { _ = startable.add(position) }

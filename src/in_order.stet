@@ -25,6 +25,15 @@ pub spec fn with_writes(records: SpecMap<Text, Int>, writes: [Write]) -> SpecMap
   }
 }
 
+pub proof fn writes_follow(records: SpecMap<Text, Int>, earlier: [Write], later: [Write]) {
+  claim identical(
+    with_writes(records, earlier + later),
+    with_writes(with_writes(records, earlier), later),
+  )
+
+  if later.size > 0 { writes_follow(records, earlier, later[..later.size - 1]) }
+}
+
 // How a transaction ends if it runs alone on these records.
 pub spec fn outcome_on(records: SpecMap<Text, Int>, source: Transaction) -> Outcome? {
   ending(records, source, try started(source))

@@ -3,22 +3,27 @@
 // Nothing else in the engine has to be right for the result to be. An attempt only gets in here if
 // every value that it read is the one that the transactions before it really left.
 import ./attempt { Attempt, Read }
-import ./in_order { outcome_on, records_after, with_writes }
+import ./in_order { outcome_on, records_after, with_writes, writes_follow }
 import ./transaction { Fault, Outcome, Transaction, Write }
 
 pub type Prefix {
   pub readonly batch: [Transaction],
-  pub readonly first: Size,  // Those before this position were committed by an earlier run.
+  pub readonly first: Size,      // Those before this position were committed by an earlier run.
+  pub readonly saved_end: Size,  // where the prefix ended when its writes were last taken
   pub readonly end: Size,
   pub readonly records: Map<Text, Int>,
   pub readonly fault: Fault?,  // the error of the transaction at `end`, which stops the batch
-  pub readonly unsaved: List<Write> = [],  // the writes that haven't been taken for a commit
+  pub readonly unsaved: List<Write> = [],  // the writes since `saved_end`
   pub readonly initial: ProofOnly<SpecMap<Text, Int>>,
 }
-  claim @first <= @end <= @batch.size
+  claim @first <= @saved_end <= @end <= @batch.size
 
   // The records are those of the given order.
   claim identical(records_after(@initial, @batch[@first..@end]), some(SpecMap.of(@records)))
+
+  // The unsaved writes lead from the last commit to those records.
+  claim records_after(@initial, @batch[@first..@saved_end]) is some(saved)
+    and identical(with_writes(saved, @unsaved), SpecMap.of(@records))
 
   // The batch only fails with an error that the given order has too.
   claim if @fault is some(fault) {
@@ -27,11 +32,36 @@ pub type Prefix {
 
 pub fn Prefix.new(batch: [Transaction], first: Size, take records: Map<Text, Int>) -> Prefix {
   require first <= batch.size
-  claim result.batch == batch and result.first == first and result.end == first
+  claim result.batch == batch
+    and result.first == first
+    and result.saved_end == first
+    and result.end == first
   claim identical(result.initial, SpecMap.of(old records))
 
   spec initial = SpecMap.of(records)
-  Prefix { batch, first, end: first, records, fault: none, initial: proof_only(initial) }
+  Prefix {
+    batch,
+    first,
+    saved_end: first,
+    end: first,
+    records,
+    fault: none,
+    initial: proof_only(initial),
+  }
+}
+
+pub spec fn Prefix.saved_records(self) -> SpecMap<Text, Int>? {
+  records_after(@initial, @batch[@first..@saved_end])
+}
+
+// Whether two prefixes are of one batch, and began from the same records.
+pub spec fn same_run(a: Prefix, b: Prefix) -> Bool {
+  a.batch == b.batch and a.first == b.first and identical(a.initial, b.initial)
+}
+
+// The same, with no commit between them.
+pub spec fn same_commit(a: Prefix, b: Prefix) -> Bool {
+  same_run(a, b) and a.saved_end == b.saved_end
 }
 
 pub fn Prefix.is_finished(self) -> Bool { @end == @batch.size or @fault is not none }
@@ -40,12 +70,17 @@ pub fn Prefix.is_finished(self) -> Bool { @end == @batch.size or @fault is not n
 pub fn Prefix.extend(edit self, attempt: Attempt) -> Read? {
   proved require @end < @batch.size and attempt.source == @batch[@end]
   require not @is_finished()
+  claim same_commit(self, old self)
 
   :ended(outcome) = attempt.machine.status else panic("only an attempt that has ended can be final")
   if attempt.wrong_read(@records) is some(wrong) { return wrong }
   if outcome is :failed(fault) {
     @fault = fault
   } else {
+    proof if records_after(@initial, @batch[@first..@saved_end]) is some(saved) {
+      writes_follow(saved, @unsaved, outcome.writes())
+    }
+
     apply(edit @records, outcome.writes())
     @unsaved.extend(outcome.writes())
     @end += 1
@@ -54,7 +89,13 @@ pub fn Prefix.extend(edit self, attempt: Attempt) -> Read? {
   none
 }
 
-pub fn Prefix.take_unsaved(edit self) -> List<Write> { replace(edit @unsaved, []) }
+pub fn Prefix.take_unsaved(edit self) -> List<Write> {
+  claim same_run(self, old self) and @end == old @end and @saved_end == @end
+  claim identical(@records, old @records) and @fault == old @fault and result == old @unsaved
+
+  @saved_end = @end
+  replace(edit @unsaved, [])
+}
 
 pub fn apply(edit records: Map<Text, Int>, writes: [Write]) {
   claim identical(SpecMap.of(records), with_writes(SpecMap.of(old records), writes))

@@ -2,6 +2,7 @@
 import ./batch { Batch }
 import ./engine { Engine, Refusal }
 import ./events { Worker }
+import ./prefix { same_commit }
 
 pub data Step { line: Int, order: Order }
 
@@ -58,6 +59,8 @@ fn position_of(name: Str, batch: Batch) -> Size {
 }
 
 pub fn perform(edit engine: Engine, worker: Worker, work: Work) fails Refusal {
+  claim same_commit(engine.prefix, old engine.prefix)
+
   match work {
     :start(position) | :run(position) => engine.start(worker, position)
     :step | :finish => engine.step(worker)

@@ -59,6 +59,7 @@ fn recover(take file: Path, take lock: io.Lock) -> Store {
 
 // Returns once the commit is on the disk.
 pub fn Store.commit(edit self, commit: Commit) {
+  claim if succeeds { @contents.batches.get(commit.batch) == commit.progress }
   claim if succeeds {
     identical(
       SpecMap.of(@contents.records),
