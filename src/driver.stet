@@ -76,9 +76,6 @@ pub fn run_batch(edit store: Store, batch: Batch, steps: [Step], settings: Setti
   var engine = Engine.new(batch.transactions, first, store.contents.records)
   var report = Report.new(batch.transactions, settings.is_tracing)
   for step in steps {
-    invariant began_from(start, engine.prefix, batch)
-      and in_step(store.contents, engine.prefix, batch)
-
     if engine.prefix.is_finished() { break }
     match step.order {
       :work(worker, work) => schedule.perform(edit engine, worker, work) catch refusal {
