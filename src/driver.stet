@@ -129,11 +129,16 @@ fn commit(edit store: Store, edit engine: Engine, batch: Batch) {
   if end == 0 and not reached.is_complete() { return }  // It needn't hold up other batches yet.
 
   // The reruns go out first, so that a crash can't leave a commit whose reruns nobody heard of.
-  // If output is lost, the runtime says so as the program exits.
-  _ = Stdout.flush()
+  flush_report()
   store.commit(Commit { batch: batch.name, progress: reached, writes: engine.take_unsaved() })
   Console.print("committed {end} of {batch.transactions.size}")
-  _ = Stdout.flush()
+  flush_report()
+}
+
+pub data ReportLost {}
+
+fn flush_report() {
+  if Stdout.flush() is :failed(_) { fail ReportLost {} }
 }
 
 // Whether the store holds just what the engine has handed over for commits.

@@ -4,7 +4,7 @@ import io
 import scan
 import system
 import ./batch { Batch }
-import ./driver { GroupSize, Settings }
+import ./driver { GroupSize, ReportLost, Settings }
 import ./events { Worker }
 import ./framing { Damaged }
 import ./progress { Conflict, Progress }
@@ -36,6 +36,7 @@ table Trouble  | exit_code: u8 {
   no_record    | 1
   bad_input    | 2
   bad_store    | 3
+  no_output    | 3
   stopped      | 4
 }
 
@@ -50,6 +51,10 @@ fn main() -> u8 {
       Damaged(damage) => Failure {
         trouble: :bad_store,
         message: "the store is damaged at byte {damage.offset}",
+      }
+      ReportLost(_) => Failure {
+        trouble: :no_output,
+        message: "stopped, as the report can't be written",
       }
       Unreadable(_) => Failure { trouble: :bad_store, message: "this version can't read the store" }
     }

@@ -58,3 +58,12 @@ awk -v size="$size" 'BEGIN {
 }' > wide
 "$PROGRAM" run single wide > report
 test "$("$PROGRAM" show single | wc -l)" -eq "$size"
+
+if [ -w /dev/full ]; then
+  echo 'Nothing is committed while its reruns cannot be reported.'
+  code=0
+  "$PROGRAM" run unheard bank > /dev/full 2> errors || code=$?
+  test "$code" -eq 3
+  grep -q "the report can't be written" errors
+  test -z "$("$PROGRAM" status unheard)"
+fi
