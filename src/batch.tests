@@ -39,6 +39,11 @@ test "operators bind as they do in arithmetic" {
   expect value_of("-9223372036854775808") == Int.min_value()
 }
 
+test "each comparison gives 1 or 0" {
+  (symbol, expected) = each(("<", 100), ("<=", 110), ("==", 10), ("!=", 101), (">=", 11), (">", 1))
+  expect value_of("100 * (4 {symbol} a) + 10 * (5 {symbol} a) + (6 {symbol} a)") == expected
+}
+
 test "`and` and `or` don't read what they don't need" {
   expect value_of("exists c and c > 0") == 0
   expect value_of("exists b[a] or c") == 1
@@ -70,6 +75,8 @@ test "an error has its statement's line" {
 
 test "a mistake is refused, with its place" {
   expect refusal("") == "1:1 expected `batch` and the batch's name"
+  expect refusal("batch b set n = 1") == "1:9 expected `txn`"
+  expect refusal("batch b txn \{}") == "1:13 expected a name"
   expect refusal("batch b\ntxn t \{}\ntxn t \{}") == "3:1 two transactions are named t"
   expect refusal("batch b txn t \{") == "1:16 expected let, set, delete, if, abort, fail or }"
   expect refusal(`batch b txn t { let x = 1 set x = 2 }`) == "1:31 x is already a local's name"

@@ -88,6 +88,9 @@ test "a batch that's run again changes nothing" with scenarios {
       stdout: "already committed 4 of 4\nbatch payday: 0 applied, 0 aborted, 0 reruns, 0 pauses\n",
     }
 
+    write_file("edited", payday.replace("30", "40"))
+    expect run_command("run db edited")
+      == refused(2, "batch payday can't run: a different batch was completed under that name")
     expect run_command("show db").stdout == after_payday
   })
 }
@@ -293,5 +296,22 @@ test "two runs that both create the store apply their batch once" with scenarios
   with_tool(() => {
     write_file("digits", digits)
     check_concurrent("run db digits", "run db digits", reads: ["show db", "status db"])
+  })
+}
+
+test "an empty batch is complete at once" with scenarios {
+  with_tool(() => {
+    write_file("empty", "batch empty")
+    expect run_command("run db empty").exit_code == 0
+    expect run_command("status db").stdout == "empty: complete, committed 0 of 0\n"
+  })
+}
+
+test "a batch whose first transaction fails leaves no trace" with scenarios {
+  with_tool(() => {
+    write_file("huge", `batch huge txn a { set n = 9223372036854775807 + 1 }`)
+    expect run_command("run db huge").stderr
+      == "speculate: #1 a failed: line 1: a result doesn't fit in 64 bits\n"
+    expect run_command("status db") == CommandResult {}
   })
 }

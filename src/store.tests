@@ -51,3 +51,15 @@ test "closing frees the room that the commits took" {
 
   expect sizes[0] == sizes[1]
 }
+
+test "a whole frame that isn't a snapshot is refused" {
+  Fs.files["db/store"] = framing.new_file("something else").0
+  expect read("db") fails Unreadable {}
+}
+
+test "a commit isn't added to a file that something else has changed" {
+  var store = open_or_create("db")
+  Fs.files["db/store"].push(0)
+  expect store.commit(setting("a", 1)) fails io.Error { reason: :changed, .. }
+  expect store.contents == Contents {}
+}
