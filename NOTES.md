@@ -18,3 +18,24 @@
 5. No transaction is applied twice, however often its batch is run.
 6. Every rerun is reported, with the read that caused it.
 7. A reader that meets a warning pauses until its writer has rerun, and the batch still always ends.
+
+## Other rules that a user would notice
+- A transaction reads each record once. Later reads see that value, or its own write.
+- Validation that meets a warning leaves that read undecided, and causes no rerun.
+- A rerun is printed as it begins, and a commit is only made once the lines before it are written. So
+  reruns and aborts after the last commit may be printed again by the run that resumes the batch.
+- The report isn't stored. Its last line counts only this run's work.
+- A batch that has committed nothing isn't recorded, and holds up no other.
+- Committed transactions have to keep their exact text, from `txn` to the closing brace. If an
+  unfinished batch is cut down to just those, running it completes it.
+- A complete or abandoned batch's name can't be used for a different batch in that store.
+- Names of batches and transactions have letters, digits, `_`, `-` and `.`, and a batch's transactions
+  all have different ones. A local can't be reassigned or hide another, but it hides records of its name.
+- `/` and `%` round toward zero. Comparisons don't chain. A message has no escapes and is one line.
+- Blocks nest at most 256 levels deep, and so do expressions.
+- `--commit-every` is a minimum, and only applies once the schedule has run out.
+- The rest of a schedule is ignored once the batch is complete or has failed.
+- `show` sorts keys by their bytes, and spells them with no spaces, as in `stock[2,7]`.
+- Every command waits while a run has the store.
+- After a crash, a last commit that fails its checksum is taken as torn, and dropped. Any other damage
+  makes every command refuse the store, which is left as it is.
