@@ -1,24 +1,23 @@
 import tasks
+import ./language { Block, Branch, Ending, Expression, Key, Records }
+import ./prefix
+import ./report
 import ./transaction { Fault, Outcome, Write }
 
-// Runs these statements as a transaction, where a is 5, b[5] is 7, and there's nothing else.
-fn outcome_of(statements: Str) -> Outcome {
-  compiled = parse("batch b txn t \{ {statements} }").transactions[0]
+fn run_alone(compiled: Transaction, records: Records) -> Outcome {
   var machine = transaction.start(compiled)
   loop {
     match machine.status {
       :ended(outcome) => return outcome
-      :needs(key) => {
-        value: Int? = match key {
-          "a" => 5
-          "b[5]" => 7
-          else => none
-        }
-
-        machine = transaction.resume(compiled, machine, value)
-      }
+      :needs(key) => machine = transaction.resume(compiled, machine, records.get(key))
     }
   }
+}
+
+// Runs these statements as a transaction, where a is 5, b[5] is 7, and there's nothing else.
+fn outcome_of(statements: Str) -> Outcome {
+  compiled = parse("batch b txn t \{ {statements} }").transactions[0]
+  run_alone(compiled, Map.of_pairs([("a", 5), ("b[5]", 7)]))
 }
 
 fn sets(key: Str, value: Int?) -> Outcome { :applied([Write { key, value }]) }
@@ -37,6 +36,16 @@ test "operators bind as they do in arithmetic" {
   expect value_of("1 or 0 and 0") == 1 and value_of("not 1 == 2") == 1
   expect value_of("not not a") == 1 and value_of("a and a") == 1 and value_of("0 or a") == 1
   expect value_of("-9223372036854775808") == Int.min_value()
+}
+
+test "operators of one level group from the left, and `and` binds more tightly than `or`" {
+  expect value_of("0 and 0 or 1") == 1 and value_of("not 0 and 0") == 0
+  expect value_of("3 * 5 / 2") == 7 and value_of("3 * 5 % 2") == 1 and value_of("8 / 4 / 2") == 1
+}
+
+test "only zero is false" {
+  expect outcome_of("if -1 \{ set x = 1 } else \{ set x = 2 }") == sets("x", 1)
+  expect value_of("-1 and -2") == 1 and value_of("-1 or c") == 1 and value_of("not -1") == 0
 }
 
 test "each comparison gives 1 or 0" {
@@ -97,4 +106,95 @@ test "a damaged file is refused, or else it runs" (position: u8, new_byte: Ascii
   tasks.isolated(limits: tasks.Limits { cpu: :total(1s) }, () => {
     _ = outcome_of(source.utf8_lossy()) catch _ {}
   })
+}
+
+// Compiles the block's text, and expects it to end as the model does on each of these records.
+fn check_against_model(block: Block, worlds: [Records]) {
+  source = "batch b txn t {language.block_text(block)}"
+  compiled = parse(source).transactions[0]
+  for records in worlds {
+    ending: Ending = match run_alone(compiled, records) {
+      :applied(writes) => {
+        var after = copy records
+        prefix.apply(edit after, writes)
+        :applied(after)
+      }
+      :aborted(reason) => :aborted(reason)
+      :failed(fault) => :failed(
+        source.lines()[fault.line - 1],
+        report.describe_fault(fault).trim_prefix("line {fault.line}: "),
+      )
+    }
+
+    expect (source, records, ending) == (source, records, language.run(block, records))
+  }
+}
+
+// Every way to give these records these values. A value of none leaves the record out.
+fn worlds_of(names: [Str], values: [Int?]) -> List<Records> {
+  name = names.first() else return [Map()]
+  var worlds = List<Records>()
+  for rest in worlds_of(names[1..], values) {
+    for value in values {
+      var world = copy rest
+      if value is some(number) { world[name] = number }
+      worlds.push(world)
+    }
+  }
+
+  worlds
+}
+
+fn record(name: Str) -> Expression { :named(Key { name }) }
+
+fn set_x(value: Expression) -> Block { [:set(Key { name: "x" }, value)] }
+
+test "every two operators group as the model's do" {
+  worlds = worlds_of(["a", "b", "c"], [-3, 0, 1, 2, 5])
+  (a, b, c) = (record("a"), record("b"), record("c"))
+  outer = each(language.Operator.all)
+  for inner in language.Operator.all {
+    check_against_model(set_x(:binary(outer, :binary(inner, a, b), c)), worlds)
+    check_against_model(set_x(:binary(outer, a, :binary(inner, b, c))), worlds)
+  }
+}
+
+const extremes: List<Int?> = [
+  none,
+  Int.min_value(),
+  -(1 << 32),
+  -7,
+  -1,
+  0,
+  1,
+  2,
+  1 << 31,
+  1 << 32,
+  Int.max_value(),
+]
+
+fn with_prefixes(inner: Expression) -> List<Expression> {
+  [inner, :negative(inner), :negation(inner)]
+}
+
+test "each operator, with `not` and `-` around it, treats extreme values as the model does" {
+  worlds = worlds_of(["a", "b"], extremes)
+  operator = each(language.Operator.all)
+  for left in with_prefixes(record("a")) {
+    for right in with_prefixes(record("b")) {
+      for whole in with_prefixes(:binary(operator, left, right)) {
+        check_against_model(set_x(whole), worlds)
+      }
+    }
+  }
+}
+
+test "any two conditions choose the model's branch" {
+  branches: List<Branch> = [
+    Branch { condition: record("a"), body: set_x(:number(1)) },
+    Branch { condition: record("b"), body: set_x(:number(2)) },
+  ]
+
+  otherwise: Block? = each(none, some(set_x(:number(3))))
+  check_against_model([:choose(branches, otherwise)], worlds_of(["a", "b"], extremes))
 }
