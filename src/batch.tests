@@ -1,5 +1,6 @@
 import tasks
 import ./language { Block, Branch, Ending, Expression, Key, Records }
+import ./model { Author, Recipe }
 import ./prefix
 import ./report
 import ./transaction { Fault, Outcome, Write }
@@ -197,4 +198,10 @@ test "any two conditions choose the model's branch" {
 
   otherwise: Block? = each(none, some(set_x(:number(3))))
   check_against_model([:choose(branches, otherwise)], worlds_of(["a", "b"], extremes))
+}
+
+test "any transaction ends as the model says" (recipe: Recipe) {
+  worlds = recipe.plan().history
+  var author = Author.new(recipe.seed)
+  for _ in 0..30 { check_against_model(author.transaction(), worlds) }
 }

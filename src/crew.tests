@@ -1,6 +1,6 @@
 import ./batch
 import ./events { Event }
-import ./model { Plan }
+import ./model { Recipe }
 
 type CrewSize = Int where 1 <= it <= 5
 
@@ -26,9 +26,15 @@ fn act_at_random(edit engine: Engine, edit dice: random.Rng, size: Worker) {
   } catch _ {}
 }
 
-test "any schedule ends in the model's result" (plan: Plan, size: CrewSize, seed: u8, steps: u8) {
-  transactions = batch.parse(model.source_of(plan)).transactions
-  history = model.history_of(plan)
+test "any schedule ends in the model's result" (
+  recipe: Recipe,
+  size: CrewSize,
+  seed: u8,
+  steps: u8,
+) {
+  plan = recipe.plan()
+  transactions = batch.parse(plan.source()).transactions
+  history = plan.history
   var engine = Engine.new(transactions, 0, Map()), dice = random.new(seed)
   for _ in 0..steps {
     act_at_random(edit engine, edit dice, size)
@@ -38,7 +44,7 @@ test "any schedule ends in the model's result" (plan: Plan, size: CrewSize, seed
   finish(edit engine, size, if seed % 2 == 0 { some(Int(seed)) } else { none })
   expect engine.prefix.end == history.size - 1
   expect engine.prefix.records == history[engine.prefix.end]
-  expect (engine.prefix.fault is not none) == (history.size <= transactions.size)
+  expect (engine.prefix.fault is not none) == plan.has_error()
   check_story(engine.take_events(), transactions.size, Map())
 }
 
@@ -86,8 +92,8 @@ fn nearest_writer(earlier: [Watched], key: Str) -> Size? {
   earlier.find_last_where(watched => watched.writes.has(key))
 }
 
-test "one worker never has to rerun anything" (plan: Plan, seed: Int?) {
-  transactions = batch.parse(model.source_of(plan)).transactions
+test "one worker never has to rerun anything" (recipe: Recipe, seed: Int?) {
+  transactions = batch.parse(recipe.plan().source()).transactions
   var engine = Engine.new(transactions, 0, Map())
   finish(edit engine, 1, seed)
   expect not engine.take_events().any(event => event.change is :reran(_, _))

@@ -3,7 +3,7 @@ import random
 import server/scenarios {
   CommandResult, check_all_or_nothing, check_concurrent, power_loss, run_command, write_file,
 }
-import ./model { Plan }
+import ./model { Recipe }
 
 const payday = `
   batch payday
@@ -29,14 +29,14 @@ fn listing(records: Map<Text, Int>) -> Text {
 
 type Few = Int where 1 <= it <= 5
 
-test "what's stored is the model's result" (plan: Plan, workers: Few, group: Few, seed: u8)
+test "what's stored is the model's result" (recipe: Recipe, workers: Few, group: Few, seed: u8)
     with scenarios {
-  history = model.history_of(plan)
+  plan = recipe.plan()
   with_tool(() => {
-    write_file("generated", model.source_of(plan))
+    write_file("generated", plan.source())
     ran = run_command("run db generated --workers {workers} --commit-every {group} --seed {seed}")
-    expect ran.exit_code == if history.size == plan.size + 2 { 0 } else { 1 }
-    expect run_command("show db") == CommandResult { stdout: listing(history[history.size - 1]) }
+    expect ran.exit_code == if plan.has_error() { 1 } else { 0 }
+    expect run_command("show db") == CommandResult { stdout: listing(plan.result()) }
   })
 }
 
@@ -199,21 +199,21 @@ fn random_schedule(seed: Int, transactions: Int) -> Text {
     .join("\n")
 }
 
-test "any schedule stores the model's result, and reports each rerun" (plan: Plan, seed: u16)
+test "any schedule stores the model's result, and reports each rerun" (recipe: Recipe, seed: u16)
     with scenarios {
-  history = model.history_of(plan)
+  plan = recipe.plan()
   with_tool(() => {
-    write_file("generated", model.source_of(plan))
-    write_file("schedule", random_schedule(seed, plan.size + 1))
+    write_file("generated", plan.source())
+    write_file("schedule", random_schedule(seed, plan.blocks.size))
     ran = run_command("run db generated --schedule schedule")
-    expect ran.exit_code == if history.size == plan.size + 2 { 0 } else { 1 }
-    expect run_command("show db").stdout == listing(history[history.size - 1])
+    expect ran.exit_code == if plan.has_error() { 1 } else { 0 }
+    expect run_command("show db").stdout == listing(plan.result())
 
     // A trace of the same run shows how often each transaction really ran to its end.
     traced = run_command("run again generated --schedule schedule --trace").stdout.lines()
     reruns = ran.stdout.lines().filter(line => line.starts_with("rerun "))
     expect traced.filter(line => line.starts_with("rerun ")) == reruns
-    for at in 1..=plan.size + 1 {
+    for at in 1..=plan.blocks.size {
       runs = traced.count(line => line.starts_with("publish #{at} "))
       expect runs <= 1 + reruns.count(line => line.starts_with("rerun #{at} "))
     }

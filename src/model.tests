@@ -1,118 +1,177 @@
-// Batches for generated tests, and a plain model of what they do in their given order. The model is
-// written from README.md, and calls nothing of the program's.
+// Batches for generated tests, drawn from the whole language, and what they do in their given
+// order. That's worked out by language.tests, so nothing here calls the program.
+import random
+import ./language { Block, Branch, Ending, Expression, Key, Operator, Records, Statement }
 
-pub type Cell = Int where 0 <= it <= 2
-pub type Small = Int where -2 <= it <= 3
+// What a batch is drawn from. With a `fails_at` beyond its size, it has no real error.
+pub data Recipe { seed: Int, size: Count, fails_at: u8 }
+pub type Count = Int where 0 <= it <= 9
 
-// The records are c[0], c[1] and c[2], and whichever others a pointer leads to.
-pub type Term = number(Small) | cell(Cell) | pointed_to(Cell) | has(Cell)
+pub data Plan {
+  blocks: List<Block>,
+  history: List<Records>,  // before each transaction and after the last, up to one that fails
+  endings: List<Ending>,   // of each transaction, up to and including one that fails
+}
 
-pub type Statement =
-  | put(Cell, Term)
-  | add(Cell, Term)
-  | put_through(Cell, Term)
-  | divide(Cell, Term, Term)
-  | remove(Cell)
-  | put_either(Term, Cell, Cell)
-  | abort_if_less(Term, Term)
-  | fail_if_equal(Term, Term)
+// The first transaction makes the records, so those that run ahead of it meet errors. The others
+// are drawn until they suit the records that they'll meet, since most would stop the batch.
+pub fn Recipe.plan(self, initial: Records = Map()) -> Plan {
+  var author = Author.new(@seed), plan = Plan { blocks: [], history: [initial], endings: [] }
+  plan.add(opening(initial))
+  for at in 0..@size {
+    var block = author.transaction()
+    for _ in 0..50 {
+      if (language.run(block, plan.result()) is :failed(_, _)) == (at == @fails_at) { break }
+      block = author.transaction()
+    }
 
-pub type Statements = List<Statement> where it.size <= 3
-pub type Plan = List<Statements> where it.size <= 8
-
-// The first transaction makes the records, so those that run ahead of it meet errors.
-const opening: List<Statement> = [:put(0, :number(1)), :put(1, :number(2)), :put(2, :number(0))]
-
-pub fn source_of(plan: Plan) -> Text {
-  var source = "batch generated\n"
-  for at, statements in with_opening(plan) {
-    source += "txn t{at} \{ {statements.map(statement_text).join(" ")} }\n"
+    plan.add(block)
   }
 
+  plan
+}
+
+fn Plan.add(edit self, take block: Block) {
+  if not @has_error() {
+    ending = language.run(block, @result())
+    match ending {
+      :applied(after) => @history.push(after)
+      :aborted(_) => @history.push(@result())
+      :failed(_, _) => {}
+    }
+
+    @endings.push(ending)
+  }
+
+  @blocks.push(block)
+}
+
+pub fn Plan.result(self) -> Records { @history[@history.size - 1] }
+
+pub fn Plan.has_error(self) -> Bool { @endings.last() is some(:failed(_, _)) }
+
+pub fn Plan.source(self, name: Str = "generated") -> Text {
+  var source = "batch {name}\n"
+  for at, block in @blocks { source += "txn t{at} {language.block_text(block)}\n" }
   source
 }
 
-fn with_opening(plan: Plan) -> List<List<Statement>> {
-  var all: List<List<Statement>> = [opening]
-  for statements in plan { all.push(statements) }
-  all
-}
+// There are few records, so that transactions meet. Two of the names begin as keywords do.
+const usual_keys: List<Key> = [
+  Key { name: "c", subscripts: [:number(0)] },
+  Key { name: "c", subscripts: [:number(1)] },
+  Key { name: "c", subscripts: [:number(2)] },
+  Key { name: "order", subscripts: [:number(0), :number(1)] },
+  Key { name: "order", subscripts: [:number(1), :number(0)] },
+  Key { name: "note" },
+]
 
-fn term_text(term: Term) -> Text {
-  match term {
-    :number(n) => "{n}"
-    :cell(at) => "c[{at}]"
-    :pointed_to(at) => "c[c[{at}]]"
-    :has(at) => "exists c[{at}]"
-  }
-}
+// A local named `note` hides that record.
+const local_names: List<Text> = ["note", "p", "q"]
 
-fn statement_text(statement: Statement) -> Text {
-  match statement {
-    :put(at, a) => "set c[{at}] = {term_text(a)}"
-    :add(at, a) => "set c[{at}] = c[{at}] + {term_text(a)}"
-    :put_through(at, a) => "set c[c[{at}]] = {term_text(a)}"
-    :divide(at, a, b) => "set c[{at}] = {term_text(a)} / {term_text(b)}"
-    :remove(at) => "delete c[{at}]"
-    :put_either(a, yes, no) =>
-      "if {term_text(a)} > 1 \{ set c[{yes}] = 0 } else \{ set c[{no}] = 2 }"
-    :abort_if_less(a, b) => "if {term_text(a)} < {term_text(b)} \{ abort \"less\" }"
-    :fail_if_equal(a, b) => "if {term_text(a)} == {term_text(b)} \{ fail \"equal\" }"
-  }
-}
+const large_numbers = [Int.min_value(), Int.max_value(), 1 << 32, -(1 << 31), 12]
 
-// The records before each transaction and after the last, up to the first one that fails.
-pub fn history_of(plan: Plan) -> List<Map<Text, Int>> {
-  var history: List<Map<Text, Int>> = [Map()]
-  for statements in with_opening(plan) {
-    before = history[history.size - 1]
-    after = run_statements(before, statements) catch stop {
-      if stop is :error { return history }
-      before
-    }
-
-    history.push(after)
-  }
-
-  history
-}
-
-type Stop = abort | error
-
-fn run_statements(take cells: Map<Text, Int>, statements: [Statement]) -> Map<Text, Int> {
-  for statement in statements {
-    match statement {
-      :put(at, a) => cells["c[{at}]"] = value(cells, a)
-      :add(at, a) => cells["c[{at}]"] = cell(cells, at) + value(cells, a)
-      :put_through(at, a) => {
-        target = cell(cells, at)
-        cells["c[{target}]"] = value(cells, a)
-      }
-      :divide(at, a, b) => {
-        if value(cells, b) == 0 { fail Stop.error }
-        cells["c[{at}]"] = value(cells, a) / value(cells, b)
-      }
-      :remove(at) => _ = cells.swap_remove("c[{at}]")
-      :put_either(a, yes, no) => if value(cells, a) > 1 {
-        cells["c[{yes}]"] = 0
-      } else {
-        cells["c[{no}]"] = 2
-      }
-      :abort_if_less(a, b) => if value(cells, a) < value(cells, b) { fail Stop.abort }
-      :fail_if_equal(a, b) => if value(cells, a) == value(cells, b) { fail Stop.error }
+// Makes each of the usual records, unless an earlier batch has left it.
+pub fn opening(initial: Records) -> Block {
+  var block = Block()
+  for at, key in usual_keys {
+    if not initial.has(Expression.named(key).text().replace(" ", "")) {
+      block.push(:set(key, :number((at + 1) % 3)))
     }
   }
 
-  cells
+  block
 }
 
-fn cell(cells: Map<Text, Int>, at: Int) -> Int { cells.get("c[{at}]") else fail Stop.error }
+// Draws transactions that the parser has to accept. `locals` are those in scope.
+pub type Author { dice: random.Rng, locals: List<Text> = [] }
 
-fn value(cells: Map<Text, Int>, term: Term) -> Int {
-  match term {
-    :number(n) => n
-    :cell(at) => cell(cells, at)
-    :pointed_to(at) => cell(cells, cell(cells, at))
-    :has(at) => if cells.has("c[{at}]") { 1 } else { 0 }
+pub fn Author.new(seed: Int) -> Author { Author { dice: random.new(seed) } }
+
+pub fn Author.transaction(edit self) -> Block { @block(depth: 2, most: 4) }
+
+fn Author.block(edit self, depth: Int, most: Int) -> Block {
+  outer = @locals.size
+  var block = Block()
+  for _ in 0..@dice.below(most + 1) { block.push(@statement(depth)) }
+  @locals.truncate(outer)
+  block
+}
+
+fn Author.statement(edit self, depth: Int) -> Statement {
+  name = local_names[@dice.below(local_names.size)]
+  match @dice.below(16) {
+    0..=2 if not @locals.has(name) => {
+      value = @expression(2)
+      @locals.push(name)
+      :local(name, value)
+    }
+    3..=6 if depth > 0 => {
+      var branches = List<Branch>()
+      for _ in 0..=@dice.below(3) {
+        branches.push(Branch { condition: @expression(2), body: @block(depth - 1, 2) })
+      }
+
+      :choose(branches, if @dice.below(2) == 0 { some(@block(depth - 1, 2)) } else { none })
+    }
+    7 => :delete(@key(2))
+    8 if depth < 2 => :abort("declined # {name}")
+    9 if depth < 2 => :raise("broken } {name}")
+    else => :set(@key(2), @expression(3))
+  }
+}
+
+fn Author.expression(edit self, depth: Int) -> Expression {
+  match @dice.below(if depth > 0 { 16 } else { 8 }) {
+    0 if @dice.below(3) == 0 => :number(large_numbers[@dice.below(large_numbers.size)])
+    0 | 1 => :number(@dice.below(6) - 2)
+    2 | 3 if not @locals.is_empty() => :named(Key { name: @locals[@dice.below(@locals.size)] })
+    4 => :exists(@key(depth))
+    2..=7 => :named(@key(depth))
+    8 => :negative(@expression(depth - 1))
+    9 => :negation(@expression(depth - 1))
+    else => {
+      // Comparisons all give 0 or 1, so they mustn't crowd out the arithmetic.
+      operators = Operator.all.last_items(if @dice.below(2) == 0 { 5 } else { Operator.all.size })
+      operator = operators[@dice.below(operators.size)]
+      :binary(operator, @expression(depth - 1), @expression(depth - 1))
+    }
+  }
+}
+
+// One of the usual keys, in which some subscripts may be computed instead.
+fn Author.key(edit self, depth: Int) -> Key {
+  keys = usual_keys.filter(key => not @locals.has(key.name))
+  var key = copy keys[@dice.below(keys.size)]
+  for edit subscript in key.subscripts {
+    if depth > 0 and @dice.below(4) == 0 { subscript = @expression(depth - 1) }
+  }
+
+  key
+}
+
+// If this fails, the generated tests have stopped trying part of the language.
+test "the batches have every kind of statement, expression and ending" {
+  plans = List.filled_by(100, seed => Recipe { seed, size: 9, fails_at: 8 }.plan())
+  text = plans.map(plan => plan.source()).join("")
+  for operator in Operator.all { expect text.contains(" {operator.symbol} ") }
+  for part in [
+    "let note",
+    "delete",
+    "else\nif",
+    "else\n\{",
+    "not ",
+    "-(",
+    "exists",
+    "c[c[",
+    ", c[",
+  ] {
+    expect text.contains(part)
+  }
+
+  endings = plans.flat_map(plan => plan.endings)
+  expect endings.size == 1000 and endings.any(ending => ending is :aborted(_))
+  for part in ["no record", "by zero", "64 bits", "broken"] {
+    expect endings.any(ending => ending is :failed(_, message) and message.contains(part))
   }
 }
