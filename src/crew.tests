@@ -26,16 +26,20 @@ fn act_at_random(edit engine: Engine, edit dice: random.Rng, size: Worker) {
   } catch _ {}
 }
 
+// The batch runs on what an earlier one left, and some of it may be committed already.
 test "any schedule ends in the model's result" (
+  earlier: Recipe?,
   recipe: Recipe,
+  is_resumed: Bool,
   size: CrewSize,
   seed: u8,
   steps: u8,
 ) {
-  plan = recipe.plan()
+  plan = recipe.plan(earlier?.plan().result() else Map())
   transactions = batch.parse(plan.source()).transactions
   history = plan.history
-  var engine = Engine.new(transactions, 0, Map()), dice = random.new(seed)
+  first = if is_resumed { Int(seed) % history.size } else { 0 }
+  var engine = Engine.new(transactions, first, history[first]), dice = random.new(seed)
   for _ in 0..steps {
     act_at_random(edit engine, edit dice, size)
     expect engine.prefix.records == history[engine.prefix.end]
@@ -45,7 +49,7 @@ test "any schedule ends in the model's result" (
   expect engine.prefix.end == history.size - 1
   expect engine.prefix.records == history[engine.prefix.end]
   expect (engine.prefix.fault is not none) == plan.has_error()
-  check_story(engine.take_events(), transactions.size, Map())
+  check_story(engine.take_events(), transactions.size, history[first])
 }
 
 // What an onlooker knows of one transaction, from the events alone.
