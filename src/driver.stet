@@ -47,6 +47,13 @@ pub fn run_batch(edit store: Store, batch: Batch, steps: [Step], settings: Setti
     change.batch == batch.name and is_given_order(start, batch, change.progress.committed, records)
   }
 
+  // It records the digest of just those transactions, by which a later run knows them.
+  claim before Store.commit(_, change) {
+    batch.digests.get(change.progress.committed) == change.progress.digest
+      and change.progress.total == batch.transactions.size
+      and not change.progress.is_abandoned
+  }
+
   claim if succeeds {
     is_given_order(
       start,

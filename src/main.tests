@@ -106,6 +106,12 @@ test "a batch that failed holds others up, and goes on once it's mended or cut s
     expect run_command("run db payday")
       == refused(2, "batch payday can't run: batch bad has to be finished or abandoned first")
 
+    write_file("bad", "{opening.replace("+", "-")} {rest}")
+    expect run_command("run db bad") == refused(
+      2,
+      "batch bad can't run: it has changed at or before #1, which is already committed",
+    )
+
     write_file("bad", "{opening} {rest}")
     expect run_command("run db bad").exit_code == 0
     expect run_command("show db").stdout == result

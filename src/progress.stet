@@ -42,9 +42,18 @@ pub fn first_to_run(history: Map<Text, Progress>, batch: Batch) -> Size fails Co
   // Nothing that's committed is run again, and nothing else is skipped.
   claim if succeeds { result == (history.get(batch.name)?.committed else 0) }
 
-  // A batch doesn't begin in the middle of another.
-  claim if succeeds and not history.has(batch.name) {
-    every _, other in history { other.committed == other.total or other.is_abandoned }
+  // A batch begins whenever no other is in the middle, and only then.
+  claim if not history.has(batch.name) {
+    succeeds == every _, other in history { other.committed == other.total or other.is_abandoned }
+  }
+
+  // It goes on just if it wasn't abandoned, and what it committed has the same digest. Nothing can
+  // be added to one that's complete.
+  claim if history.get(batch.name) is some(known) {
+    succeeds
+      == (not known.is_abandoned
+        and batch.digests.get(known.committed) == known.digest
+        and (known.committed != known.total or known.total == batch.transactions.size))
   }
 
   earlier = history.get(batch.name) else {
