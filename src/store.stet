@@ -44,6 +44,10 @@ pub fn open_or_create(folder: Path) -> Store {
 // An interrupted run may have left bytes, or a name, that read back but aren't on the disk yet.
 // Nothing may be built on those until they are.
 fn recover(take file: Path, take lock: io.Lock) -> Store {
+  claim if succeeds {
+    io.sync_parent(old file) returned _ or io.save(old file, _, true) returned _
+  }
+
   saved = io.read(file)
   frames = framing.split(saved)
   contents = replay(frames)
@@ -59,7 +63,16 @@ fn recover(take file: Path, take lock: io.Lock) -> Store {
 
 // Returns once the commit is on the disk.
 pub fn Store.commit(edit self, commit: Commit) {
+  claim if succeeds { io.Appender.add returned _ }
+  claim if succeeds {
+    after io.Appender.add(_, _) returned _ { io.Appender.sync returned _ }
+  }
+
   claim if succeeds { @contents.batches.get(commit.batch) == commit.progress }
+  claim every other: Text {
+    other == commit.batch or @contents.batches.get(other) == (old @contents.batches).get(other)
+  }
+
   claim if succeeds {
     identical(
       SpecMap.of(@contents.records),
@@ -85,6 +98,8 @@ pub fn Store.close(take self) {
 fn file_in(folder: Path) -> Path { "{folder}/store" }
 
 fn save_snapshot(file: Path, contents: Contents) -> Tail {
+  claim if succeeds { io.save(file, _, true) returned _ }
+
   (whole, tail) = framing.new_file(bytes.encode(contents))
   io.save(file, whole)
   tail

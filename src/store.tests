@@ -63,3 +63,33 @@ test "a commit isn't added to a file that something else has changed" {
   expect store.commit(setting("a", 1)) fails io.Error { reason: :changed, .. }
   expect store.contents == Contents {}
 }
+
+// The disk that a run leaves if it's killed after this many changes to it, with nothing synced
+// since. The run makes one commit, and closes the store.
+fn after_kill(take disk: FakeDisk, changes: Int, commit: Commit) -> FakeDisk {
+  disk.snapshot_at = changes
+  with Fs, Disk, FileInfo, FileControl = edit disk {
+    var store = open_or_create("db")
+    store.commit(commit)
+    store.close()
+  }
+
+  expect changes < most_changes or not disk.has_snapshot()
+  disk.at_snapshot()
+}
+
+const most_changes = 20
+
+// It takes two kills to leave a commit whose only copy is in a file with an unsynced name: one
+// before the commit's sync, and one in the recovery that copies it.
+test "what a command finds after runs were killed survives a power cut" {
+  set_time_limit(120s)
+  once = after_kill(FakeDisk.new(), each(0..=most_changes), setting("a", 1))
+  var disk = after_kill(once, each(0..=most_changes), setting("b", 2))
+  with Fs, Disk, FileInfo, FileControl = edit disk {
+    if not Fs.files.has("db/store") { return }
+    found = copy open("db").contents
+    Disk.restart(0)
+    expect read("db") == found
+  }
+}
