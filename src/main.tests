@@ -352,6 +352,17 @@ test "whatever fails, what was reported stays, and the batch can be finished" wi
   })
 }
 
+test "what `status` and `show` print after a crash survives a power cut" with scenarios {
+  set_time_limit(120s)
+  with_tool(() => {
+    write_file("digits", digits)
+    _ = simulate(() => run_command("run db digits --commit-every 1"))
+    seen = stored_digits()
+    power_loss()
+    expect stored_digits() == seen
+  })
+}
+
 test "whatever fails, one commit is stored whole or not at all" with scenarios {
   set_time_limit(120s)
   command = each("run db digits", "abandon db digits")

@@ -26,10 +26,17 @@ pub unique type Store {
   lock: io.Lock,
 }
 
-// What a store holds. This changes nothing, even after a crash.
+// What a store holds. This changes nothing, even after a crash. But a run that was killed may have
+// left a commit or a name unsynced, and a power cut mustn't take back what the caller then reports.
 pub fn read(folder: Path) -> Contents {
+  claim if succeeds { io.sync_parent returned _ }
+
   _lock = io.lock("{folder}/", shared: true)
-  replay(framing.split(io.read(file_in(folder))))
+  saved = io.read(file_in(folder))
+  frames = framing.split(saved)
+  if not frames.commits.is_empty() { io.sync(file_in(folder)) }
+  io.sync_parent(file_in(folder))
+  replay(frames)
 }
 
 pub fn open(folder: Path) -> Store { recover(file_in(folder), io.lock("{folder}/")) }

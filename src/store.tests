@@ -88,7 +88,7 @@ test "what a command finds after runs were killed survives a power cut" {
   var disk = after_kill(once, each(0..=most_changes), setting("b", 2))
   with Fs, Disk, FileInfo, FileControl = edit disk {
     if not Fs.files.has("db/store") { return }
-    found = copy open("db").contents
+    found = if each(true, false) { copy open("db").contents } else { read("db") }
     Disk.restart(0)
     expect read("db") == found
   }
