@@ -1,6 +1,6 @@
 // One run of a transaction, with every value that it has guessed so far.
-import ./in_order { ending, outcome_on, resumed, started }
-import ./transaction { Machine, Outcome, Transaction }
+import ./meaning { as_effect, effect_on }
+import ./transaction { Machine, Transaction }
 
 // What a read found. `writer` is the position that wrote it, or none if the batch didn't.
 pub data Found { value: Int?, writer: Size? }
@@ -12,8 +12,13 @@ pub type Attempt {
   pub readonly machine: Machine,
   pub readonly reads: List<Read>,
 }
-  // It has seen nothing but what `reads` lists.
-  claim identical(replayed(@source, @reads), some(@machine))
+  // It has seen nothing but what `reads` lists. So wherever those are right, it's on its way to the
+  // effect that it would have alone.
+  claim every records: SpecMap<Text, Int> {
+    if every guess in @reads { records.get(guess.key) == guess.found.value } {
+      @machine.follows(@source, records)
+    }
+  }
 
 pub fn Attempt.new(source: Transaction) -> Attempt {
   claim result.source == source
@@ -34,32 +39,10 @@ pub fn Attempt.supply(edit self, found: Found) {
 pub fn Attempt.wrong_read(self, records: Map<Text, Int>) -> read Read? {
   // An attempt that passes has ended just as the transaction would have, alone on these records.
   claim if result is none and @machine.status is :ended(outcome) {
-    outcome_on(SpecMap.of(records), @source) == outcome
+    effect_on(SpecMap.of(records), @source) == as_effect(outcome)
   }
 
   claim if result is some(guess) { records.get(guess.key) != guess.found.value }
 
-  proof right_guesses_agree(@source, @reads, SpecMap.of(records))
   @reads.first_where(guess => records.get(guess.key) != guess.found.value)
-}
-
-// The machine that's left by supplying these reads, if they're the ones that it asks for.
-spec fn replayed(source: Transaction, reads: [Read]) -> Machine? {
-  last = reads.last() else return started(source)
-  before = try replayed(source, reads[..reads.size - 1])
-  if before.status != :needs(last.key) { return none }
-  resumed(source, before, last.found.value)
-}
-
-// An attempt whose guesses were right is on its way to the outcome that it would have alone.
-proof fn right_guesses_agree(source: Transaction, reads: [Read], records: SpecMap<Text, Int>) {
-  claim if replayed(source, reads) is some(machine) {
-    if every guess in reads { records.get(guess.key) == guess.found.value } {
-      ending(records, source, machine) == outcome_on(records, source)
-    }
-  }
-
-  if reads.size > 0 {
-    right_guesses_agree(source, reads[..reads.size - 1], records)
-  }
 }

@@ -3,7 +3,8 @@ import ./batch { Batch }
 import ./crew { Crew }
 import ./engine { Engine }
 import ./events { Worker }
-import ./in_order { outcome_on, records_after, with_writes }
+import ./in_order { records_after, with_writes }
+import ./meaning { effect_on }
 import ./prefix { Prefix, same_run }
 import ./progress
 import ./report { Report }
@@ -71,7 +72,7 @@ pub fn run_batch(edit store: Store, batch: Batch, steps: [Step], settings: Setti
   claim if succeeds and result is :failed(position, fault) {
     position == committed(store.contents, batch)
       and position < batch.transactions.size
-      and outcome_on(SpecMap.of(store.contents.records), batch.transactions[position])
+      and effect_on(SpecMap.of(store.contents.records), batch.transactions[position])
         == :failed(fault)
   }
 

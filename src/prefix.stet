@@ -3,7 +3,8 @@
 // Nothing else in the engine has to be right for the result to be. An attempt only gets in here if
 // every value that it read is the one that the transactions before it really left.
 import ./attempt { Attempt, Read }
-import ./in_order { outcome_on, records_after, with_writes, writes_follow }
+import ./in_order { records_after, with_writes, writes_follow }
+import ./meaning { effect_on }
 import ./transaction { Fault, Outcome, Transaction, Write }
 
 pub type Prefix {
@@ -27,7 +28,7 @@ pub type Prefix {
 
   // The batch only fails with an error that the given order has too.
   claim if @fault is some(fault) {
-    @end < @batch.size and outcome_on(SpecMap.of(@records), @batch[@end]) == :failed(fault)
+    @end < @batch.size and effect_on(SpecMap.of(@records), @batch[@end]) == :failed(fault)
   }
 
 pub fn Prefix.new(batch: [Transaction], first: Size, take records: Map<Text, Int>) -> Prefix {

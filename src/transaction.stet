@@ -2,6 +2,11 @@
 //
 // The machine never looks at a store. It stops whenever it needs a record, and its caller supplies
 // the value. That lets a worker be interrupted, or paused, between any two reads.
+part proofs/transaction
+
+import ./meaning {
+  Effect, Step, as_effect, effect_from, effect_on, exactly, fits, key_on, seen, spelling, step,
+}
 
 pub data Transaction { name: Text, code: List<Instruction> }
 
@@ -58,16 +63,43 @@ pub fn Outcome.writes(self) -> [Write] {
 pub type Status = needs(Text) | ended(Outcome)
 
 pub type Machine { pub readonly status: Status, pub readonly at: Size, memory: Memory }
+  claim if @status is :needs(key) { not @memory.changes.has(key) }
 
-// `known` has each record that the transaction has read or written, as it now sees it.
-type Memory { stack: List<Int> = [], known: Map<Text, Int?> = Map(), written: Set<Text> = Set() }
+// `known` has each record that the transaction has read or written, as it now sees it. `changes`
+// is the written part of that, in the form that meaning.stet uses.
+type Memory {
+  stack: List<Int> = [],
+  known: Map<Text, Int?> = Map(),
+  written: Set<Text> = Set(),
+  changes: ProofOnly<SpecMap<Text, Int?>> = proof_only(SpecMap<Text, Int?>()),
+}
+  claim @written.keys() == @changes.keys()
+  claim every key: Text {
+    if @changes.has(key) { @known.get(key) == @changes.get(key) }
+  }
+
+// Whether the machine is on its way to the effect that its transaction has alone on these records.
+pub spec fn Machine.follows(self, source: Transaction, records: SpecMap<Text, Int>) -> Bool {
+  @leads_to(records, source.code, effect_on(records, source))
+}
 
 // Runs a transaction up to its first read, or to its end.
-pub fn start(transaction: Transaction) -> Machine { run_from(transaction.code, 0, Memory {}) }
+pub fn start(transaction: Transaction) -> Machine {
+  claim every records: SpecMap<Text, Int> { result.follows(transaction, records) }
+
+  run_from(transaction.code, 0, Memory {})
+}
 
 // Supplies the record that the machine needs, and runs up to the next read, or to the end.
 pub fn resume(transaction: Transaction, take machine: Machine, value: Int?) -> Machine {
   claim result.status is :ended(_) or old machine.at < result.at < transaction.code.size
+  claim every records: SpecMap<Text, Int> {
+    if (old machine).follows(transaction, records)
+        and (old machine).status is :needs(key)
+        and records.get(key) == value {
+      result.follows(transaction, records)
+    }
+  }
 
   :needs(key) = machine.status else panic("a machine that has ended was resumed")
   at = machine.at
@@ -83,9 +115,22 @@ pub fn resume(transaction: Transaction, take machine: Machine, value: Int?) -> M
 
 fn run_from(code: [Instruction], first: Size, take memory: Memory) -> Machine {
   claim result.status is :ended(_) or first <= result.at < code.size
+  spec began = old memory
+  claim every records: SpecMap<Text, Int> {
+    if began.agrees(records) {
+      result.leads_to(records, code, began.effect(records, code, first))
+    }
+  }
 
   var at: Size = first
   while at < code.size {
+    invariant every records: SpecMap<Text, Int> {
+      if began.agrees(records) {
+        memory.agrees(records)
+          and memory.effect(records, code, at) == began.effect(records, code, first)
+      }
+    }
+
     instruction = code[at]
     match memory.perform(instruction.action) {
       :next => at += 1
@@ -107,6 +152,17 @@ fn ended(take outcome: Outcome, at: Size) -> Machine {
 type Flow = next | skip(Size) | wait_for(Text) | abort(Text) | raise(Problem)
 
 fn Memory.perform(edit self, action: Action) -> Flow {
+  claim if result is :wait_for(key) { not @changes.has(key) }
+  claim every records: SpecMap<Text, Int> {
+    if (old self).agrees(records) {
+      @agrees(records)
+        and identical(
+          step(records, action, old @stack, old @changes),
+          @as_step(records, action, result),
+        )
+    }
+  }
+
   match action {
     :push(number) => @stack.push(number)
     :load(depth) => @stack.push(@stack[depth])
@@ -140,6 +196,8 @@ fn Memory.pop(edit self) -> Int { @stack.pop() else panic("the code popped an em
 fn Memory.drop(edit self, count: Size) { @stack.truncate(@stack.size - count) }
 
 fn Memory.pop_key(edit self, pattern: KeyPattern) -> Text {
+  claim key_on(old @stack, pattern) == result
+
   key = key_of(pattern.name, @stack[@stack.size - pattern.subscripts..])
   @drop(pattern.subscripts)
   key
@@ -160,15 +218,23 @@ fn Memory.write(edit self, pattern: KeyPattern, value: Int?) {
   key = @pop_key(pattern)
   @written.add(key)
   @known[key] = value
+  @changes = proof_only(@changes.with_entry(key, value))
 }
 
 // The one spelling of a record's key.
 pub fn key_of(name: Str, subscripts: [Int]) -> Text {
+  claim result == spelling(name, subscripts)
+
   if subscripts.is_empty() { return name }
   "{name}[{subscripts.map(number => "{number}").join(",")}]"
 }
 
 fn compute(operator: Operator, left: Int, right: Int) -> Int {
+  claim match exactly(operator, left, right) {
+    none => fails Problem.division_by_zero
+    some(value) => if fits(value) { succeeds and result == value } else { fails Problem.overflow }
+  }
+
   if operator is :divide | :remainder and right == 0 { fail Problem.division_by_zero }
 
   exact: i128 = match operator {

@@ -1,0 +1,135 @@
+// What a compiled transaction means when it runs alone: it sees its own changes, and otherwise the
+// records. This is for claims. The machine in transaction.stet is proved to agree with it, so the
+// two mustn't share their working.
+import ./transaction {
+  Action, Fault, Instruction, KeyPattern, Operator, Outcome, Problem, Transaction, Write,
+}
+
+// Code that no parser would write can get stuck, as by popping an empty stack.
+pub spec type Effect = applied([Write]) | aborted(Text) | failed(Fault) | stuck
+
+pub spec fn effect_on(records: SpecMap<Text, Int>, source: Transaction) -> Effect {
+  effect_from(records, source.code, 0, [], SpecMap<Text, Int?>())
+}
+
+pub spec fn as_effect(outcome: Outcome) -> Effect {
+  match outcome {
+    :applied(writes) => :applied(writes)
+    :aborted(reason) => :aborted(reason)
+    :failed(fault) => :failed(fault)
+  }
+}
+
+// In `changes`, a value of none is a deletion.
+pub spec fn effect_from(
+  records: SpecMap<Text, Int>,
+  code: [Instruction],
+  at: Int,
+  stack: [Int],
+  changes: SpecMap<Text, Int?>,
+) -> Effect {
+  decreases max(code.size - at, 0)
+
+  instruction = code.get(at) else return :applied(changes.entry_list()
+    .map(entry => Write { key: entry.key, value: entry.value }))
+  match step(records, instruction.action, stack, changes) {
+    :go_on(skipped, new_stack, new_changes) =>
+      effect_from(records, code, at + 1 + skipped, new_stack, new_changes)
+    :abort(reason) => :aborted(reason)
+    :raise(problem) => :failed(Fault { problem, line: instruction.line })
+    :stuck => :stuck
+  }
+}
+
+pub spec type Step =
+  | go_on(skipped: Size, stack: [Int], changes: SpecMap<Text, Int?>)
+  | abort(Text)
+  | raise(Problem)
+  | stuck
+
+pub spec fn step(
+  records: SpecMap<Text, Int>,
+  action: Action,
+  stack: [Int],
+  changes: SpecMap<Text, Int?>,
+) -> Step {
+  size = stack.size
+  match action {
+    :push(number) => :go_on(0, stack + [number], changes)
+    :load(depth) => if depth < size { :go_on(0, stack + [stack[depth]], changes) } else { :stuck }
+    :drop(count) => if count <= size { :go_on(0, stack[..size - count], changes) } else { :stuck }
+    :compute(operator) => {
+      if size < 2 { return :stuck }
+      value =
+        exactly(operator, stack[size - 2], stack[size - 1]) else return :raise(:division_by_zero)
+      if not fits(value) { return :raise(:overflow) }
+      :go_on(0, stack[..size - 2] + [value], changes)
+    }
+    :skip(count) => :go_on(count, stack, changes)
+    :skip_if_zero(count) => {
+      condition = stack.last() else return :stuck
+      :go_on(if condition == 0 { count } else { 0 }, stack[..size - 1], changes)
+    }
+    :get(pattern) => {
+      key = key_on(stack, pattern) else return :stuck
+      value = seen(records, changes, key) else return :raise(:missing(key))
+      :go_on(0, stack[..size - pattern.subscripts] + [value], changes)
+    }
+    :exists(pattern) => {
+      key = key_on(stack, pattern) else return :stuck
+      value = one_if(seen(records, changes, key) is not none)
+      :go_on(0, stack[..size - pattern.subscripts] + [value], changes)
+    }
+    :set(pattern) => {
+      value = stack.last() else return :stuck
+      key = key_on(stack[..size - 1], pattern) else return :stuck
+      if not fits(value) { return :stuck }
+      :go_on(0, stack[..size - 1 - pattern.subscripts], changes.with_entry(key, value))
+    }
+    :delete(pattern) => {
+      key = key_on(stack, pattern) else return :stuck
+      :go_on(0, stack[..size - pattern.subscripts], changes.with_entry(key, none))
+    }
+    :abort(reason) => :abort(reason)
+    :raise(message) => :raise(:raised(message))
+  }
+}
+
+pub spec fn seen(records: SpecMap<Text, Int>, changes: SpecMap<Text, Int?>, key: Text) -> Int? {
+  if changes.get(key) is some(changed) { changed } else { records.get(key) }
+}
+
+// The result with no limit on its size, or none for a division by zero.
+pub spec fn exactly(operator: Operator, a: Int, b: Int) -> Int? {
+  match operator {
+    :add => a + b
+    :subtract => a - b
+    :multiply => a * b
+    :divide => if b == 0 { none } else { a / b }
+    :remainder => if b == 0 { none } else { a % b }
+    :equal => one_if(a == b)
+    :unequal => one_if(a != b)
+    :at_most => one_if(a <= b)
+    :at_least => one_if(a >= b)
+    :less => one_if(a < b)
+    :greater => one_if(a > b)
+  }
+}
+
+pub spec fn fits(number: Int) -> Bool { -(1 << 63) <= number < 1 << 63 }
+
+spec fn one_if(holds: Bool) -> Int {
+  if holds { 1 } else { 0 }
+}
+
+// The key whose subscripts are on top of the stack.
+pub spec fn key_on(stack: [Int], pattern: KeyPattern) -> Text? {
+  if stack.size < pattern.subscripts { return none }
+  key = spelling(pattern.name, stack[stack.size - pattern.subscripts..])
+  if is_utf8(key) and key.size <= 1 << 48 { key } else { none }  // Every Text is like that.
+}
+
+pub spec fn spelling(name: [u8], subscripts: [Int]) -> [u8] {
+  if subscripts.size == 0 { return name }
+  name + "[" + subscripts.map(number => signed_decimal(number)).join(",") + "]"
+}

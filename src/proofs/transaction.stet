@@ -1,0 +1,52 @@
+// How the machine's state is read in the terms of meaning.stet.
+part of transaction
+
+// Whether all that it has read is what these records hold.
+spec fn Memory.agrees(self, records: SpecMap<Text, Int>) -> Bool {
+  every key: Text {
+    if @known.get(key) is some(value) { value == seen(records, @changes, key) }
+  }
+}
+
+spec fn Memory.effect(self, records: SpecMap<Text, Int>, code: [Instruction], at: Int) -> Effect {
+  effect_from(records, code, at, @stack, @changes)
+}
+
+// The step that an action has made, once any read that it waits for is answered from these records.
+spec fn Memory.as_step(self, records: SpecMap<Text, Int>, action: Action, flow: Flow) -> Step {
+  match flow {
+    :next => :go_on(0, @stack, @changes)
+    :skip(count) => :go_on(count, @stack, @changes)
+    :abort(reason) => :abort(reason)
+    :raise(problem) => :raise(problem)
+    :wait_for(key) => {
+      value = answer(records, action, key) else return :raise(:missing(key))
+      :go_on(0, @stack + [value], @changes)
+    }
+  }
+}
+
+// Whether the machine ends in this effect, if it gets its further reads from these records.
+spec fn Machine.leads_to(
+  self,
+  records: SpecMap<Text, Int>,
+  code: [Instruction],
+  effect: Effect,
+) -> Bool {
+  match @status {
+    :ended(outcome) => effect == as_effect(outcome)
+    :needs(key) => {
+      instruction = code.get(@at) else return false
+      if not @memory.agrees(records) { return false }
+      value = answer(records, instruction.action, key)
+        else return effect == :failed(Fault { problem: :missing(key), line: instruction.line })
+      effect == effect_from(records, code, @at + 1, @memory.stack + [value], @memory.changes)
+    }
+  }
+}
+
+// What a `get` or an `exists` pushes for a key that the transaction hasn't written.
+spec fn answer(records: SpecMap<Text, Int>, action: Action, key: Text) -> Int? {
+  if action is not :exists(_) { return records.get(key) }
+  if records.has(key) { 1 } else { 0 }
+}
