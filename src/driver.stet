@@ -55,6 +55,11 @@ pub fn run_batch(edit store: Store, batch: Batch, steps: [Step], settings: Setti
       and not change.progress.is_abandoned
   }
 
+  // It's only made once the report so far has been written.
+  claim before Store.commit(_, _) {
+    after Console.print(_) returned _ { Stdout.flush returned :done }
+  }
+
   claim if succeeds {
     is_given_order(
       start,
@@ -84,6 +89,8 @@ pub fn run_batch(edit store: Store, batch: Batch, steps: [Step], settings: Setti
   var engine = Engine.new(batch.transactions, first, store.contents.records)
   var report = Report.new(batch.transactions, settings.is_tracing)
   for step in steps {
+    invariant engine.events.is_empty()
+
     if engine.prefix.is_finished() { break }
     match step.order {
       :work(worker, work) => schedule.perform(edit engine, worker, work) catch refusal {
@@ -101,6 +108,7 @@ pub fn run_batch(edit store: Store, batch: Batch, steps: [Step], settings: Setti
   while not engine.prefix.is_finished() {
     invariant began_from(start, engine.prefix, batch)
       and in_step(store.contents, engine.prefix, batch)
+    invariant engine.events.is_empty()
 
     crew.play_round(edit engine)
     print_events(edit engine, edit report)
@@ -115,6 +123,9 @@ pub fn run_batch(edit store: Store, batch: Batch, steps: [Step], settings: Setti
 }
 
 fn print_events(edit engine: Engine, edit report: Report) {
+  claim engine.events.is_empty()
+  claim Console.print.calls.size >= (old engine).events.count(event => event.change is :reran(_, _))
+
   for event in engine.take_events() {
     if report.add(event) is some(line) { Console.print(line) }
   }
@@ -123,11 +134,16 @@ fn print_events(edit engine: Engine, edit report: Report) {
 // Stores the part of the validated prefix that isn't stored yet.
 fn commit(edit store: Store, edit engine: Engine, batch: Batch) {
   proved require in_step(store.contents, engine.prefix, batch)
+
+  // No rerun is still unprinted at a commit, which is only reported once it's on the disk.
+  proved require engine.events.is_empty()
+  claim before Console.print(_) { Store.commit returned _ }
+
   claim if succeeds {
     in_step(store.contents, engine.prefix, batch) and engine.prefix.saved_end == engine.prefix.end
   }
 
-  claim same_run(engine.prefix, old engine.prefix)
+  claim same_run(engine.prefix, old engine.prefix) and engine.events.is_empty()
   claim engine.prefix.end == old engine.prefix.end
     and engine.prefix.fault == old engine.prefix.fault
 

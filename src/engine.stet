@@ -35,11 +35,14 @@ pub type Engine {
   startable: SortedSet<Size>,
   executed: SortedSet<Size> = SortedSet.new(),
   unchecked_from: Size = 0,  // Those from here on may have missed a new version.
-  events: List<Event> = [],
+  pub readonly events: List<Event> = [],
 }
   claim every position, attempt in @attempts {
     position < @prefix.batch.size and attempt.source == @prefix.batch[position]
   }
+
+  // No rerun is blamed on a read whose value was right.
+  claim every _, cause in @causes { cause.found.value != cause.guess.found.value }
 
   claim every method except [take_unsaved] { same_commit(@prefix, old @prefix) }
 
@@ -77,6 +80,15 @@ pub fn Engine.take_unsaved(edit self) -> List<Write> { @prefix.take_unsaved() }
 
 // A free worker begins, reruns or resumes a transaction.
 pub fn Engine.start(edit self, worker: Worker, position: Size) fails Refusal {
+  claim succeeds
+    == (not (old @jobs).has(worker) and (old @stages)[position] is :fresh | :invalid | :resumable)
+  claim if succeeds and (old @stages)[position] is :invalid {
+    @events == old @events + [Event { position, change: :reran(worker, (old @causes)[position]) }]
+  }
+
+  // Its warnings stay up while it reruns.
+  claim identical(@versions, old @versions)
+
   if @jobs.has(worker) { fail Refusal.busy }
   stage = @stages[position]
   change: Change = match stage {
@@ -93,6 +105,17 @@ pub fn Engine.start(edit self, worker: Worker, position: Size) fails Refusal {
 
 // A busy worker makes its transaction's next read, or publishes its writes if there's none left.
 pub fn Engine.step(edit self, worker: Worker) fails Refusal {
+  // A reader pauses if, and only if, the nearest earlier version is a warning.
+  claim if (old @jobs).get(worker) is some(reader)
+      and (old @attempts)[reader].machine.status is :needs(key) {
+    if (old @versions).latest_before(key, reader)?.version == :warning {
+      @stages[reader] is :paused and identical(@attempts, old @attempts)
+    } else {
+      @stages == old @stages
+        and @attempts[reader].reads.size == (old @attempts)[reader].reads.size + 1
+    }
+  }
+
   position = @jobs.get(worker) else fail Refusal.idle
   match copy @attempts[position].machine.status {
     :needs(key) => match @look_up(key, position) {
@@ -158,6 +181,11 @@ fn Engine.retire(edit self, position: Size) {
 }
 
 fn Engine.invalidate(edit self, position: Size, take guess: Read, found: Found) {
+  proved require @attempts.get(position) is some(run) and run.reads.has(guess)
+  proved require found.value != guess.found.value
+  claim @causes.get(position) is some(cause) and cause.guess == old guess and cause.found == found
+  claim every key: Text { @versions.get(key, position) is none | some(:warning) }
+
   attempt = @attempts.swap_remove(position) else panic("an executed transaction has no attempt")
   dropped = if attempt.machine.status is :ended(:failed(fault)) { some(fault) } else { none }
   cause = Cause { guess, found, dropped }

@@ -10,7 +10,7 @@ import ./framing { Damaged }
 import ./progress { Conflict, Progress }
 import ./report
 import ./schedule { Mistake, Step }
-import ./store { Commit, Unreadable }
+import ./store { Commit, Store, Unreadable }
 
 // Runs a batch of transactions speculatively, and stores the result of their given order.
 type Command =
@@ -41,6 +41,18 @@ table Trouble  | exit_code: u8 {
 }
 
 data Failure { trouble: Trouble, message: Text }
+
+// Only store.stet writes files, and only these two commit. So their claims cover every change.
+claim never uses Store.commit except [driver.run_batch, abandon]
+
+claim never uses files except [
+  files.read,
+  store.read,
+  store.open,
+  store.open_or_create,
+  Store.commit,
+  Store.close,
+]
 
 fn main() -> u8 {
   command = cli.read<Command>("speculate") catch e { return cli.report(e) }
@@ -78,6 +90,8 @@ fn perform(command: Command) {
 }
 
 fn run(folder: Path, file: cli.File, options: RunOptions) {
+  claim if succeeds { driver.run_batch returned :complete }
+
   given = batch.parse(read_input(file)) catch scan.ParseError(e) {
     fail Failure { trouble: :bad_input, message: "{file.text()}:{e.line}:{e.column}: {e.message}" }
   }
@@ -144,6 +158,13 @@ fn status(folder: Path) {
 
 // What the batch has committed stays.
 fn abandon(folder: Path, name: Str) {
+  claim before Store.commit(target, change) {
+    change.batch == name
+      and change.writes.is_empty()
+      and target.contents.batches.get(name) is some(known)
+      and change.progress == Progress { ..known, is_abandoned: true }
+  }
+
   var opened = store.open(folder)
   reached = opened.contents.batches.get(name)
     else fail Failure { trouble: :bad_input, message: "batch {name} has committed nothing here" }
