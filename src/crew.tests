@@ -1,6 +1,7 @@
+import ./attempt { Found, Read }
 import ./batch
-import ./events { Event }
-import ./model { Recipe }
+import ./events { Cause, Event, Verdict }
+import ./model { Plan, Recipe }
 
 type CrewSize = Int where 1 <= it <= 5
 
@@ -26,6 +27,26 @@ fn act_at_random(edit engine: Engine, edit dice: random.Rng, size: Worker) {
   } catch _ {}
 }
 
+// Takes blind steps from position `first`, lets a crew finish, and checks and returns what
+// happened.
+fn check_run(plan: Plan, first: Size, size: Worker, seed: Int, steps: Int) -> List<Event> {
+  transactions = batch.parse(plan.source()).transactions
+  history = plan.history
+  var engine = Engine.new(transactions, first, history[first]), dice = random.new(seed)
+  for _ in 0..steps {
+    act_at_random(edit engine, edit dice, size)
+    expect engine.prefix.records == history[engine.prefix.end]
+  }
+
+  finish(edit engine, size, if seed % 2 == 0 { some(seed) } else { none })
+  expect engine.prefix.end == history.size - 1
+  expect engine.prefix.records == history[engine.prefix.end]
+  expect (engine.prefix.fault is not none) == plan.has_error()
+  story = engine.take_events()
+  check_story(story, transactions.size, history[first])
+  story
+}
+
 // The batch runs on what an earlier one left, and some of it may be committed already.
 test "any schedule ends in the model's result" (
   earlier: Recipe?,
@@ -36,60 +57,92 @@ test "any schedule ends in the model's result" (
   steps: u8,
 ) {
   plan = recipe.plan(earlier?.plan().result() else Map())
-  transactions = batch.parse(plan.source()).transactions
-  history = plan.history
-  first = if is_resumed { Int(seed) % history.size } else { 0 }
-  var engine = Engine.new(transactions, first, history[first]), dice = random.new(seed)
-  for _ in 0..steps {
-    act_at_random(edit engine, edit dice, size)
-    expect engine.prefix.records == history[engine.prefix.end]
-  }
+  first = if is_resumed { Int(seed) % plan.history.size } else { 0 }
+  _ = check_run(plan, first, size, seed, steps)
+}
 
-  finish(edit engine, size, if seed % 2 == 0 { some(Int(seed)) } else { none })
-  expect engine.prefix.end == history.size - 1
-  expect engine.prefix.records == history[engine.prefix.end]
-  expect (engine.prefix.fault is not none) == plan.has_error()
-  check_story(engine.take_events(), transactions.size, history[first])
+// Generated inputs lean toward short runs, in which little goes wrong.
+test "long runs meet many warnings and wrong errors, and end in the model's result" {
+  changes = List
+    .filled_by(
+      300,
+      seed => check_run(Recipe { seed, size: 9, fails_at: u8(seed % 40) }.plan(), 0, 3, seed, 400),
+    )
+    .flat_map(story => story.map(event => event.change))
+
+  expect changes.count(change => change is :paused(_, _, _)) > 50
+  expect changes.count(change => change is :validated(_, :undecided)) > 10
+  expect changes.count(change => change is :reran(_, cause) and cause.dropped is not none) > 50
 }
 
 // What an onlooker knows of one transaction, from the events alone.
-data Watched { reads: List<Text> = [], writes: Map<Text, Int?> = Map(), is_warning: Bool = false }
+data Watched {
+  reads: List<Read> = [],
+  writes: Map<Text, Int?> = Map(),
+  is_warning: Bool = false,
+  cause: Cause? = none,     // until its rerun is reported
+  waits_for: Size? = none,  // until that writer has published again
+}
 
-// Each read sees the nearest earlier write, or pauses if that's a warning. Each rerun follows a
-// read that its transaction made, and whose value has changed.
+// Each read sees the nearest earlier write, or pauses until its rerun if that's a warning. Each
+// rerun follows a read that its transaction made, and says what that read would now find.
 fn check_story(story: [Event], count: Size, initial: Map<Text, Int>) {
   var all = List.filled(count, Watched {})
   for event in story {
     at = event.position
+    expect all[at].waits_for is none
+    expect (all[at].cause is not none) == (event.change is :reran(_, _))
     match event.change {
       :fetched(_, seen) => {
-        writer = nearest_writer(all[..at], seen.key)
-        expect seen.found.writer == writer
-        value = if writer is some(w) { all[w].writes[seen.key] } else { initial.get(seen.key) }
-        expect seen.found.value == value
-        expect not (writer is some(w) and all[w].is_warning)
-        all[at].reads.push("{seen}")
+        expect seen.found == visible(all[..at], seen.key, initial)
+        expect not all[at].reads.any(earlier => earlier.key == seen.key)
+        all[at].reads.push(seen)
       }
-      :paused(_, key, writer) =>
+      :paused(_, key, writer) => {
         expect nearest_writer(all[..at], key) == writer and all[writer].is_warning
+        all[at].waits_for = writer
+      }
       :published(_, outcome) => {
         all[at].writes = Map.of(outcome.writes(), write => (write.key, write.value))
         all[at].is_warning = false
+        for edit other in all {
+          if other.waits_for == at { other.waits_for = none }
+        }
       }
       :invalidated(cause) => {
-        expect cause.found.writer == nearest_writer(all[..at], cause.guess.key)
+        expect all[at].reads.has(cause.guess) and cause.found.value != cause.guess.found.value
+        expect cause.found == visible(all[..at], cause.guess.key, initial)
         all[at].is_warning = true
+        all[at].cause = cause
       }
       :reran(_, cause) => {
-        expect all[at].is_warning and all[at].reads.has("{cause.guess}")
-        expect cause.found.value != cause.guess.found.value
+        expect all[at].cause.take() == cause
         all[at].reads.clear()
+      }
+      :validated(_, verdict) => {
+        var expected = Verdict.holds
+        for seen in all[at].reads {
+          if visible(all[..at], seen.key, initial) is some(found) {
+            expect found.value == seen.found.value
+          } else {
+            expected = :undecided
+          }
+        }
+
+        expect verdict == expected
       }
       :began(_) => expect all[at] == Watched {}
       :settled(_) => expect not all[at].is_warning
-      :resumed(_) | :validated(_, _) => {}
+      :resumed(_) => {}
     }
   }
+}
+
+// What a reader after these transactions finds, or none if that's a warning.
+fn visible(earlier: [Watched], key: Str, initial: Map<Text, Int>) -> Found? {
+  writer = nearest_writer(earlier, key) else return Found { value: initial.get(key), writer: none }
+  if earlier[writer].is_warning { return none }
+  Found { value: earlier[writer].writes[key], writer }
 }
 
 fn nearest_writer(earlier: [Watched], key: Str) -> Size? {
