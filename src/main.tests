@@ -416,3 +416,20 @@ test "a batch whose first transaction fails leaves no trace" with scenarios {
     expect run_command("status db") == CommandResult {}
   })
 }
+
+// The built program left this when it was killed. It has a snapshot, and two commits after that.
+// A change to the layout could take those for a torn end, and drop them without a word.
+const interrupted_store: [u8] = embed "golden/interrupted.store"
+
+test "a store that an earlier build left is read whole, and its batch goes on" with scenarios {
+  with_tool(() => {
+    write_file("db/store", interrupted_store)
+    expect run_command("status db").stdout
+      == "first: complete, committed 1 of 1\nsecond: unfinished, committed 2 of 3\n"
+
+    committed = `txn one { set n = 1  delete gone } txn two { set n = n * 10 + 2 }`
+    write_file("second", "batch second {committed} txn three \{ set n = n * 10 + 3 }")
+    expect run_command("run db second").exit_code == 0
+    expect run_command("show db").stdout == "kept[2,-7] = -5\nn = 123\n"
+  })
+}
