@@ -100,6 +100,40 @@ test "a mistake is refused, with its place" {
   expect refusal("batch b txn t \{ {"if 1 \{".repeat(100_000)}").ends_with("too deeply")
 }
 
+test "what the language rules out is refused" {
+  (statements, message) = each(
+    ("set x = 1 < 2 < 3", "expected let, set, delete, if, abort, fail or }"),
+    ("set x = 1set y = 2", "expected a whole number that fits in 64 bits"),
+    ("set 1x = 1", "expected a record's or a local's name"),
+    ("let n = 1 let n = 2", "n is already a local's name"),
+    ("let n = 1 if n \{ let n = 2 }", "n is already a local's name"),
+    ("let n = 1 delete n", "n is already a local's name"),
+    ("let n = 1 set x = exists n[0]", "n is already a local's name"),
+    ("abort \"two\nlines\"", "expected the message's closing quote"),
+    ("fail \"{Char(u8(27))}[2J\"", "expected the message's closing quote"),
+  )
+
+  expect refusal("batch b txn t \{ {statements} }").cut(' ').1 == message
+}
+
+test "what the language allows is accepted, up to its limits" {
+  expect parse("batch 2027-Q1.pay_day txn 1.a-b_C \{}").positions.keys() == ["1.a-b_C"]
+  expect outcome_of(`abort "a \n é"`) == :aborted(`a \n é`)
+  expect value_of("{"(".repeat(255)}a{")".repeat(255)}") == 5
+  expect outcome_of("{"if a \{".repeat(255)} set x = 1 {"}".repeat(255)}") == sets("x", 1)
+  expect value_of("{"(".repeat(256)}a{")".repeat(256)}") fails scan.ParseError { .. }
+  expect outcome_of("{"if a \{".repeat(256)} set x = 1 {"}".repeat(256)}") fails scan.ParseError {
+    ..,
+  }
+}
+
+test "each of many locals keeps its own value" {
+  locals = List.filled_by(300, at => "let x{at} = {at} if a \{ let y = -1  let z = -2 }").join(" ")
+  names = List.filled_by(300, at => "x{at}").join(", ")
+  expect outcome_of("{locals} delete c[{names}]")
+    == sets("c[{List.filled_by(300, at => "{at}").join(",")}]", none)
+}
+
 test "a damaged file is refused, or else it runs" (position: u8, new_byte: Ascii?) {
   var source = copy `let n = b[a] if n > 1 and exists c { delete c[n, 2] } else { abort "x" }`.bytes
   index = Int(position) % source.size

@@ -67,7 +67,7 @@ const usual_keys: List<Key> = [
 ]
 
 // A local named `note` hides that record.
-const local_names: List<Text> = ["note", "p", "q"]
+const local_names: List<Text> = ["note", "p", "q", "r", "s", "t"]
 
 const large_numbers = [Int.min_value(), Int.max_value(), 1 << 32, -(1 << 31), 12]
 
@@ -93,6 +93,12 @@ pub fn Author.transaction(edit self) -> Block { @block(depth: 2, most: 4) }
 fn Author.block(edit self, depth: Int, most: Int) -> Block {
   outer = @locals.size
   var block = Block()
+  if @dice.below(3) == 0 {
+    for name in local_names {
+      if not @locals.has(name) and @dice.below(2) == 0 { block.push(@local(name)) }
+    }
+  }
+
   for _ in 0..@dice.below(most + 1) { block.push(@statement(depth)) }
   @locals.truncate(outer)
   block
@@ -101,11 +107,7 @@ fn Author.block(edit self, depth: Int, most: Int) -> Block {
 fn Author.statement(edit self, depth: Int) -> Statement {
   name = local_names[@dice.below(local_names.size)]
   match @dice.below(16) {
-    0..=2 if not @locals.has(name) => {
-      value = @expression(2)
-      @locals.push(name)
-      :local(name, value)
-    }
+    0..=2 if not @locals.has(name) => @local(name)
     3..=6 if depth > 0 => {
       var branches = List<Branch>()
       for _ in 0..=@dice.below(3) {
@@ -119,6 +121,12 @@ fn Author.statement(edit self, depth: Int) -> Statement {
     9 if depth < 2 => :raise("broken } {name}")
     else => :set(@key(2), @expression(3))
   }
+}
+
+fn Author.local(edit self, name: Str) -> Statement {
+  value = @expression(2)
+  @locals.push(name)
+  :local(name, value)
 }
 
 fn Author.expression(edit self, depth: Int) -> Expression {
