@@ -2,6 +2,7 @@ import ./attempt { Found, Read }
 import ./batch
 import ./events { Cause, Event, Verdict }
 import ./model { Plan, Recipe }
+import ./transaction { Fault }
 
 type CrewSize = Int where 1 <= it <= 5
 
@@ -79,6 +80,7 @@ test "long runs meet many warnings and wrong errors, and end in the model's resu
 data Watched {
   reads: List<Read> = [],
   writes: Map<Text, Int?> = Map(),
+  fault: Fault? = none,
   is_warning: Bool = false,
   cause: Cause? = none,     // until its rerun is reported
   waits_for: Size? = none,  // until that writer has published again
@@ -104,6 +106,7 @@ fn check_story(story: [Event], count: Size, initial: Map<Text, Int>) {
       }
       :published(_, outcome) => {
         all[at].writes = Map.of(outcome.writes(), write => (write.key, write.value))
+        all[at].fault = if outcome is :failed(fault) { some(fault) } else { none }
         all[at].is_warning = false
         for edit other in all {
           if other.waits_for == at { other.waits_for = none }
@@ -112,6 +115,7 @@ fn check_story(story: [Event], count: Size, initial: Map<Text, Int>) {
       :invalidated(cause) => {
         expect all[at].reads.has(cause.guess) and cause.found.value != cause.guess.found.value
         expect cause.found == visible(all[..at], cause.guess.key, initial)
+        expect cause.dropped == all[at].fault
         all[at].is_warning = true
         all[at].cause = cause
       }
@@ -154,6 +158,14 @@ test "one worker never has to rerun anything" (recipe: Recipe, seed: Int?) {
   var engine = Engine.new(transactions, 0, Map())
   finish(edit engine, 1, seed)
   expect not engine.take_events().any(event => event.change is :reran(_, _))
+}
+
+test "every worker takes work, as long as there's some" {
+  transactions = batch.parse(`batch b txn a {} txn b {} txn c {} txn d {} txn e {}`).transactions
+  size = each(1..=6)
+  var engine = Engine.new(transactions, 0, Map()), crew = Crew.new(size, none)
+  crew.play_round(edit engine)
+  expect engine.jobs.size == min(size, 5)
 }
 
 test "a crew that fights over one record reruns and pauses, and still counts right" {

@@ -138,6 +138,9 @@ fn commit(edit store: Store, edit engine: Engine, batch: Batch) {
   // No rerun is still unprinted at a commit, which is only reported once it's on the disk.
   proved require engine.events.is_empty()
   claim before Console.print(_) { Store.commit returned _ }
+  claim if succeeds {
+    after Console.print(_) returned _ { Stdout.flush returned :done }
+  }
 
   claim if succeeds {
     in_step(store.contents, engine.prefix, batch) and engine.prefix.saved_end == engine.prefix.end

@@ -173,6 +173,8 @@ pub fn Engine.settle(edit self) {
 
 // Forgets what was provisional about a transaction that has joined the prefix.
 fn Engine.retire(edit self, position: Size) {
+  claim every key: Text { @versions.get(key, position) is none }
+
   attempt = @attempts.swap_remove(position) else panic("an executed transaction has no attempt")
   :ended(outcome) = attempt.machine.status else panic("an executed transaction hasn't ended")
   for write in outcome.writes() { @final_writers[write.key] = position }

@@ -96,5 +96,6 @@ test "a step that makes no sense is refused" {
 
   engine.start(1, 1)
   expect engine.start(1, 2) fails Refusal.busy
+  expect engine.validate(1, 2) fails Refusal.busy
   expect engine.start(2, 1) fails Refusal.wrong_stage(:running)
 }

@@ -1,8 +1,10 @@
 // These tests run the real main on a simulated machine.
 import random
 import server/scenarios {
-  CommandResult, check_all_or_nothing, check_concurrent, power_loss, run_command, write_file,
+  CommandResult, check_all_or_nothing, check_concurrent, power_loss, read_file_bytes, run_command,
+  write_file,
 }
+import ./framing
 import ./language { Records }
 import ./model { Plan, Recipe }
 
@@ -79,6 +81,8 @@ test "bad input and a bad store have their own exit codes" with scenarios {
 
     write_file("other/store", "something else")
     expect run_command("run other payday") == refused(3, "the store is damaged at byte 0")
+    write_file("other/store", framing.new_file("something else").0)
+    expect run_command("show other") == refused(3, "this version can't read the store")
   })
 }
 
@@ -175,6 +179,23 @@ test "a stop keeps only what was committed, and steps for that part are then ski
       skip line 2: w1 has no transaction
       """)
     expect run_command("show db").stdout == after_payday
+  })
+}
+
+test "the rest of a schedule is ignored once the batch is complete or has failed" with scenarios {
+  (body, exit_code) = each(("set n = 1", 0), (`fail "oops"`, 1))
+  with_tool(() => {
+    write_file("one", "batch one txn a \{ {body} }")
+    write_file("schedule", "w1 run a\ncommit\nstop\n")
+    expect run_command("run db one --schedule schedule").exit_code == exit_code
+  })
+}
+
+test "keys are shown in the order of their bytes" with scenarios {
+  with_tool(() => {
+    write_file("keys", `batch keys txn a { set a[2] = 1  set a[10] = 2  set B = 3 }`)
+    expect run_command("run db keys").exit_code == 0
+    expect run_command("show db").stdout == "B = 3\na[10] = 2\na[2] = 1\n"
   })
 }
 
@@ -390,6 +411,31 @@ test "two commands at once act as if one ran after the other" with scenarios {
     write_file("double", `batch double txn double { if exists n { set n = n * 2 } }`)
     expect run_command("run db payday").exit_code == 0
     check_concurrent(first.arguments, second.arguments, reads: ["show db", "status db"])
+  })
+}
+
+// Only a crash may excuse a bad last commit. Otherwise a reported one would vanish without a word.
+test "damage to the end of a store is refused, however its last command ended" with scenarios {
+  last =
+    each("run db digits", "run db digits --schedule further", "run db broken", "abandon db digits")
+  with_tool(() => {
+    write_file("digits", digits)
+    write_file("broken", digits.replace("set last = 3", `fail "oops"`))
+    write_file("halfway", "w1 run one\ncommit\nstop")
+    write_file("further", "w1 run two\ncommit\nstop")
+    expect run_command("run db digits --schedule halfway").exit_code == 4
+    expect run_command(last).stdout
+      .lines()
+      .any(line => not line.starts_with("already") and line.contains("committed"))
+
+    var file = read_file_bytes("db/store") else panic("there's no store")
+    file[file.size - 1] ^= 1
+    write_file("db/store", file)
+    for command in ["show db", "status db", "run db digits", "abandon db digits"] {
+      expect run_command(command) == refused(3, "the store is damaged at byte 18")
+    }
+
+    expect read_file_bytes("db/store") == file
   })
 }
 

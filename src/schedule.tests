@@ -39,4 +39,8 @@ test "a step is one read, and a finish is all the rest" {
   perform(edit engine, 1, :finish)
   expect engine.stages == [:executed, :executed]
   expect perform(edit engine, 1, :finish) fails Refusal.idle
+
+  var other = Engine.new(given.transactions, 0, Map())
+  for work in [Work.start(0), Work.finish] { perform(edit other, 1, work) }
+  expect other.stages == [:executed, :fresh]
 }

@@ -57,6 +57,20 @@ test "a whole frame that isn't a snapshot is refused" {
   expect read("db") fails Unreadable {}
 }
 
+test "a whole frame that isn't a commit is refused, and not skipped" {
+  (file, end) = framing.new_file(bytes.encode(Contents {}))
+  var tail = copy end
+  Fs.files["db/store"] = file + tail.frame("something else")
+  expect read("db") fails Unreadable {}
+  expect open("db") fails Unreadable {}
+}
+
+test "an open store keeps out even a reader" {
+  commit_all([])
+  _store = if each(true, false) { open("db") } else { open_or_create("db") }
+  expect io.lock("db/", 0s, shared: true) fails io.Error { reason: :busy, .. }
+}
+
 test "a commit isn't added to a file that something else has changed" {
   var store = open_or_create("db")
   Fs.files["db/store"].push(0)
