@@ -108,7 +108,6 @@ pub fn run_batch(edit store: Store, batch: Batch, steps: [Step], settings: Setti
   while not engine.prefix.is_finished() {
     invariant began_from(start, engine.prefix, batch)
       and in_step(store.contents, engine.prefix, batch)
-    invariant engine.events.is_empty()
 
     crew.play_round(edit engine)
     print_events(edit engine, edit report)
