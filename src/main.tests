@@ -384,6 +384,19 @@ test "what `status` and `show` print after a crash survives a power cut" with sc
   })
 }
 
+test "a commit that's shown survives, though its sync failed and it couldn't be cut off"
+    with scenarios {
+  faults = "error(Disk.sync_yielding, 5, failed(other)), error(Disk.size, 1, failed(other))"
+    + ", late_power_loss(after_failed_sync, 1)"
+  with_tool(() => {
+    write_file("digits", digits)
+    _ = simulate(replay: faults, () => run_command("run db digits --commit-every 1"))
+    expect stored_digits() == 1
+    power_loss()
+    expect stored_digits() == 1
+  })
+}
+
 test "whatever fails, one commit is stored whole or not at all" with scenarios {
   set_time_limit(120s)
   command = each("run db digits", "abandon db digits")

@@ -26,17 +26,27 @@ pub unique type Store {
   lock: io.Lock,
 }
 
-// What a store holds. This changes nothing, even after a crash. But a run that was killed may have
-// left a commit or a name unsynced, and a power cut mustn't take back what the caller then reports.
+// What a store holds. A power cut mustn't take back what the caller then reports, so this makes
+// sure of what an interrupted run left, as `recover` does. Readers that do so at once save the same
+// bytes.
 pub fn read(folder: Path) -> Contents {
   claim if succeeds { io.sync_parent returned _ }
 
   _lock = io.lock("{folder}/", shared: true)
-  saved = io.read(file_in(folder))
+  file = file_in(folder)
+  saved = io.read(file)
   frames = framing.split(saved)
-  if not frames.commits.is_empty() { io.sync(file_in(folder)) }
-  io.sync_parent(file_in(folder))
-  replay(frames)
+  contents = replay(frames)
+  if not frames.commits.is_empty() {
+    // Bytes whose sync has failed can still read back, and only a new copy saves them. A reader
+    // that can't make one still gets its answer.
+    _ = save_snapshot(file, contents) catch io.Error { reason: :denied | :read_only | :full, .. } {
+      io.sync(file)
+    }
+  }
+
+  io.sync_parent(file)
+  contents
 }
 
 pub fn open(folder: Path) -> Store { recover(file_in(folder), io.lock("{folder}/")) }

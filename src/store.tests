@@ -32,6 +32,18 @@ test "a torn commit is left out, and the next run builds on what came before it"
   expect read("db").records == Map.of_pairs([("a", 1), ("c", 3)])
 }
 
+test "a full disk doesn't keep a reader from an interrupted run's commits, which it syncs" {
+  commit_all([setting("a", 1)])
+  whole = copy Fs.files["db/store"]
+  io.save("db/store", whole[..whole.size - 1])
+  io.open_to_write("db/store").add(whole[whole.size - 1..])
+
+  Fs.free_bytes = 0
+  expect read("db").records == Map.of_pairs([("a", 1)])
+  Disk.restart(0)
+  expect Fs.files["db/store"] == whole
+}
+
 test "a damaged store is refused, and left as it is" {
   commit_all([setting("a", 1), setting("b", 2)])
   Fs.files["db/store"][20] ^= 1
