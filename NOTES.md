@@ -9,6 +9,9 @@
 - **What may happen between a crash and the rest of its batch?** Here, no other batch, since the
   result would no longer be that of the given order. The owner of the store finishes the batch or
   abandons it.
+- **Does what `status` or `show` prints count as reported?** Here it does, so after a crash they save
+  the store's file anew before they answer. If the store is full or they may not write it, they only
+  sync it and still answer. A commit whose own sync had failed could then be shown, and later lost.
 
 ## Rules that must always hold
 1. What's stored is exactly what running the batch in its given order gives, whatever the workers do.

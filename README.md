@@ -77,22 +77,42 @@ A step that makes no sense when its turn comes is reported and skipped. When the
 the workers finish the batch by themselves, taking the earliest work first.
 
 ## How sure it is
-**Proved,** for every batch, schedule and number of workers (`run_batch` in src/driver.stet):
+**Proved about the result,** for every compiled batch, schedule and number of workers (`run_batch` in
+src/driver.stet):
 - Each commit that a run hands to the store brings the records to exactly those of running the batch
   one transaction at a time, from its last commit as far as this one says. So no abandoned write gets
   in, and nothing committed is applied again.
-- A run that ends as complete has committed the whole batch.
+- A run only exits with 0 if it has committed the whole batch.
 - A transaction's error only fails the batch if the given order has the same error at the same place.
+- A batch only goes on if it wasn't abandoned, and its committed transactions have the recorded digest.
+  It only begins if no other is unfinished.
+- Nothing else commits but `abandon`, which changes no record and no count.
 
-"One at a time" is defined in src/in_order.stet, with the interpreter that the workers use. So the
-proofs don't say that the language is parsed or interpreted rightly, nor that a run gets to its end.
+"One at a time" is defined in src/in_order.stet and src/meaning.stet, apart from the workers'
+interpreter. That's proved to agree with it, on arithmetic, overflow, conditions, keys and a
+transaction's own writes. The proofs begin at the parser's instructions and digests, and at the records
+that were loaded. They don't say that a run gets to its end, or that it never panics.
+
+**Proved about single steps.** That these add up to the rule over a whole run is only tested.
+- The table gives a reader the nearest earlier version, and a rerun's writes replace all its old ones.
+- A transaction that's found wrong has only warnings left, and a reader that meets one pauses.
+- Starting a rerun records its cause, which is a read that it made and a different value. No commit is
+  made until the lines printed so far have been written.
+- A commit is synced before it's reported, and opening or reading a store syncs its folder or saves it
+  anew. That these calls are enough to survive a crash is only tested.
 
 **Only tested:**
-- The language, by examples and against a separate model on generated batches and schedules.
-- That reads see the nearest earlier version, warnings pause readers, each rerun is reported with a
-  true cause, and the workers finish.
-- The disk: a reported commit survives simulated kills, power cuts and disk failures, damage is
-  refused, and commands that overlap take turns.
+- The parser, against a separate model of the whole language (src/language.tests): every pair of
+  operators, extreme values, and generated transactions.
+- Generated batches against that model, under generated schedules. They stop, resume under other
+  schedules, and start from the records of earlier batches.
+- That the digest notices any edit to a committed transaction, by trying every one-character edit of one.
+- That a pause lasts until the writer has rerun, each rerun is printed with a true cause, and the
+  workers finish.
+- The disk: what `run`, `status` or `show` has reported survives simulated kills, power cuts and disk
+  failures, an earlier build's file is still read, damage is refused, and commands that overlap take turns.
+
+**Checked as it runs:** the store's checksums whenever it's read, and its size before each commit.
 
 The batch and the records are held in memory, and a run that commits ends by rewriting the store's one
 file. A million transfers over 100,000 accounts took about 13 seconds and 1.4 GB. If every transaction
