@@ -82,7 +82,7 @@ src/driver.stet):
 - Each commit that a run hands to the store brings the records to exactly those of running the batch
   one transaction at a time, from its last commit as far as this one says. So no abandoned write gets
   in, and nothing committed is applied again.
-- A run only exits with 0 if it has committed the whole batch.
+- A run only succeeds if it has committed the whole batch. The exit codes are only tested.
 - A transaction's error only fails the batch if the given order has the same error at the same place.
 - A batch only goes on if it wasn't abandoned, and its committed transactions have the recorded digest.
   It only begins if no other is unfinished.

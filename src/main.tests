@@ -327,6 +327,7 @@ test "batches that stop and go on under other schedules store the model's result
 }
 
 test "long batches are resumed from their middle, after one that was abandoned" with scenarios {
+  set_time_limit(120s)
   recipes = List.filled_by(4, seed => Recipe { seed, size: 9, fails_at: u8(7 + seed) })
   with_tool(() => { expect run_in_parts(recipes) >= 6 })
 }
