@@ -53,6 +53,18 @@ test "a damaged store is refused, and left as it is" {
   expect Fs.files["db/store"] == damaged
 }
 
+test "a killed run's store is refused if a lost block takes several commits with it" {
+  commit_all([setting("a", 1), setting("b", 2), setting("c", 3)])
+  var damaged = copy Fs.files["db/store"]
+  lost = bytes.encode(setting("c", 3)).size + 20  // the last frame, and the end of the one before
+  for edit byte in damaged[damaged.size - lost..] { byte = 0 }
+  Fs.files["db/store"] = damaged
+
+  expect read("db") fails Damaged { .. }
+  expect open("db") fails Damaged { .. }
+  expect Fs.files["db/store"] == damaged
+}
+
 test "closing frees the room that the commits took" {
   sizes = [1, 50].map(count => {
     var store = open_or_create("db")
