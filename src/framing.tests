@@ -43,6 +43,33 @@ test "a changed bit is damage, unless it's in the last commit, which a crash can
   }
 }
 
+// Whether the file still has these bytes of the whole one.
+fn still_has(file: [u8], whole: [u8], start: Size, end: Size) -> Bool {
+  file.slice(start, end) == whole[start..end]
+}
+
+// A commit had been synced, and may have been reported, if anything was written after it. A header
+// shows where its own frame ends, and that those before it have ended.
+test "whatever stretch is lost, no commit is dropped if the file shows that another followed it" {
+  commits = two + [copy "third".bytes]
+  (whole, ends) = file_of("snapshot", commits)
+  (fill, start) = (each(u8(0), 0xff), each(ends[0]..whole.size))
+  var damaged = copy whole
+  for last in start..whole.size {
+    damaged[last] = fill
+    for size in last + 1..=whole.size {
+      file = damaged[..size]
+      kept = [0, 1, 2].find_where(at => not still_has(file, whole, ends[at], ends[at + 1])) else 3
+      headers = [0, 1, 2].filter(at => still_has(file, whole, ends[at], ends[at] + 16))
+      if headers.any(at => at > kept or (at == kept and size > ends[at + 1])) {
+        expect split(file) fails Damaged { .. }
+      } else {
+        expect split(file).commits.map(commit => copy commit) == commits[..kept]
+      }
+    }
+  }
+}
+
 test "zeros, or an older file's commits, don't pass for commits" {
   (older, ends) = file_of("snapshot", two)
   (newer, _) = new_file("SNAPSHOT")
