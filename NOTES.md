@@ -12,6 +12,10 @@
 - **Does what `status` or `show` prints count as reported?** Here it does, so after a crash they save
   the store's file anew before they answer. If the store is full or they may not write it, they only
   sync it and still answer. A commit whose own sync had failed could then be shown, and later lost.
+- **Must a store notice that its end has gone?** Between a crash and the next command, a file that's
+  cut short, or blanked from a commit's header to its end, looks just like one torn commit. So here
+  those commits are dropped without a word, even if they were reported, and the batch goes on from
+  before them. The alternative is to record each commit in a second place, which costs a second sync.
 
 ## Rules that must always hold
 1. What's stored is exactly what running the batch in its given order gives, whatever the workers do.
@@ -40,5 +44,6 @@
 - The rest of a schedule is ignored once the batch is complete or has failed.
 - `show` sorts keys by their bytes, and spells them with no spaces, as in `stock[2,7]`.
 - Every command waits while a run has the store.
-- After a crash, a last commit that fails its checksum is taken as torn, and dropped. Any other damage
-  makes every command refuse the store, which is left as it is.
+- After a crash, a commit that fails its checksum is taken as torn, and dropped, unless the file shows
+  that another followed it. That, or any other damage, makes every command refuse the store, which is
+  left as it is.

@@ -43,26 +43,35 @@ pub fn split(file: [u8]) -> Frames fails Damaged {
 
   var commits = List<[u8]>()
   while tail.read(file) is some(commit) { commits.push(commit) }
-  for offset in tail.offset + 1..file.size {
-    if Tail { ..tail, offset }.has_header(file) { fail Damaged { offset: tail.offset } }
-  }
+  if tail.is_followed(file) { fail Damaged { offset: tail.offset } }
 
   Frames { snapshot, commits, tail }
 }
 
+// Whether the file shows that something was written after the frame that's here.
+fn Tail.is_followed(self, file: [u8]) -> Bool {
+  if @payload_size(file) is some(size) and file.size - @offset - header_size > size { return true }
+  for offset in @offset + 1..file.size {
+    if Tail { ..self, offset }.payload_size(file) is not none { return true }
+  }
+
+  false
+}
+
 // The payload of the frame that's here, if it's whole. The tail then moves past it.
 fn Tail.read(edit self, file: [u8]) -> [u8]? {
-  if not @has_header(file) { return none }
-  rest = file[@offset + header_size..]
-  payload = try rest.slice(0, try Size.of(try file.le64(@offset)))
+  size = try @payload_size(file)
+  payload = try file[@offset + header_size..].slice(0, size)
   if file.le32(@offset + 8) != crc.crc32c(0, payload) { return none }
   @offset += header_size + payload.size
   payload
 }
 
-fn Tail.has_header(self, file: [u8]) -> Bool {
-  header = file.slice(@offset, @offset + header_size) else return false
-  header.le32(12) == @header_checksum(header[..12])
+// What the header that's here says, or none if there's no header.
+fn Tail.payload_size(self, file: [u8]) -> Size? {
+  header = try file.slice(@offset, @offset + header_size)
+  if header.le32(12) != @header_checksum(header[..12]) { return none }
+  Size.of(try header.le64(0))
 }
 
 fn Tail.header_checksum(self, header: [u8]) -> u32 {
