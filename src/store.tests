@@ -32,6 +32,14 @@ test "a torn commit is left out, and the next run builds on what came before it"
   expect read("db").records == Map.of_pairs([("a", 1), ("c", 3)])
 }
 
+// In the first commit of a new store, this value is the header checksum of the 12 bytes before it.
+test "a torn commit is left out even if part of it looks like another" {
+  writes: List<Write> = [Write { key: "id", value: 0 }, Write { key: "n", value: 3273826072 }]
+  commit_all([Commit { ..setting("a", 1), writes }])
+  _ = Fs.files["db/store"].pop()
+  expect read("db") == Contents {}
+}
+
 test "a full disk doesn't keep a reader from an interrupted run's commits, which it syncs" {
   commit_all([setting("a", 1)])
   whole = copy Fs.files["db/store"]
