@@ -70,6 +70,23 @@ test "whatever stretch is lost, no commit is dropped if the file shows that anot
   }
 }
 
+// Somewhere in a large commit, or in the zeros that a power cut leaves, a checksum can fit by
+// chance.
+test "a torn commit is dropped, wherever its bytes happen to pass a header's checksum" {
+  (before, tail) = new_file("snapshot")
+  (stated_size, at) = (each(u64(0), 1, 1000, 1 << 40, 1 << 63), each(0..20))
+  stray = concat([stated_size.le_bytes(), "any!"])
+  checksum = Tail { ..tail, offset: tail.offset + 16 + at }.header_checksum(stray)
+  payload = concat(["x".repeat(at), stray, checksum.le_bytes(), "rest"])
+  (whole, _) = file_of("snapshot", [payload])
+  for size in before.size..whole.size { expect split(whole[..size]).commits.is_empty() }
+
+  // Without its own header, it can only be told from a later commit by a size that none could have.
+  if stated_size is not 1 | 1000 {
+    expect split(concat([before, List.filled(16, u8(0)), payload])).commits.is_empty()
+  }
+}
+
 test "zeros, or an older file's commits, don't pass for commits" {
   (older, ends) = file_of("snapshot", two)
   (newer, _) = new_file("SNAPSHOT")
