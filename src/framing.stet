@@ -50,9 +50,14 @@ pub fn split(file: [u8]) -> Frames fails Damaged {
 
 // Whether the file shows that something was written after the frame that's here.
 fn Tail.is_followed(self, file: [u8]) -> Bool {
-  if @payload_size(file) is some(size) and file.size - @offset - header_size > size { return true }
+  if @payload_size(file) is some(size) { return file.size - @offset - header_size > size }
+
+  // Its header is lost, so look for a later one. Over a large commit, or the zeros in its place, a
+  // checksum can fit by chance. So the size has to be one that a commit could have, too.
   for offset in @offset + 1..file.size {
-    if Tail { ..self, offset }.payload_size(file) is not none { return true }
+    if Tail { ..self, offset }.payload_size(file) is some(size) and 0 < size < 1 << 40 {
+      return true
+    }
   }
 
   false
