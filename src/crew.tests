@@ -2,7 +2,7 @@ import ./attempt { Found, Read }
 import ./batch
 import ./events { Cause, Event, Verdict }
 import ./model { Plan, Recipe }
-import ./transaction { Fault }
+import ./transaction { Fault, Transaction }
 
 type CrewSize = Int where 1 <= it <= 5
 
@@ -180,4 +180,38 @@ test "a crew that fights over one record reruns and pauses, and still counts rig
   check_story(story, 40, initial)
   expect story.any(event => event.change is :reran(_, _))
   expect story.any(event => event.change is :paused(_, _, _))
+}
+
+fn repeated(count: Size, text: fn(Int) -> Text) -> Text { List.filled_by(count, text).join(" ") }
+
+// Lets four workers finish the batch. Running or validating a transaction can take as long as it
+// has instructions, and all of that together has to stay in proportion to the batch.
+fn check_effort(edit engine: Engine, transactions: [Transaction]) {
+  var crew = Crew.new(4, none), effort = 0
+  while not engine.prefix.is_finished() {
+    crew.play_round(edit engine)
+    for event in engine.take_events() {
+      if event.change is :began(_) | :reran(_, _) | :validated(_, _) | :invalidated(_) {
+        effort += transactions[event.position].code.size
+      }
+    }
+  }
+
+  expect engine.prefix.fault is none
+  expect effort <= 30 * transactions.sum(each_one => each_one.code.size)
+}
+
+fn opening_records() -> Map<Text, Int> { Map.of_pairs([("rate", 1), ("fees", 0), ("last", 0)]) }
+
+// While `levy` reruns, each fee pauses at the one before it. They then go on one at a time.
+test "a long audit isn't validated again for each of the fees before it" {
+  transactions = batch.parse("""
+    batch month
+    txn reprice \{ set rate = 2 {repeated(4000, at => "+ exists b[{at}]")} }
+    txn levy \{ set fees = rate {repeated(3000, at => "+ exists b[{at}]")} }
+    {repeated(800, at => "txn fee{at} \{ set fees = rate + fees }")}
+    txn audit \{ set total = 0 {repeated(4000, at => "+ exists b[{at}]")} }
+    """).transactions
+  var engine = Engine.new(transactions, 0, opening_records())
+  check_effort(edit engine, transactions)
 }
