@@ -215,3 +215,35 @@ test "a long audit isn't validated again for each of the fees before it" {
   var engine = Engine.new(transactions, 0, opening_records())
   check_effort(edit engine, transactions)
 }
+
+type Part = long_levy | long_audit | long_stamp | long_formula | chain | unrelated
+
+fn Part.source(self, name: Str) -> Text {
+  reads = repeated(1500, at => "+ exists b[{at}]")
+  match self {
+    :long_levy => "txn {name} \{ set fees = rate {reads} }"
+    :long_audit => "txn {name} \{ set total = 0 {reads} }"
+    :long_stamp => "txn {name} \{ {repeated(1500, at => "set c[{at}] = last")} }"
+    :long_formula => "txn {name} \{ set total = last {"+ 1 ".repeat(2500)} }"
+    :chain => repeated(
+      500,
+      at => "txn {name}{at} \{ set fees = rate + fees  if rate > 1 \{ set last = {at} } }",
+    )
+    :unrelated => repeated(500, at => "txn {name}{at} \{ set own[{at}] = rate }")
+  }
+}
+
+test "effort stays in proportion, however long and short transactions are mixed" {
+  set_time_limit(120s)
+  parts = [each(Part.all).source("a"), each(Part.all).source("b"), each(Part.all).source("c")]
+  transactions = batch.parse("batch b txn reprice \{ set rate = 2 } {parts.join(" ")}").transactions
+
+  // Everything else runs before the first transaction, and so with the old rate.
+  var engine = Engine.new(transactions, 0, opening_records())
+  for position in 1..transactions.size {
+    engine.start(1, position)
+    while engine.jobs.has(1) { engine.step(1) }
+  }
+
+  check_effort(edit engine, transactions)
+}
