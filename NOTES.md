@@ -41,6 +41,8 @@
 - `/` and `%` round toward zero. Comparisons don't chain. A message has no escapes and is one line.
 - Blocks nest at most 256 levels deep, and so do expressions.
 - `--commit-every` is a minimum, and only applies once the schedule has run out.
+- After the schedule, running or validating a long transaction keeps a worker from other tasks for a
+  time in proportion to its length.
 - The rest of a schedule is ignored once the batch is complete or has failed.
 - `show` sorts keys by their bytes, and spells them with no spaces, as in `stock[2,7]`.
 - Every command waits while a run has the store.

@@ -23,6 +23,12 @@ pub type Refusal = busy | idle | wrong_stage(Stage)
 
 pub type Task = start(Size) | validate(Size)
 
+pub fn Task.position(self) -> Size {
+  match self {
+    :start(position) | :validate(position) => position
+  }
+}
+
 pub type Engine {
   pub readonly prefix: Prefix,
   pub readonly stages: List<Stage>,
