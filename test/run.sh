@@ -66,4 +66,9 @@ if [ -w /dev/full ]; then
   test "$code" -eq 3
   grep -q "the report can't be written" errors
   test -z "$("$PROGRAM" status unheard)"
+
+  echo 'A listing that is lost has the exit code for lost output.'
+  code=0
+  "$PROGRAM" show dawdling > /dev/full 2> errors || code=$?
+  test "$code" -eq 3
 fi
