@@ -55,6 +55,11 @@ claim never uses files except [
 ]
 
 fn main() -> u8 {
+  // Any other exit code means that all that was printed has been written.
+  claim if result != Trouble.no_output.exit_code {
+    after Console.print(_) returned _ { Stdout.flush returned :done }
+  }
+
   command = cli.read<Command>("speculate") catch e { return cli.report(e) }
   perform(command) catch e {
     failure = match e {
