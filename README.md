@@ -33,7 +33,8 @@ The second command prints this, and with `--trace` it prints [every step](exampl
 `--seed N`, which makes the workers dawdle at random.
 
 The exit code is 0 for success, 1 if a transaction really failed or `show` missed a key, 2 for input
-that's refused, 3 if the store or the report can't be read or written, and 4 after a schedule's `stop`.
+that's refused, 3 if the store can't be read or written or any output is lost, and 4 after a
+schedule's `stop`. A closed pipe ends a command quietly, with 141.
 
 After a crash or an error, run the same command again, and it goes on from the last commit. You may
 first edit the transactions that aren't committed. Until then the store takes no other batch. A batch
@@ -82,7 +83,8 @@ src/driver.stet):
 - Each commit that a run hands to the store brings the records to exactly those of running the batch
   one transaction at a time, from its last commit as far as this one says. So no abandoned write gets
   in, and nothing committed is applied again.
-- A run only succeeds if it has committed the whole batch. The exit codes are only tested.
+- A run only succeeds if it has committed the whole batch. A command whose output couldn't be written
+  exits with 3. The other exit codes are only tested.
 - A transaction's error only fails the batch if the given order has the same error at the same place.
 - A batch only goes on if it wasn't abandoned, and its committed transactions have the recorded digest.
   It only begins if no other is unfinished.

@@ -60,7 +60,19 @@ fn main() -> u8 {
     after Console.print(_) returned _ { Stdout.flush returned :done }
   }
 
-  command = cli.read<Command>("speculate") catch e { return cli.report(e) }
+  exit_code = read_and_perform()
+  lost = Trouble.no_output.exit_code
+  if exit_code != lost and Stdout.flush() is :failed(_) {
+    return io.report(lost, "speculate: the output can't be written")
+  }
+
+  exit_code
+}
+
+// Returns the exit code, and prints why if it isn't 0.
+fn read_and_perform() -> u8 {
+  // Help goes through `cli.report`, so that it's checked like any other output.
+  command = cli.read<Command>("speculate", prints_help: false) catch e { return cli.report(e) }
   perform(command) catch e {
     failure = match e {
       Failure(failure) => failure

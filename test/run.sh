@@ -1,7 +1,7 @@
 #!/bin/sh
 # Runs large batches through the built program, $PROGRAM, and kills it partway. It starts in an
 # empty folder. SIZE is the number of transactions.
-set -eu
+set -euf
 size=${SIZE:-100000}
 
 # Transfers whose payee is itself a record. awk writes the batch, and runs it in order as it goes.
@@ -67,8 +67,11 @@ if [ -w /dev/full ]; then
   grep -q "the report can't be written" errors
   test -z "$("$PROGRAM" status unheard)"
 
-  echo 'A listing that is lost has the exit code for lost output.'
-  code=0
-  "$PROGRAM" show dawdling > /dev/full 2> errors || code=$?
-  test "$code" -eq 3
+  echo 'Any output that is lost has the exit code for that.'
+  for command in 'show dawdling' 'show dawdling payee[0] absent' 'run dawdling bank' --help; do
+    code=0
+    "$PROGRAM" $command > /dev/full 2> errors || code=$?
+    test "$code" -eq 3
+    grep -q "the output can't be written" errors
+  done
 fi
