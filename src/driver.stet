@@ -55,6 +55,13 @@ pub fn run_batch(edit store: Store, batch: Batch, steps: [Step], settings: Setti
       and not change.progress.is_abandoned
   }
 
+  // None is made for a batch that mayn't begin or go on.
+  claim before Store.commit(_, _) {
+    any progress.first_to_run(history, given) returned _ {
+      identical(history, start.batches) and identical(given, batch)
+    }
+  }
+
   // It's only made once the report so far has been written.
   claim before Store.commit(_, _) {
     after Console.print(_) returned _ { Stdout.flush returned :done }
