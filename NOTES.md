@@ -16,6 +16,14 @@
   cut short, or blanked from a commit's header to its end, looks just like one torn commit. So here
   those commits are dropped without a word, even if they were reported, and the batch goes on from
   before them. The alternative is to record each commit in a second place, which costs a second sync.
+- **Should a batch file mark its end?** Here it doesn't. One that's cut short between transactions, as
+  by a pipe whose writer died, completes, and the whole file is then refused under that name. The
+  alternative is to require a closing word or a count.
+- **May `status` and `show` answer during a run?** Here they wait. So a script that reads a long report
+  from a pipe, and calls one of them meanwhile, hangs. The alternative is to read the last commit.
+- **Must a run notice that its file was replaced?** Here it only notices a change of size, before a
+  commit. A backup of the same size that's copied in during a run is overwritten without a word. The
+  alternative is to check the file's contents each time.
 
 ## Rules that must always hold
 1. What's stored is exactly what running the batch in its given order gives, whatever the workers do.
@@ -38,6 +46,7 @@
 - A complete or abandoned batch's name can't be used for a different batch in that store.
 - Names of batches and transactions have letters, digits, `_`, `-` and `.`, and a batch's transactions
   all have different ones. A local can't be reassigned or hide another, but it hides records of its name.
+- A line, and so a comment, ends only at LF or CR LF. A byte-order mark is refused.
 - `/` and `%` round toward zero. Comparisons don't chain. A message has no escapes and is one line.
 - Blocks nest at most 256 levels deep, and so do expressions.
 - `--commit-every` is a minimum, and only applies once the schedule has run out.
@@ -46,6 +55,8 @@
 - The rest of a schedule is ignored once the batch is complete or has failed.
 - `show` sorts keys by their bytes, and spells them with no spaces, as in `stock[2,7]`.
 - Every command waits while a run has the store.
+- A run that can't rewrite the store at its end exits with 3 and reports only that, even if a
+  transaction failed too. Its commits stay.
 - After a crash, a commit that fails its checksum is taken as torn, and dropped, unless the file shows
   that another followed it. That, or any other damage, makes every command refuse the store, which is
   left as it is.

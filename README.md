@@ -93,7 +93,9 @@ src/driver.stet):
 "One at a time" is defined in src/in_order.stet and src/meaning.stet, apart from the workers'
 interpreter. That's proved to agree with it, on arithmetic, overflow, conditions, keys and a
 transaction's own writes. The proofs begin at the parser's instructions and digests, and at the records
-that were loaded. They don't say that a run gets to its end, or that it never panics.
+that were loaded. They end where a commit is handed to the store: what its file then holds, that
+rewriting the file keeps it, and what `show` prints are only tested. They don't say that a run gets to
+its end, or that it never panics.
 
 **Proved about single steps.** That these add up to the rule over a whole run is only tested.
 - The table gives a reader the nearest earlier version, and a rerun's writes replace all its old ones.
@@ -110,9 +112,10 @@ that were loaded. They don't say that a run gets to its end, or that it never pa
   schedules, and start from the records of earlier batches.
 - That the digest notices any edit to a committed transaction, by trying every one-character edit of one.
 - That a pause lasts until the writer has rerun, each rerun is printed with a true cause, and the
-  workers finish.
+  workers finish, with an effort in proportion to the batch.
 - The disk: what `run`, `status` or `show` has reported survives simulated kills, power cuts and disk
-  failures, an earlier build's file is still read, damage is refused, and commands that overlap take turns.
+  failures, an earlier build's file is still read, and commands that overlap take turns. Damage is
+  refused, unless it looks just like a crash (see NOTES.md).
 
 **Checked as it runs:** the store's checksums whenever it's read, and its size before each commit.
 

@@ -42,7 +42,7 @@ table Trouble  | exit_code: u8 {
 
 data Failure { trouble: Trouble, message: Text }
 
-// Only store.stet writes files, and only these two commit. So their claims cover every change.
+// Only store.stet writes files, and only these two commit. So their claims cover every commit.
 claim never uses Store.commit except [driver.run_batch, abandon]
 
 claim never uses files except [
