@@ -46,7 +46,7 @@
 - A complete or abandoned batch's name can't be used for a different batch in that store.
 - Names of batches and transactions have letters, digits, `_`, `-` and `.`, and a batch's transactions
   all have different ones. A local can't be reassigned or hide another, but it hides records of its name.
-- A line, and so a comment, ends only at LF or CR LF. A byte-order mark is refused.
+- A line, and so a comment, ends only at LF or CR LF. A batch can't begin with a byte-order mark.
 - `/` and `%` round toward zero. Comparisons don't chain. A message has no escapes and is one line.
 - Blocks nest at most 256 levels deep, and so do expressions.
 - `--commit-every` is a minimum, and only applies once the schedule has run out.
