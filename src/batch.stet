@@ -1,7 +1,7 @@
 // Reads a batch file, and compiles its transactions. README.md describes the language.
 import scan
 import sha256
-import ./transaction { Action, Instruction, KeyPattern, Operator, Transaction }
+import ./transaction { Action, Instruction, KeyForm, Operator, Transaction }
 
 pub type Digest = [u8; 32]
 
@@ -80,10 +80,10 @@ fn Parser.statement(edit self) {
     @locals[name] = depth
     @local_names.push(name)
   } else if @keyword("set") {
-    pattern = @key()
+    form = @key()
     @input.expect_token("=")
     @expression()
-    @emit(:set(pattern))
+    @emit(:set(form))
   } else if @keyword("delete") {
     @emit(:delete(@key()))
   } else if @keyword("if") {
@@ -199,14 +199,14 @@ fn Parser.operand(edit self) {
     if @locals.get(name) is some(depth) {
       @emit(:load(depth))
     } else {
-      @emit(:get(KeyPattern { name, subscripts: @subscripts() }))
+      @emit(:get(KeyForm { name, subscripts: @subscripts() }))
     }
   }
 }
 
-fn Parser.key(edit self) -> KeyPattern {
+fn Parser.key(edit self) -> KeyForm {
   name = @free_name()
-  KeyPattern { name, subscripts: @subscripts() }
+  KeyForm { name, subscripts: @subscripts() }
 }
 
 // Compiles a key's subscripts, if it has any, and returns how many there are.

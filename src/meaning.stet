@@ -2,7 +2,7 @@
 // records. This is for claims. The machine in transaction.stet is proved to agree with it, so the
 // two mustn't share their working.
 import ./transaction {
-  Action, Fault, Instruction, KeyPattern, Operator, Outcome, Problem, Transaction, Write,
+  Action, Fault, Instruction, KeyForm, Operator, Outcome, Problem, Transaction, Write,
 }
 
 // Code that no parser would write can get stuck, as by popping an empty stack.
@@ -70,25 +70,25 @@ pub spec fn step(
       condition = stack.last() else return :stuck
       :go_on(if condition == 0 { count } else { 0 }, stack[..size - 1], changes)
     }
-    :get(pattern) => {
-      key = key_on(stack, pattern) else return :stuck
+    :get(form) => {
+      key = key_on(stack, form) else return :stuck
       value = seen(records, changes, key) else return :raise(:missing(key))
-      :go_on(0, stack[..size - pattern.subscripts] + [value], changes)
+      :go_on(0, stack[..size - form.subscripts] + [value], changes)
     }
-    :exists(pattern) => {
-      key = key_on(stack, pattern) else return :stuck
+    :exists(form) => {
+      key = key_on(stack, form) else return :stuck
       value = one_if(seen(records, changes, key) is not none)
-      :go_on(0, stack[..size - pattern.subscripts] + [value], changes)
+      :go_on(0, stack[..size - form.subscripts] + [value], changes)
     }
-    :set(pattern) => {
+    :set(form) => {
       value = stack.last() else return :stuck
-      key = key_on(stack[..size - 1], pattern) else return :stuck
+      key = key_on(stack[..size - 1], form) else return :stuck
       if not fits(value) { return :stuck }
-      :go_on(0, stack[..size - 1 - pattern.subscripts], changes.with_entry(key, value))
+      :go_on(0, stack[..size - 1 - form.subscripts], changes.with_entry(key, value))
     }
-    :delete(pattern) => {
-      key = key_on(stack, pattern) else return :stuck
-      :go_on(0, stack[..size - pattern.subscripts], changes.with_entry(key, none))
+    :delete(form) => {
+      key = key_on(stack, form) else return :stuck
+      :go_on(0, stack[..size - form.subscripts], changes.with_entry(key, none))
     }
     :abort(reason) => :abort(reason)
     :raise(message) => :raise(:raised(message))
@@ -123,9 +123,9 @@ spec fn one_if(holds: Bool) -> Int {
 }
 
 // The key whose subscripts are on top of the stack.
-pub spec fn key_on(stack: [Int], pattern: KeyPattern) -> Text? {
-  if stack.size < pattern.subscripts { return none }
-  key = spelling(pattern.name, stack[stack.size - pattern.subscripts..])
+pub spec fn key_on(stack: [Int], form: KeyForm) -> Text? {
+  if stack.size < form.subscripts { return none }
+  key = spelling(form.name, stack[stack.size - form.subscripts..])
   if is_utf8(key) and key.size <= 1 << 48 { key } else { none }  // Every Text is like that.
 }
 

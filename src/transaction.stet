@@ -20,15 +20,15 @@ pub type Action =
   | compute(Operator)
   | skip(Size)
   | skip_if_zero(Size)
-  | get(KeyPattern)
-  | exists(KeyPattern)
-  | set(KeyPattern)
-  | delete(KeyPattern)
+  | get(KeyForm)
+  | exists(KeyForm)
+  | set(KeyForm)
+  | delete(KeyForm)
   | abort(Text)
   | raise(Text)
 
 // A key such as `stock[2,7]`, whose subscripts are on the stack.
-pub data KeyPattern { name: Text, subscripts: Size = 0 }
+pub data KeyForm { name: Text, subscripts: Size = 0 }
 
 pub table Operator | symbol: Str {
   add              | "+"
@@ -174,16 +174,16 @@ fn Memory.perform(edit self, action: Action) -> Flow {
     }
     :skip(count) => return :skip(count)
     :skip_if_zero(count) => if @pop() == 0 { return :skip(count) }
-    :get(pattern) | :exists(pattern) => {
-      key = @pop_key(pattern)
+    :get(form) | :exists(form) => {
+      key = @pop_key(form)
       value = @known.get(key) else return :wait_for(key)
       return @push_record(action, key, value)
     }
-    :set(pattern) => {
+    :set(form) => {
       number = @pop()
-      @write(pattern, number)
+      @write(form, number)
     }
-    :delete(pattern) => @write(pattern, none)
+    :delete(form) => @write(form, none)
     :abort(reason) => return :abort(reason)
     :raise(message) => return :raise(:raised(message))
   }
@@ -195,11 +195,11 @@ fn Memory.pop(edit self) -> Int { @stack.pop() else panic("the code popped an em
 
 fn Memory.drop(edit self, count: Size) { @stack.truncate(@stack.size - count) }
 
-fn Memory.pop_key(edit self, pattern: KeyPattern) -> Text {
-  claim key_on(old @stack, pattern) == result
+fn Memory.pop_key(edit self, form: KeyForm) -> Text {
+  claim key_on(old @stack, form) == result
 
-  key = key_of(pattern.name, @stack[@stack.size - pattern.subscripts..])
-  @drop(pattern.subscripts)
+  key = key_of(form.name, @stack[@stack.size - form.subscripts..])
+  @drop(form.subscripts)
   key
 }
 
@@ -214,8 +214,8 @@ fn Memory.push_record(edit self, action: Action, key: Str, value: Int?) -> Flow 
   :next
 }
 
-fn Memory.write(edit self, pattern: KeyPattern, value: Int?) {
-  key = @pop_key(pattern)
+fn Memory.write(edit self, form: KeyForm, value: Int?) {
+  key = @pop_key(form)
   @written.add(key)
   @known[key] = value
   @changes = proof_only(@changes.with_entry(key, value))

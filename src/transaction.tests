@@ -3,10 +3,10 @@ fn of(actions: [Action]) -> Transaction {
   Transaction { name: "t", code }
 }
 
-fn plain(name: Str) -> KeyPattern { KeyPattern { name } }
+fn plain(name: Str) -> KeyForm { KeyForm { name } }
 
 test "a value that was read chooses the next record" {
-  balance = KeyPattern { name: "balance", subscripts: 1 }
+  balance = KeyForm { name: "balance", subscripts: 1 }
   transaction = of([:get(plain("payee")), :get(balance), :set(plain("seen"))])
 
   first = start(transaction)
