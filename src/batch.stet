@@ -1,6 +1,7 @@
 // Reads a batch file, and compiles its transactions. README.md describes the language.
 import scan
 import sha256
+import ./patterns { word_bytes }
 import ./transaction { Action, Instruction, KeyForm, Operator, Transaction }
 
 pub type Digest = [u8; 32]
@@ -13,7 +14,6 @@ pub data Batch {
 }
 
 const digits = ascii_set("0123456789")
-const word_bytes = ascii_set_where(c => c is 'a'..='z' | 'A'..='Z' | '0'..='9' | '_')
 const title_bytes = ascii_set_where(c => word_bytes.has(c) or c is '-' | '.')
 
 const keywords: Set<Text> =

@@ -7,6 +7,8 @@ import ./batch { Batch }
 import ./driver { GroupSize, ReportLost, Settings }
 import ./events { Worker }
 import ./framing { Damaged }
+import ./index { Index }
+import ./patterns
 import ./progress { Conflict, Progress }
 import ./report
 import ./schedule { Mistake, Step }
@@ -15,7 +17,7 @@ import ./store { Commit, Store, Unreadable }
 // Runs a batch of transactions speculatively, and stores the result of their given order.
 type Command =
   | run(store: cli.File, batch: cli.File, RunOptions)  // run a batch
-  | show(store: cli.File, keys: List<Text>)            // print these records, or all of them
+  | show(store: cli.File, keys: List<Text>)            // print these records or patterns, or all
   | status(store: cli.File)                            // print how far each batch has got
   | abandon(store: cli.File, name: Text)               // give up the rest of an unfinished batch
 
@@ -158,15 +160,24 @@ fn read_input(file: cli.File) -> Text {
 
 fn show(folder: Path, keys: [Text]) {
   records = store.read(folder).records
-  wanted = if keys.is_empty() { records.keys().sorted() } else { copy keys }
+  wanted = if keys.is_empty() { records.keys().sorted() } else { with_matches(keys, records) }
   for key in wanted {
     if records.get(key) is some(value) { Console.print("{key} = {value}") }
   }
 
-  missing = keys.filter(key => not records.has(key))
+  missing = wanted.filter(key => not records.has(key))
   if not missing.is_empty() {
     fail Failure { trouble: :no_record, message: "there's no record {missing.join(" or ")}" }
   }
+}
+
+// Replaces each pattern among these keys with the keys that it matches, in its order.
+fn with_matches(keys: [Text], records: Map<Text, Int>) -> List<Text> {
+  by_pattern = Index.of(keys.filter_map(key => patterns.parse(key)?.shape()), records)
+  keys.flat_map(key => {
+    pattern = patterns.parse(key) else return [copy key]
+    patterns.in_order(by_pattern.keys_matching(pattern))
+  })
 }
 
 fn status(folder: Path) {

@@ -1,0 +1,58 @@
+// Patterns such as `stock[2,*]`, and the keys that they match.
+
+pub const word_bytes = ascii_set_where(c => c is 'a'..='z' | 'A'..='Z' | '0'..='9' | '_')
+
+// A subscript of none is a `*`.
+pub data Pattern { name: Text, subscripts: List<Int?> }
+
+// A pattern without its values. `stock[2,*]` and `stock[7,*]` have one shape, and `stock[*,7]`
+// another.
+pub data Shape { name: Text, is_star: List<Bool> }
+
+// A record's key, taken apart.
+pub data KeyParts { name: Text, subscripts: List<Int> }
+
+pub fn Pattern.spelling(self) -> Text {
+  parts = @subscripts.map(given => if given is some(number) { "{number}" } else { "*" })
+  "{@name}[{parts.join(",")}]"
+}
+
+// The pattern that's spelled just so, if there is one.
+pub fn parse(text: Str) -> Pattern? {
+  (name, rest) = text.cut('[')
+  if name.is_empty() or name[0].is_digit() or name.skip(0, word_bytes) < name.size { return none }
+  inside = try rest?.strip_suffix("]")
+  pattern = Pattern { name, subscripts: inside.split(',').map(part => part.to_int()) }
+  if pattern.subscripts.has(none) and pattern.spelling() == text { pattern } else { none }
+}
+
+pub fn Pattern.shape(self) -> Shape {
+  Shape { name: @name, is_star: @subscripts.map(given => given is none) }
+}
+
+// The one pattern of this shape that matches a key with its name and these subscripts.
+pub fn Shape.pattern_for(self, subscripts: [Int]) -> Pattern {
+  require subscripts.size == @is_star.size
+
+  given =
+    List.filled_by(subscripts.size, at => if @is_star[at] { none } else { some(subscripts[at]) })
+  Pattern { name: @name, subscripts: given }
+}
+
+// This is none for a key with no subscripts, which no pattern matches.
+pub fn parts_of(key: Str) -> KeyParts? {
+  (name, rest) = key.cut('[')
+  inside = try rest?.strip_suffix("]")
+  var subscripts = List<Int>()
+  for part in inside.split(',') { subscripts.push(try part.to_int()) }
+  KeyParts { name, subscripts }
+}
+
+// A pattern's order is that of these lists.
+pub fn subscripts_of(key: Str) -> List<Int> {
+  if parts_of(key) is some(parts) { parts.subscripts } else { [] }
+}
+
+pub fn in_order(keys: [Text]) -> List<Text> {
+  keys.map(key => (subscripts_of(key), copy key)).sorted().map(((_, key)) => key)
+}
