@@ -1,24 +1,66 @@
 // One run of a transaction, with every value that it has guessed so far.
+import ./index { Index }
 import ./meaning { as_effect, effect_on }
-import ./transaction { Machine, Transaction }
+import ./patterns
+import ./transaction { Machine, Query, Transaction }
 
 // What a read found. `writer` is the position that wrote it, or none if the batch didn't.
 pub data Found { value: Int?, writer: Size? }
 
 pub data Read { key: Text, found: Found }
 
+// What a read of a pattern found. The keys that aren't in `writers` were as the prefix left them.
+pub data Scan {
+  query: Query,
+  values: Map<Text, Int>,
+  writers: Map<Text, Size>,  // of the provisional versions that it met, including deletions
+  prefix_end: Size,
+}
+
+pub type Guess = record(Read) | family(Frozen<Scan>)
+
+// A guess that has proved wrong. A pattern's names its first wrong key.
+pub type Wrong = record(Read) | member(Frozen<Scan>, key: Text)
+
+pub fn Wrong.key(self) -> Str {
+  match self {
+    :record(guess) => guess.key
+    :member(_, key) => key
+  }
+}
+
+// The value that was read for that key.
+pub fn Wrong.value(self) -> Int? {
+  match self {
+    :record(guess) => guess.found.value
+    :member(scan, key) => scan.values.get(key)
+  }
+}
+
 pub type Attempt {
   pub readonly source: read Transaction,
   pub readonly machine: Machine,
-  pub readonly reads: List<Read>,
+  pub readonly reads: List<Guess>,
 }
   // It has seen nothing but what `reads` lists. So wherever those are right, it's on its way to the
   // effect that it would have alone.
   claim every records: SpecMap<Text, Int> {
-    if every guess in @reads { records.get(guess.key) == guess.found.value } {
-      @machine.follows(@source, records)
-    }
+    if every guess in @reads { guess.is_right(records) } { @machine.follows(@source, records) }
   }
+
+spec fn Guess.is_right(self, records: SpecMap<Text, Int>) -> Bool {
+  match self {
+    :record(guess) => records.get(guess.key) == guess.found.value
+    :family(scan) => scan.query.is_answered_by(scan.values, records)
+  }
+}
+
+pub spec fn Attempt.has_made(self, wrong: Wrong) -> Bool {
+  match wrong {
+    :record(guess) => @reads.has(:record(guess))
+    :member(scan, _) => any guess in @reads { guess is :family(made) and identical(made, scan) }
+  }
+}
 
 pub fn Attempt.new(source: Transaction) -> Attempt {
   claim result.source == source
@@ -30,19 +72,61 @@ pub fn Attempt.new(source: Transaction) -> Attempt {
 pub fn Attempt.supply(edit self, found: Found) {
   claim @source == old @source
 
-  :needs(key) = @machine.status else panic("an attempt that has ended was given a record")
-  @reads.push(Read { key, found })
+  :needs(key) = @machine.status else panic("an attempt that needs no record was given one")
+  @reads.push(:record(Read { key, found }))
   @machine = transaction.resume(@source, @machine, found.value)
 }
 
+// The same for the records that match a pattern.
+pub fn Attempt.supply_matches(edit self, take scan: Scan) {
+  proved require @machine.status is :scans(query) and identical(query, scan.query)
+  claim @source == old @source
+
+  @machine = transaction.resume_scan(@source, @machine, scan.values)
+  @reads.push(:family(Frozen.of(scan)))
+}
+
 // The first read that these records contradict.
-pub fn Attempt.wrong_read(self, records: Map<Text, Int>) -> read Read? {
+pub fn Attempt.wrong_read(self, records: Map<Text, Int>, index: Index) -> Wrong? {
   // An attempt that passes has ended just as the transaction would have, alone on these records.
   claim if result is none and @machine.status is :ended(outcome) {
     effect_on(SpecMap.of(records), @source) == as_effect(outcome)
   }
 
-  claim if result is some(guess) { records.get(guess.key) != guess.found.value }
+  claim if result is some(wrong) { records.get(wrong.key()) != wrong.value() }
 
-  @reads.first_where(guess => records.get(guess.key) != guess.found.value)
+  for guess in @reads {
+    match guess {
+      :record(seen) => if records.get(seen.key) != seen.found.value { return :record(seen) }
+      :family(scan) => if scan.wrong_key(matches_in(records, index, scan.query)) is some(key) {
+        return :member(scan, key)
+      }
+    }
+  }
+
+  none
+}
+
+// The records that a query asks for.
+pub fn matches_in(records: Map<Text, Int>, index: Index, query: Query) -> Map<Text, Int> {
+  var values = Map<Text, Int>()
+  for key in index.keys_matching(query.pattern) {
+    if not query.own.has(key) { values[key] = records[key] }
+  }
+
+  values
+}
+
+// The first key, in the pattern's order, that's wrong if the same read now finds these records.
+pub fn Scan.wrong_key(self, now: Map<Text, Int>) -> Text? {
+  var keys = List<Text>()
+  for key, value in @values {
+    if not now.has(key) or (@query.needs_values and now[key] != value) { keys.push(key) }
+  }
+
+  for key, _ in now {
+    if not @values.has(key) { keys.push(key) }
+  }
+
+  try keys.min_by(key => patterns.subscripts_of(key))
 }

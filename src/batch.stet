@@ -1,8 +1,8 @@
 // Reads a batch file, and compiles its transactions. README.md describes the language.
 import scan
 import sha256
-import ./patterns { word_bytes }
-import ./transaction { Action, Instruction, KeyForm, Operator, Transaction }
+import ./patterns { Shape, word_bytes }
+import ./transaction { Action, Instruction, KeyForm, Operator, Purpose, Transaction }
 
 pub type Digest = [u8; 32]
 
@@ -196,7 +196,11 @@ fn Parser.operand(edit self) {
     @emit(:exists(@key()))
   } else {
     name = @name()
-    if @locals.get(name) is some(depth) {
+    if name is "count" | "sum" and @input.eat_token("(") {
+      purpose: Purpose = if name == "sum" { :sum } else { :count }
+      @emit(:scan(Frozen.of(@pattern()), purpose))
+      @input.expect_token(")")
+    } else if @locals.get(name) is some(depth) {
       @emit(:load(depth))
     } else {
       @emit(:get(KeyForm { name, subscripts: @subscripts() }))
@@ -214,12 +218,35 @@ fn Parser.subscripts(edit self) -> Size {
   if not @input.eat_token("[") { return 0 }
   var count: Size = 0
   while count == 0 or @input.eat_token(",") {
+    if @input.skip_to_token() == '*' { fail @input.error("only count, sum and for take a `*`") }
     @expression()
     count += 1
   }
 
   @input.expect_token("]")
   count
+}
+
+// Compiles a pattern's subscripts. A 0 keeps the place of each `*`.
+fn Parser.pattern(edit self) -> Shape {
+  name = @free_name()
+  start = @input.offset() - name.size
+  var is_star = List<Bool>()
+  if @input.eat_token("[") {
+    while is_star.is_empty() or @input.eat_token(",") {
+      is_any = @input.eat_token("*")
+      if is_any { @emit(:push(0)) } else { @expression() }
+      is_star.push(is_any)
+    }
+
+    @input.expect_token("]")
+  }
+
+  if not is_star.has(true) {
+    fail @input.error_at(start, "expected a pattern, which has a `*`")
+  }
+
+  Shape { name, is_star }
 }
 
 fn Parser.keyword(edit self, word: Str) -> Bool { @input.eat_keyword(word, word_bytes) }

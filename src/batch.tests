@@ -1,4 +1,6 @@
 import tasks
+import ./attempt { matches_in }
+import ./index { Index }
 import ./language { Block, Branch, Ending, Expression, Key, Records }
 import ./model { Author, Recipe }
 import ./prefix
@@ -11,6 +13,10 @@ fn run_alone(compiled: Transaction, records: Records) -> Outcome {
     match machine.status {
       :ended(outcome) => return outcome
       :needs(key) => machine = transaction.resume(compiled, machine, records.get(key))
+      :scans(query) => {
+        found = matches_in(records, Index.of(compiled.shapes(), records), query)
+        machine = transaction.resume_scan(compiled, machine, found)
+      }
     }
   }
 }
@@ -76,6 +82,33 @@ test "one branch is taken, and its locals end with it" {
     == sets("x", 11 * a + 1)
 }
 
+test "a pattern matches by name, number of subscripts and given values, and sees its own writes" {
+  expect value_of("count(b[*])") == 1 and value_of("sum (b[ * ])") == 7
+  expect value_of("count(a[*]) + sum(a[*]) + count(b[*, *]) + sum(b[5, *])") == 0
+  expect outcome_of("""
+    set b[6] = 20  set b[6, 1] = 300  set b[7, 1] = 4000  set bb[1] = 1  delete b[5]
+    if count(b[*]) != 1 or sum(b[*]) != 20 or sum(b[*, a - 4]) != 4300 \{ fail "wrong" }
+    if sum(b[count(b[*, *]) + 5, *]) != 4000 \{ fail "wrong" }
+    abort "right"
+    """)
+    == :aborted("right")
+}
+
+test "a sum only overflows if its exact total doesn't fit" {
+  (large, sign) = each((Int.max_value(), 1), (Int.min_value(), -1))
+  opening = "set c[1] = {large}  set c[2] = {sign}"
+  expect outcome_of("{opening}  set c[3] = {-sign}  set x = sum(c[*])").writes().last()?.value
+    == large
+  expect outcome_of("{opening}\nset x = sum(c[*])")
+    == :failed(Fault { problem: :overflow, line: 2 })
+}
+
+test "`count` and `sum` still name records and locals" {
+  expect outcome_of(
+    "let count = 2  set sum[count] = 3  set sum[2] = count(sum[*]) * count + sum(sum[*]) + sum[2]"
+  ) == sets("sum[2]", 8)
+}
+
 test "an error has its statement's line" {
   expect outcome_of("set x = 1\n# a comment\nset y = 1 / (a - 5)")
     == :failed(Fault { problem: :division_by_zero, line: 3 })
@@ -95,7 +128,7 @@ test "a mistake is refused, with its place" {
   expect refusal(`batch b txn t { set x = 9223372036854775808 }`)
     == "1:25 expected a whole number that fits in 64 bits"
 
-  opening = each("(", "a[", "- ")
+  opening = each("(", "a[", "- ", "sum(a[*, ")
   expect refusal("batch b txn t \{ set x = {opening.repeat(100_000)}").ends_with("too deeply")
   expect refusal("batch b txn t \{ {"if 1 \{".repeat(100_000)}").ends_with("too deeply")
 }
@@ -109,6 +142,16 @@ test "what the language rules out is refused" {
     ("let n = 1 if n \{ let n = 2 }", "n is already a local's name"),
     ("let n = 1 delete n", "n is already a local's name"),
     ("let n = 1 set x = exists n[0]", "n is already a local's name"),
+    ("set x = b[*]", "only count, sum and for take a `*`"),
+    ("set b[1, *] = 1", "only count, sum and for take a `*`"),
+    ("delete b[*]", "only count, sum and for take a `*`"),
+    ("set x = exists b[*]", "only count, sum and for take a `*`"),
+    ("set x = sum(b[*, b[*]])", "only count, sum and for take a `*`"),
+    ("set x = count(b[5])", "expected a pattern, which has a `*`"),
+    ("set x = sum(a)", "expected a pattern, which has a `*`"),
+    ("set x = sum(b[* + 1])", "expected `]`"),
+    ("set x = sum(b[*] + 1)", "expected `)`"),
+    ("let b = 1 set x = count(b[*])", "b is already a local's name"),
     ("abort \"two\nlines\"", "expected the message's closing quote"),
     ("fail \"{Char(u8(27))}[2J\"", "expected the message's closing quote"),
   )

@@ -137,7 +137,7 @@ fn check_story(story: [Event], count: Size, initial: Map<Text, Int>) {
       }
       :began(_) => expect all[at] == Watched {}
       :settled(_) => expect not all[at].is_warning
-      :resumed(_) => {}
+      :resumed(_) | :scanned(_, _) => {}
     }
   }
 }

@@ -1,9 +1,10 @@
 // Runs a batch speculatively. The engine chooses nothing: its caller says which worker does what.
 import sorted { SortedSet }
-import ./attempt { Attempt, Found, Read }
+import ./attempt { Attempt, Found, Read, Scan, Wrong, matches_in }
 import ./events { Cause, Change, Event, Verdict, Worker }
+import ./patterns
 import ./prefix { Prefix, same_commit }
-import ./transaction { Transaction, Write }
+import ./transaction { Query, Transaction, Write }
 import ./versions { Versions }
 
 // A transaction that pauses keeps its progress but frees its worker. Otherwise every worker could
@@ -34,10 +35,11 @@ pub type Engine {
   pub readonly stages: List<Stage>,
   pub readonly jobs: Map<Worker, Size> = Map(),  // what each busy worker is running
   attempts: Map<Size, Attempt> = Map(),
-  versions: Versions = Versions.new(),
-  final_writers: Map<Text, Size> = Map(),  // who last wrote each record, for the report
-  waiters: Map<Size, List<Size>> = Map(),  // who is paused at each transaction's warnings
-  causes: Map<Size, Cause> = Map(),        // one for each invalid transaction
+  versions: Versions,
+  final_writers: Map<Text, Size> = Map(),      // who last wrote each record, for the report
+  all_writers: Map<Text, List<Size>> = Map(),  // and who ever did, if the batch has patterns
+  waiters: Map<Size, List<Size>> = Map(),      // who is paused at each transaction's warnings
+  causes: Map<Size, Cause> = Map(),            // one for each invalid transaction
   startable: SortedSet<Size>,
   executed: SortedSet<Size> = SortedSet.new(),
   unchecked_from: Size = 0,  // Those from here on may have missed a new version.
@@ -60,7 +62,9 @@ pub fn Engine.new(batch: [Transaction], first: Size, take records: Map<Text, Int
   stages = List.filled_by(batch.size, at => if at < first { Stage.final } else { Stage.fresh })
   var startable = SortedSet<Size>()
   for position in first..batch.size { _ = startable.add(position) }
-  Engine { prefix: Prefix.new(batch, first, records), stages, startable }
+  shapes = batch[first..].flat_map(transaction => transaction.shapes())
+  prefix = Prefix.new(batch, first, records, shapes)
+  Engine { prefix, stages, versions: Versions.new(shapes), startable }
 }
 
 // The earliest work that's waiting for a worker. Later work is likelier to be wasted.
@@ -129,11 +133,14 @@ pub fn Engine.step(edit self, worker: Worker) fails Refusal {
         @attempts[position].supply(found)
         @note(position, :fetched(worker, Read { key, found }))
       }
-      :warning(writer) => {
-        _ = @jobs.swap_remove(worker)
-        @waiters.get_or_insert(writer, []).push(position)
-        @move(position, :paused, :paused(worker, key, writer))
+      :warning(writer) => @pause(worker, position, key, writer)
+    }
+    :scans(query) => match @survey(query, position) {
+      :found(scan) => {
+        @attempts[position].supply_matches(scan)
+        @note(position, :scanned(worker, query.pattern))
       }
+      :warning(key, writer) => @pause(worker, position, key, writer)
     }
     :ended(outcome) => {
       _ = @jobs.swap_remove(worker)
@@ -145,6 +152,12 @@ pub fn Engine.step(edit self, worker: Worker) fails Refusal {
   }
 }
 
+fn Engine.pause(edit self, worker: Worker, position: Size, key: Str, writer: Size) {
+  _ = @jobs.swap_remove(worker)
+  @waiters.get_or_insert(writer, []).push(position)
+  @move(position, :paused, :paused(worker, key, writer))
+}
+
 // A free worker repeats a transaction's reads. That finds a wrong one early, but a pass isn't
 // final, since the transactions before it can still change.
 pub fn Engine.validate(edit self, worker: Worker, position: Size) fails Refusal {
@@ -154,11 +167,19 @@ pub fn Engine.validate(edit self, worker: Worker, position: Size) fails Refusal 
 
   var verdict = Verdict.holds
   for guess in @attempts[position].reads {
-    match @look_up(guess.key, position) {
-      :found(found) => if found.value != guess.found.value {
-        return @invalidate(position, copy guess, found)
+    match guess {
+      :record(seen) => match @look_up(seen.key, position) {
+        :found(found) => if found.value != seen.found.value {
+          return @invalidate(position, :record(seen), found)
+        }
+        :warning(_) => verdict = :undecided
       }
-      :warning(_) => verdict = :undecided
+      :family(scan) => match @survey(scan.query, position) {
+        :found(now) => if scan.wrong_key(now.values) is some(key) {
+          return @invalidate(position, :member(scan, key), @found_in(now, key))
+        }
+        :warning(_, _) => verdict = :undecided
+      }
     }
   }
 
@@ -169,8 +190,8 @@ pub fn Engine.validate(edit self, worker: Worker, position: Size) fails Refusal 
 pub fn Engine.settle(edit self) {
   while not @prefix.is_finished() and @stages[@prefix.end] is :executed {
     position = @prefix.end
-    if @prefix.extend(@attempts[position]) is some(guess) {
-      return @invalidate(position, guess, @final_value(guess.key))
+    if @prefix.extend(@attempts[position]) is some(wrong) {
+      return @invalidate(position, wrong, @final_value(wrong.key()))
     }
 
     if @prefix.fault is none { @retire(position) }
@@ -183,23 +204,43 @@ fn Engine.retire(edit self, position: Size) {
 
   attempt = @attempts.swap_remove(position) else panic("an executed transaction has no attempt")
   :ended(outcome) = attempt.machine.status else panic("an executed transaction hasn't ended")
-  for write in outcome.writes() { @final_writers[write.key] = position }
+  for write in outcome.writes() {
+    @final_writers[write.key] = position
+    if @prefix.index.has_shapes() { @all_writers.get_or_insert(write.key, []).push(position) }
+  }
+
   @versions.withdraw(position)
   @move(position, :final, :settled(if outcome is :aborted(reason) { reason } else { none }))
 }
 
-fn Engine.invalidate(edit self, position: Size, take guess: Read, found: Found) {
-  proved require @attempts.get(position) is some(run) and run.reads.has(guess)
-  proved require found.value != guess.found.value
-  claim @causes.get(position) is some(cause) and cause.guess == old guess and cause.found == found
+fn Engine.invalidate(edit self, position: Size, wrong: Wrong, found: Found) {
+  proved require @attempts.get(position) is some(run) and run.has_made(wrong)
+  proved require found.value != wrong.value()
+  claim @causes.get(position) is some(cause) and blames(cause, wrong) and cause.found == found
   claim every key: Text { @versions.get(key, position) is none | some(:warning) }
 
   attempt = @attempts.swap_remove(position) else panic("an executed transaction has no attempt")
   dropped = if attempt.machine.status is :ended(:failed(fault)) { some(fault) } else { none }
-  cause = Cause { guess, found, dropped }
+  cause = match wrong {
+    :record(guess) => Cause { guess, found, dropped }
+    :member(scan, key) => {
+      guess = Read { key, found: @found_in(scan, key) }
+      Cause { guess, found, dropped, pattern: scan.query.pattern }
+    }
+  }
+
   @versions.warn(position)
   @causes[position] = cause
   @move(position, :invalid, :invalidated(cause))
+}
+
+spec fn blames(cause: Cause, wrong: Wrong) -> Bool {
+  match wrong {
+    :record(guess) => cause.guess == guess and cause.pattern is none
+    :member(scan, key) => cause.guess.key == key
+      and cause.guess.found.value == scan.values.get(key)
+      and cause.pattern == scan.query.pattern
+  }
 }
 
 type Lookup = found(Found) | warning(writer: Size)
@@ -210,6 +251,37 @@ fn Engine.look_up(self, key: Str, reader: Size) -> Lookup {
     :provisional(value) => :found(Found { value, writer: tagged.writer })
     :warning => :warning(tagged.writer)
   }
+}
+
+type Survey = found(Scan) | warning(key: Text, writer: Size)
+
+// Lays the versions that a reader sees over the prefix's matches, or finds the first warning.
+fn Engine.survey(self, query: Query, reader: Size) -> Survey {
+  var values = matches_in(@prefix.records, @prefix.index, query)
+  var writers = Map<Text, Size>(), warnings = List<(Text, Size)>()
+  for key in @versions.index.keys_matching(query.pattern) {
+    if query.own.has(key) { continue }
+    tagged = @versions.latest_before(key, reader) else continue
+    writers[key] = tagged.writer
+    match tagged.version {
+      :provisional(some(value)) => values[key] = value
+      :provisional(none) => _ = values.swap_remove(key)
+      :warning => warnings.push((key, tagged.writer))
+    }
+  }
+
+  if warnings.min_by(((key, _)) => patterns.subscripts_of(key)) is some((key, writer)) {
+    return :warning(key, writer)
+  }
+
+  :found(Scan { query, values, writers, prefix_end: @prefix.end })
+}
+
+// What a read of this one key would have found at the time. A scan doesn't list the prefix's
+// deletions, which could far outnumber its records, so their writers are looked up afterward.
+fn Engine.found_in(self, scan: Scan, key: Str) -> Found {
+  final_writer = @all_writers.get(key)?.last_where(writer => writer < scan.prefix_end)
+  Found { value: scan.values.get(key), writer: scan.writers.get(key) else final_writer }
 }
 
 fn Engine.final_value(self, key: Str) -> Found {

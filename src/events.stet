@@ -1,5 +1,6 @@
 // What the engine tells its driver. Workers are numbered from 1, and positions from 0.
 import ./attempt { Found, Read }
+import ./patterns { Pattern }
 import ./transaction { Fault, Outcome }
 
 pub type Worker = Int where it >= 1
@@ -7,8 +8,9 @@ pub type Worker = Int where it >= 1
 // Why a transaction has to rerun.
 pub data Cause {
   guess: Read,
-  found: Found,     // what that read finds now
-  dropped: Fault?,  // the error that the abandoned run ended in
+  found: Found,              // what that read finds now
+  dropped: Fault?,           // the error that the abandoned run ended in
+  pattern: Pattern? = none,  // the one that the guess was part of
 }
 
 pub data Event { position: Size, change: Change }
@@ -19,6 +21,7 @@ pub type Change =
   | paused(Worker, key: Text, writer: Size)
   | resumed(Worker)
   | fetched(Worker, Read)
+  | scanned(Worker, Pattern)
   | published(Worker, Outcome)
   | validated(Worker, Verdict)
   | invalidated(Cause)

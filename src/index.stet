@@ -22,6 +22,8 @@ pub fn Index.of(shapes: [Shape], records: Map<Text, Int>) -> Index {
   index
 }
 
+pub fn Index.has_shapes(self) -> Bool { not @shapes.is_empty() }
+
 pub fn Index.add(edit self, key: Str) {
   for pattern in @patterns_matching(key) { @families.get_or_insert(pattern, Set()).add(key) }
 }
@@ -44,7 +46,7 @@ pub fn Index.keys_matching(self, pattern: Pattern) -> List<Text> {
 }
 
 fn Index.patterns_matching(self, key: Str) -> List<Pattern> {
-  if @shapes.is_empty() { return [] }
+  if not @has_shapes() { return [] }
   shapes = @shapes.get(key.cut('[').0) else return []
   parts = parts_of(key) else return []
   shapes

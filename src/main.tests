@@ -517,3 +517,104 @@ test "a store that an earlier build left is read whole, and its batch goes on" w
     expect run_command("show db").stdout == "kept[2,-7] = -5\nn = 123\n"
   })
 }
+
+// Runs a batch under a schedule, whose steps are separated by commas.
+fn run_scheduled(source: Str, steps: Str, options: Str = "") -> CommandResult {
+  write_file("given", source)
+  write_file("schedule", steps.replace(",", "\n"))
+  run_command("run db given --schedule schedule {options}".trim())
+}
+
+test "a wrong sum is rerun for its first wrong key, and its error is dropped" with scenarios {
+  source = `
+    batch first
+    txn open { set balance[10] = 7  set balance[3] = 5 }
+    txn audit {
+      set mean = sum(balance[*]) / count(balance[*])
+    }
+    txn check { if mean != 6 { fail "wrong mean" } }
+    `
+  with_tool(() => {
+    steps = "w1 run audit, w1 run open, commit, w1 run audit, w1 run check, commit"
+    expect run_scheduled(source, steps) == CommandResult {
+      stdout: """
+        committed 1 of 3
+        rerun #2 audit on w1: in balance[*] it read no balance[3] from the store, but validation found balance[3] = 5 from #1 open; its error is dropped (line 4: division by zero)
+        committed 3 of 3
+        batch first: 3 applied, 0 aborted, 1 rerun, 0 pauses
+
+        """,
+    }
+  })
+}
+
+test "a pattern pauses at a warning on a key that has no record" with scenarios {
+  source = `
+    batch seats
+    txn shut { set shut = 1  set seat[2, 9] = 1 }
+    txn book { if not exists shut { set seat[2, 1] = 7 } }
+    txn tally { set taken = count(seat[1 + 1, *]) }
+    `
+  steps = "w1 run book, w1 run shut, w1 validate book, w2 run tally, w1 run book, "
+    + "w2 start tally, w2 step, w2 step, commit"
+  with_tool(() => {
+    expect run_scheduled(source, steps, "--trace") == CommandResult {
+      stdout: """
+        begin #2 book on w1
+        read #2 book on w1: no shut from the store
+        publish #2 book on w1: seat[2,1] = 7
+        begin #1 shut on w1
+        publish #1 shut on w1: shut = 1, seat[2,9] = 1
+        invalidate #2 book: it read no shut from the store, but validation found shut = 1 from #1 shut
+        begin #3 tally on w2
+        pause #3 tally on w2: seat[2,1] has a warning from #2 book
+        rerun #2 book on w1: it read no shut from the store, but validation found shut = 1 from #1 shut
+        read #2 book on w1: shut = 1 from #1 shut
+        publish #2 book on w1: no writes
+        resume #3 tally on w2
+        read #3 tally on w2: seat[2,*]
+        publish #3 tally on w2: taken = 1
+        apply #1 shut
+        apply #2 book
+        apply #3 tally
+        committed 3 of 3
+        batch seats: 3 applied, 0 aborted, 1 rerun, 1 pause
+
+        """,
+    }
+  })
+}
+
+test "a pattern's cause names who had deleted a record, whether or not that was final"
+    with scenarios {
+  source = `
+    batch again
+    txn open { set x[1] = 1 }  txn close { delete x[1] }  txn reopen { set x[1] = 2 }
+    txn tally { set n = count(x[*]) }
+    `
+  first_commit = each("", "commit")
+  with_tool(() => {
+    steps = "w1 run open, w1 run close, {first_commit}, w1 run tally, w1 run reopen, commit"
+    expect run_scheduled(source, steps).stdout.contains(
+      "in x[*] it read no x[1] from #2 close, but validation found x[1] = 2 from #3 reopen\n"
+    )
+  })
+}
+
+test "a sum that really overflows stops the batch" with scenarios {
+  with_tool(() => {
+    write_file(
+      "edge",
+      `
+        batch edge
+        txn open { set x[1] = 9223372036854775807  set x[2] = 1  set x[3] = -1 }
+        txn fits { if sum(x[*]) != x[1] { fail "wrong" } }
+        txn over { delete x[3]  set total = sum(x[*]) }
+        `,
+    )
+    expect run_command("run db edge --workers 1") == CommandResult {
+      ..refused(1, "#3 over failed: line 4: a result doesn't fit in 64 bits"),
+      stdout: "committed 2 of 3\nbatch edge: 2 applied, 0 aborted, 0 reruns, 0 pauses\n",
+    }
+  })
+}

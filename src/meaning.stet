@@ -1,8 +1,9 @@
 // What a compiled transaction means when it runs alone: it sees its own changes, and otherwise the
 // records. This is for claims. The machine in transaction.stet is proved to agree with it, so the
 // two mustn't share their working.
+import ./patterns { Shape, parts_of }
 import ./transaction {
-  Action, Fault, Instruction, KeyForm, Operator, Outcome, Problem, Transaction, Write,
+  Action, Fault, Instruction, KeyForm, Operator, Outcome, Problem, Purpose, Transaction, Write,
 }
 
 // Code that no parser would write can get stuck, as by popping an empty stack.
@@ -28,11 +29,24 @@ pub spec fn effect_from(
   stack: [Int],
   changes: SpecMap<Text, Int?>,
 ) -> Effect {
-  decreases max(code.size - at, 0)
+  decreases (max(code.size - at, 0), 1)
 
   instruction = code.get(at) else return :applied(changes.entry_list()
     .map(entry => Write { key: entry.key, value: entry.value }))
-  match step(records, instruction.action, stack, changes) {
+  effect_after(records, code, at, step(records, instruction.action, stack, changes))
+}
+
+// The effect once the instruction at `at` has made this step.
+pub spec fn effect_after(
+  records: SpecMap<Text, Int>,
+  code: [Instruction],
+  at: Int,
+  made: Step,
+) -> Effect {
+  decreases (max(code.size - at, 0), 0)
+
+  instruction = code.get(at) else return :stuck
+  match made {
     :go_on(skipped, new_stack, new_changes) =>
       effect_from(records, code, at + 1 + skipped, new_stack, new_changes)
     :abort(reason) => :aborted(reason)
@@ -80,6 +94,12 @@ pub spec fn step(
       value = one_if(seen(records, changes, key) is not none)
       :go_on(0, stack[..size - form.subscripts] + [value], changes)
     }
+    :scan(shape, purpose) => {
+      if size < shape.is_star.size { return :stuck }
+      rest = size - shape.is_star.size
+      keys = members(records, changes, shape.name, given(shape, stack[rest..]))
+      use_members(records, purpose, keys, stack[..rest], changes)
+    }
     :set(form) => {
       value = stack.last() else return :stuck
       key = key_on(stack[..size - 1], form) else return :stuck
@@ -97,6 +117,47 @@ pub spec fn step(
 
 pub spec fn seen(records: SpecMap<Text, Int>, changes: SpecMap<Text, Int?>, key: Text) -> Int? {
   if changes.get(key) is some(changed) { changed } else { records.get(key) }
+}
+
+pub spec fn use_members(
+  records: SpecMap<Text, Int>,
+  purpose: Purpose,
+  keys: [Text],
+  stack: [Int],
+  changes: SpecMap<Text, Int?>,
+) -> Step {
+  match purpose {
+    :count => :go_on(0, stack + [keys.size], changes)
+    :sum => {
+      total = keys.sum(key => seen(records, changes, key) else 0)
+      if fits(total) { :go_on(0, stack + [total], changes) } else { :raise(:overflow) }
+    }
+  }
+}
+
+// The key of each record that the transaction sees and that matches a pattern.
+pub spec fn members(
+  records: SpecMap<Text, Int>,
+  changes: SpecMap<Text, Int?>,
+  name: Text,
+  subscripts: [Int?],
+) -> [Text] {
+  all_keys = records.keys().filter(key => not changes.has(key)) + changes.keys()
+  all_keys.filter(key => seen(records, changes, key) is not none and matches(name, subscripts, key))
+}
+
+// Whether a key has this name, this many subscripts, and the values that are given.
+pub spec fn matches(name: Text, subscripts: [Int?], key: Text) -> Bool {
+  parts_of(key) is some(parts)
+    and parts.name == name
+    and parts.subscripts.size == subscripts.size
+    and every at, value in subscripts { value is none or value == parts.subscripts[at] }
+}
+
+// A pattern's subscripts, with none for each `*`.
+pub spec fn given(shape: Shape, values: [Int]) -> [Int?] {
+  range_list(0, values.size)
+    .map(at => if shape.is_star.get(at) == true { none } else { values.get(at) })
 }
 
 // The result with no limit on its size, or none for a division by zero.

@@ -2,9 +2,11 @@
 //
 // Nothing else in the engine has to be right for the result to be. An attempt only gets in here if
 // every value that it read is the one that the transactions before it really left.
-import ./attempt { Attempt, Read }
+import ./attempt { Attempt, Wrong }
+import ./index { Index }
 import ./in_order { records_after, with_writes, writes_follow }
 import ./meaning { effect_on }
+import ./patterns { Shape }
 import ./transaction { Fault, Outcome, Transaction, Write }
 
 pub type Prefix {
@@ -13,6 +15,7 @@ pub type Prefix {
   pub readonly saved_end: Size,  // where the prefix ended when its writes were last taken
   pub readonly end: Size,
   pub readonly records: Map<Text, Int>,
+  pub readonly index: Index,  // of those records
   pub readonly fault: Fault?,  // the error of the transaction at `end`, which stops the batch
   pub readonly unsaved: List<Write> = [],  // the writes since `saved_end`
   pub readonly initial: ProofOnly<SpecMap<Text, Int>>,
@@ -31,7 +34,13 @@ pub type Prefix {
     @end < @batch.size and effect_on(SpecMap.of(@records), @batch[@end]) == :failed(fault)
   }
 
-pub fn Prefix.new(batch: [Transaction], first: Size, take records: Map<Text, Int>) -> Prefix {
+pub fn Prefix.new(
+  batch: [Transaction],
+  first: Size,
+  take records: Map<Text, Int>,
+  shapes: [Shape],
+) -> Prefix {
+  from batch
   require first <= batch.size
   claim result.batch == batch
     and result.first == first
@@ -40,12 +49,14 @@ pub fn Prefix.new(batch: [Transaction], first: Size, take records: Map<Text, Int
   claim identical(result.initial, SpecMap.of(old records))
 
   spec initial = SpecMap.of(records)
+  index = Index.of(shapes, records)
   Prefix {
     batch,
     first,
     saved_end: first,
     end: first,
     records,
+    index,
     fault: none,
     initial: proof_only(initial),
   }
@@ -68,13 +79,13 @@ pub spec fn same_commit(a: Prefix, b: Prefix) -> Bool {
 pub fn Prefix.is_finished(self) -> Bool { @end == @batch.size or @fault is not none }
 
 // Makes an attempt at the next transaction final, or else returns its first wrong read.
-pub fn Prefix.extend(edit self, attempt: Attempt) -> Read? {
+pub fn Prefix.extend(edit self, attempt: Attempt) -> Wrong? {
   proved require @end < @batch.size and attempt.source == @batch[@end]
   require not @is_finished()
   claim same_commit(self, old self)
 
   :ended(outcome) = attempt.machine.status else panic("only an attempt that has ended can be final")
-  if attempt.wrong_read(@records) is some(wrong) { return wrong }
+  if attempt.wrong_read(@records, @index) is some(wrong) { return wrong }
   if outcome is :failed(fault) {
     @fault = fault
   } else {
@@ -83,6 +94,7 @@ pub fn Prefix.extend(edit self, attempt: Attempt) -> Read? {
     }
 
     apply(edit @records, outcome.writes())
+    reindex(edit @index, outcome.writes())
     @unsaved.extend(outcome.writes())
     @end += 1
   }
@@ -109,5 +121,11 @@ pub fn apply(edit records: Map<Text, Int>, writes: [Write]) {
     } else {
       _ = records.swap_remove(write.key)
     }
+  }
+}
+
+fn reindex(edit index: Index, writes: [Write]) {
+  for write in writes {
+    if write.value is none { index.remove(write.key) } else { index.add(write.key) }
   }
 }

@@ -1,4 +1,4 @@
-import ./attempt { Found }
+import ./attempt { Found, Read }
 import ./batch
 import ./transaction { Fault }
 
@@ -13,12 +13,12 @@ fn guessing(transaction: Transaction, value: Int?) -> Attempt {
 
 test "only an attempt that guessed right becomes final" {
   transactions = batch.parse(source).transactions
-  var prefix = Prefix.new(transactions, 0, Map.of_pairs([("people", 3)]))
+  var prefix = Prefix.new(transactions, 0, Map.of_pairs([("people", 3)]), [])
 
   // The guesses 0 and none end in errors, which mustn't fail the batch.
   value: Int? = each(some(2), some(0), none)
   expect prefix.extend(guessing(transactions[0], value))
-    == Read { key: "people", found: Found { value, writer: none } }
+    == Wrong.record(Read { key: "people", found: Found { value, writer: none } })
   expect prefix.end == 0 and prefix.fault is none and not prefix.records.has("share")
 
   expect prefix.extend(guessing(transactions[0], 3)) is none
@@ -28,7 +28,7 @@ test "only an attempt that guessed right becomes final" {
 
 test "an error after right guesses stops the batch" {
   transactions = batch.parse(source).transactions
-  var prefix = Prefix.new(transactions, 0, Map.of_pairs([("people", 0)]))
+  var prefix = Prefix.new(transactions, 0, Map.of_pairs([("people", 0)]), [])
   expect prefix.extend(guessing(transactions[0], 0)) is none
   expect prefix.is_finished() and prefix.end == 0
   expect prefix.fault == Fault { problem: :division_by_zero, line: 1 }

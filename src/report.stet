@@ -47,6 +47,7 @@ fn Report.line(self, event: Event) -> Text {
       "pause {subject} on w{worker}: {key} has a warning from {label(@batch, writer)}"
     :resumed(worker) => "resume {subject} on w{worker}"
     :fetched(worker, seen) => "read {subject} on w{worker}: {@reading(seen.key, seen.found)}"
+    :scanned(worker, pattern) => "read {subject} on w{worker}: {pattern.spelling()}"
     :published(worker, outcome) => "publish {subject} on w{worker}: {describe_outcome(outcome)}"
     :validated(worker, :holds) => "validate {subject} on w{worker}: its reads hold so far"
     :validated(worker, :undecided) => "validate {subject} on w{worker}: a warning leaves it open"
@@ -59,6 +60,7 @@ fn Report.line(self, event: Event) -> Text {
 fn Report.explain(self, cause: Cause) -> Text {
   guess = @reading(cause.guess.key, cause.guess.found)
   var text = "it read {guess}, but validation found {@reading(cause.guess.key, cause.found)}"
+  if cause.pattern is some(pattern) { text = "in {pattern.spelling()} {text}" }
   if cause.dropped is some(fault) { text += "; its error is dropped ({describe_fault(fault)})" }
   text
 }

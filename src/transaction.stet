@@ -1,12 +1,16 @@
 // A compiled transaction, and the machine that runs it.
 //
-// The machine never looks at a store. It stops whenever it needs a record, and its caller supplies
-// the value. That lets a worker be interrupted, or paused, between any two reads.
+// The machine never looks at a store. It stops whenever it needs a record, or those that match a
+// pattern, and its caller supplies them. That lets a worker be interrupted, or paused, between any
+// two reads.
 part proofs/transaction
 
+import ./index { Index }
 import ./meaning {
-  Effect, Step, as_effect, effect_from, effect_on, exactly, fits, key_on, seen, spelling, step,
+  Effect, Step, as_effect, effect_after, effect_from, effect_on, exactly, fits, key_on, matches,
+  members, seen, spelling, step, use_members,
 }
+import ./patterns { Pattern, Shape }
 
 pub data Transaction { name: Text, code: List<Instruction> }
 
@@ -22,6 +26,7 @@ pub type Action =
   | skip_if_zero(Size)
   | get(KeyForm)
   | exists(KeyForm)
+  | scan(Frozen<Shape>, Purpose)  // The stack has a number for each subscript, even a `*`.
   | set(KeyForm)
   | delete(KeyForm)
   | abort(Text)
@@ -29,6 +34,18 @@ pub type Action =
 
 // A key such as `stock[2,7]`, whose subscripts are on the stack.
 pub data KeyForm { name: Text, subscripts: Size = 0 }
+
+// Why a pattern is read.
+pub type Purpose = count | sum
+
+// The shape of each pattern that this transaction may read.
+pub fn Transaction.shapes(self) -> List<Shape> {
+  @code.filter_map(each => if each.action is :scan(shape, _) {
+    some(copy shape.value)
+  } else {
+    none
+  })
+}
 
 pub table Operator | symbol: Str {
   add              | "+"
@@ -60,7 +77,22 @@ pub fn Outcome.writes(self) -> [Write] {
   }
 }
 
-pub type Status = needs(Text) | ended(Outcome)
+// Asks for the records that match a pattern, apart from `own`, which the transaction has written.
+pub data Query { pattern: Pattern, own: Set<Text>, needs_values: Bool }
+
+// Whether `found` is the right answer on these records.
+pub spec fn Query.is_answered_by(self, found: Map<Text, Int>, records: SpecMap<Text, Int>) -> Bool {
+  every key: Text {
+    found.has(key) == (@asks_for(key) and records.has(key))
+      and (not @needs_values or not found.has(key) or found.get(key) == records.get(key))
+  }
+}
+
+pub spec fn Query.asks_for(self, key: Text) -> Bool {
+  matches(@pattern.name, @pattern.subscripts, key) and not @own.has(key)
+}
+
+pub type Status = needs(Text) | scans(Query) | ended(Outcome)
 
 pub type Machine { pub readonly status: Status, pub readonly at: Size, memory: Memory }
   claim if @status is :needs(key) { not @memory.changes.has(key) }
@@ -71,6 +103,7 @@ type Memory {
   stack: List<Int> = [],
   known: Map<Text, Int?> = Map(),
   written: Set<Text> = Set(),
+  written_by_pattern: Index = Index.new([]),
   changes: ProofOnly<SpecMap<Text, Int?>> = proof_only(SpecMap<Text, Int?>()),
 }
   claim @written.keys() == @changes.keys()
@@ -87,7 +120,7 @@ pub spec fn Machine.follows(self, source: Transaction, records: SpecMap<Text, In
 pub fn start(transaction: Transaction) -> Machine {
   claim every records: SpecMap<Text, Int> { result.follows(transaction, records) }
 
-  run_from(transaction.code, 0, Memory {})
+  run_from(transaction.code, 0, Memory { written_by_pattern: Index.new(transaction.shapes()) })
 }
 
 // Supplies the record that the machine needs, and runs up to the next read, or to the end.
@@ -101,12 +134,39 @@ pub fn resume(transaction: Transaction, take machine: Machine, value: Int?) -> M
     }
   }
 
-  :needs(key) = machine.status else panic("a machine that has ended was resumed")
+  :needs(key) = machine.status else panic("a machine that needs no record was given one")
   at = machine.at
   instruction = transaction.code[at]
   var memory = take machine.memory
   memory.known[key] = value
   if memory.push_record(instruction.action, key, value) is :raise(problem) {
+    return ended(:failed(Fault { problem, line: instruction.line }), at)
+  }
+
+  run_from(transaction.code, at + 1, memory)
+}
+
+// The same for a machine that needs the records that match a pattern.
+pub fn resume_scan(
+  transaction: Transaction,
+  take machine: Machine,
+  found: Map<Text, Int>,
+) -> Machine {
+  claim result.status is :ended(_) or old machine.at < result.at < transaction.code.size
+  claim every records: SpecMap<Text, Int> {
+    if (old machine).follows(transaction, records)
+        and (old machine).status is :scans(query)
+        and query.is_answered_by(found, records) {
+      result.follows(transaction, records)
+    }
+  }
+
+  :scans(query) = machine.status else panic("a machine that needs no matches was given some")
+  at = machine.at
+  instruction = transaction.code[at]
+  :scan(_, purpose) = instruction.action else panic("a machine stopped at the wrong instruction")
+  var memory = take machine.memory
+  if memory.use_matches(purpose, memory.with_own(found, query.own)) is :raise(problem) {
     return ended(:failed(Fault { problem, line: instruction.line }), at)
   }
 
@@ -136,6 +196,7 @@ fn run_from(code: [Instruction], first: Size, take memory: Memory) -> Machine {
       :next => at += 1
       :skip(count) => at += 1 + count
       :wait_for(key) => return Machine { status: :needs(key), at, memory }
+      :wait_for_matches(query) => return Machine { status: :scans(query), at, memory }
       :abort(reason) => return ended(:aborted(reason), at)
       :raise(problem) => return ended(:failed(Fault { problem, line: instruction.line }), at)
     }
@@ -149,7 +210,13 @@ fn ended(take outcome: Outcome, at: Size) -> Machine {
   Machine { status: :ended(outcome), at, memory: Memory {} }
 }
 
-type Flow = next | skip(Size) | wait_for(Text) | abort(Text) | raise(Problem)
+type Flow =
+  | next
+  | skip(Size)
+  | wait_for(Text)
+  | wait_for_matches(Query)
+  | abort(Text)
+  | raise(Problem)
 
 fn Memory.perform(edit self, action: Action) -> Flow {
   claim if result is :wait_for(key) { not @changes.has(key) }
@@ -179,6 +246,7 @@ fn Memory.perform(edit self, action: Action) -> Flow {
       value = @known.get(key) else return :wait_for(key)
       return @push_record(action, key, value)
     }
+    :scan(shape, purpose) => return :wait_for_matches(@pop_query(shape, purpose))
     :set(form) => {
       number = @pop()
       @write(form, number)
@@ -214,9 +282,43 @@ fn Memory.push_record(edit self, action: Action, key: Str, value: Int?) -> Flow 
   :next
 }
 
+fn Memory.pop_query(edit self, shape: Shape, purpose: Purpose) -> Query {
+  pattern = shape.pattern_for(@stack[@stack.size - shape.is_star.size..])
+  @drop(shape.is_star.size)
+  own = Set.of(@written_by_pattern.keys_matching(pattern))
+  Query { pattern, own, needs_values: purpose is :sum }
+}
+
+// These records, and those that the transaction has left under these keys of its own.
+fn Memory.with_own(self, take records: Map<Text, Int>, own: Set<Text>) -> Map<Text, Int> {
+  for key in own {
+    if @known[key] is some(value) { records[key] = value }
+  }
+
+  records
+}
+
+// Completes a `scan`.
+fn Memory.use_matches(edit self, purpose: Purpose, records: Map<Text, Int>) -> Flow {
+  match purpose {
+    :count => @stack.push(records.size)
+    :sum => @stack.push(total(records) else return :raise(:overflow))
+  }
+
+  :next
+}
+
+// Only the whole total has to fit, and not the steps on the way to it.
+fn total(records: Map<Text, Int>) -> Int? {
+  var exact: i128 = 0
+  for _, value in records { exact += value }
+  Int.of(exact)
+}
+
 fn Memory.write(edit self, form: KeyForm, value: Int?) {
   key = @pop_key(form)
   @written.add(key)
+  @written_by_pattern.add(key)
   @known[key] = value
   @changes = proof_only(@changes.with_entry(key, value))
 }

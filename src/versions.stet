@@ -1,5 +1,7 @@
 // The table of provisional versions: what each transaction that isn't final yet last wrote.
 import sorted
+import ./index { Index }
+import ./patterns { Shape }
 import ./transaction { Write }
 
 // A value of none is a deletion. A warning stands for a write of a transaction that has to rerun.
@@ -10,6 +12,7 @@ pub data Tagged { writer: Size, version: Version }
 pub type Versions {
   by_key: sorted.SortedMap<(Text, Size), Version>,
   keys_by_writer: Map<Size, List<Text>>,
+  pub readonly index: Index,  // of the keys that have any version
 }
   claim @by_key.is_valid()
 
@@ -29,8 +32,8 @@ spec fn same_but(a: Versions, b: Versions, writer: Size) -> Bool {
   }
 }
 
-pub fn Versions.new() -> Versions {
-  Versions { by_key: sorted.SortedMap.new(), keys_by_writer: Map() }
+pub fn Versions.new(shapes: [Shape]) -> Versions {
+  Versions { by_key: sorted.SortedMap.new(), keys_by_writer: Map(), index: Index.new(shapes) }
 }
 
 // The version that a reader at this position sees, or none if it has to look in the records.
@@ -73,6 +76,7 @@ pub fn Versions.publish(edit self, writer: Size, writes: [Write]) {
     }
 
     _ = @by_key.put((write.key, writer), :provisional(write.value))
+    @index.add(write.key)
   }
 
   @keys_by_writer[writer] = writes.map(write => write.key)
@@ -111,5 +115,11 @@ pub fn Versions.withdraw(edit self, writer: Size) {
     }
 
     _ = @by_key.remove((key, writer))
+    if @index.has_shapes() and not has_version(@by_key, key) { @index.remove(key) }
   }
+}
+
+fn has_version(by_key: sorted.SortedMap<(Text, Size), Version>, key: Str) -> Bool {
+  var from_key = by_key.iter().at_least((key, 0))
+  from_key.next() is some(entry) and entry.key.0 == key
 }

@@ -3,7 +3,7 @@ type Record = a | ab | b
 type Step = publish(Position, Map<Record, Int?>) | warn(Position) | withdraw(Position)
 
 test "a reader sees the nearest earlier writer, and nothing of its older runs" (steps: List<Step>) {
-  var versions = Versions.new(), model = List.filled(4, Map<Record, Version>())
+  var versions = Versions.new([]), model = List.filled(4, Map<Record, Version>())
   for step in steps {
     match step {
       :publish(writer, values) => {

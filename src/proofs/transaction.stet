@@ -23,7 +23,15 @@ spec fn Memory.as_step(self, records: SpecMap<Text, Int>, action: Action, flow: 
       value = answer(records, action, key) else return :raise(:missing(key))
       :go_on(0, @stack + [value], @changes)
     }
+    :wait_for_matches(query) => @scan_step(records, action, query)
   }
+}
+
+spec fn Memory.scan_step(self, records: SpecMap<Text, Int>, action: Action, query: Query) -> Step {
+  :scan(_, purpose) = action else return :stuck
+  if query.needs_values != (purpose is :sum) { return :stuck }
+  keys = members(records, @changes, query.pattern.name, query.pattern.subscripts)
+  use_members(records, purpose, keys, @stack, @changes)
 }
 
 // Whether the machine ends in this effect, if it gets its further reads from these records.
@@ -41,6 +49,12 @@ spec fn Machine.leads_to(
       value = answer(records, instruction.action, key)
         else return effect == :failed(Fault { problem: :missing(key), line: instruction.line })
       effect == effect_from(records, code, @at + 1, @memory.stack + [value], @memory.changes)
+    }
+    :scans(query) => {
+      instruction = code.get(@at) else return false
+      @memory.agrees(records)
+        and effect
+          == effect_after(records, code, @at, @memory.scan_step(records, instruction.action, query))
     }
   }
 }
