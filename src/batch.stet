@@ -61,11 +61,22 @@ fn Parser.batch(edit self) -> Batch {
 fn Parser.block(edit self) {
   max_depth 256
 
-  outer = @locals.size
+  outer = @local_names.size
   @input.expect_token("\{")
   while not @input.eat_token("}") { @statement() }
-  if @locals.size > outer {
-    @emit(:drop(@locals.size - outer))
+  @end_locals(outer)
+}
+
+// The value on top of the stack becomes a local. One with an empty name just keeps its place.
+fn Parser.add_local(edit self, name: Str) {
+  @locals[name] = @local_names.size
+  @local_names.push(name)
+}
+
+// Drops all but this many locals.
+fn Parser.end_locals(edit self, outer: Size) {
+  if @local_names.size > outer {
+    @emit(:drop(@local_names.size - outer))
     for name in @local_names.split_off(outer) { _ = @locals.swap_remove(name) }
   }
 }
@@ -76,9 +87,7 @@ fn Parser.statement(edit self) {
     name = @free_name()
     @input.expect_token("=")
     @expression()
-    depth = @locals.size
-    @locals[name] = depth
-    @local_names.push(name)
+    @add_local(name)
   } else if @keyword("set") {
     form = @key()
     @input.expect_token("=")
@@ -88,6 +97,8 @@ fn Parser.statement(edit self) {
     @emit(:delete(@key()))
   } else if @keyword("if") {
     @branches()
+  } else if @keyword("for") {
+    @for_loop()
   } else if @keyword("abort") {
     @emit(:abort(@message()))
   } else if @keyword("fail") {
@@ -117,6 +128,35 @@ fn Parser.branches(edit self) {
   }
 
   for exit in exits { @end_skip(exit) }
+}
+
+// Compiles what follows a `for`. The block begins with all of a match's subscripts on the stack.
+fn Parser.for_loop(edit self) {
+  start = @input.offset() - "for".size
+  var names = Set<Text>()
+  while names.is_empty() or @input.eat_token(",") {
+    name = @free_name()
+    if not names.add(name) { fail @already_local(name) }
+  }
+
+  if not @keyword("in") { fail @input.error("expected `in`") }
+  shape = Frozen.of(@pattern())
+  if names.size != shape.is_star.count(is_star => is_star) {
+    fail @input.error_at(start, "a loop needs one local for each `*`")
+  }
+
+  head = @code.size
+  @emit(:scan(shape, :visit(0)))
+  outer = @local_names.size
+  var unplaced = names.keys().reversed()
+  for is_star in shape.is_star {
+    @add_local(if is_star { unplaced.pop() else panic("a `*` has no local") } else { "" })
+  }
+
+  @block()
+  @end_locals(outer)
+  @emit(:repeat)
+  @code[head].action = :scan(shape, :visit(@code.size - head - 1))
 }
 
 // `or` and `and` skip their right side if they can, so that it reads no record.
@@ -278,11 +318,13 @@ fn Parser.name(edit self) -> Text {
 
 fn Parser.free_name(edit self) -> Text {
   name = @name()
-  if @locals.has(name) {
-    fail @input.error_at(@input.offset() - name.size, "{name} is already a local's name")
-  }
-
+  if @locals.has(name) { fail @already_local(name) }
   name
+}
+
+// The error for a name that has just been read.
+fn Parser.already_local(self, name: Str) -> scan.ParseError {
+  @input.error_at(@input.offset() - name.size, "{name} is already a local's name")
 }
 
 fn Parser.message(edit self) -> Text {

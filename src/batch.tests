@@ -109,6 +109,36 @@ test "`count` and `sum` still name records and locals" {
   ) == sets("sum[2]", 8)
 }
 
+test "a loop's locals are its `*`s, and begin and end with its block" {
+  expect outcome_of("""
+    let before = 1
+    set b[7, 5, 8] = 0
+    for a, b in b[*, a, *] \{ let inner = 9  set x = before * 1000 + a * 100 + b * 10 + inner }
+    let after = 2
+    delete b[7, 5, 8]
+    set x = x * 100 + a * 10 + after
+    """)
+      .writes()
+      .last()
+    == Write { key: "x", value: 178952 }
+}
+
+test "`for` and `in` still name records and locals" {
+  expect outcome_of(
+    "set in[3] = 4  for in in in[*] \{ set for = in } for for in in[*] \{ set x = for } set x = x + for"
+  )
+      .writes()
+      .last()
+    == Write { key: "x", value: 6 }
+}
+
+test "an abort or an error in a loop ends the whole transaction" {
+  expect outcome_of(`for i in b[*] { for j in b[*] { abort "no" } } fail "went on"`)
+    == :aborted("no")
+  expect outcome_of("set b[6] = 1  for i in b[*] \{\ndelete b[6]\nset x = b[i] }")
+    == :failed(Fault { problem: :missing("b[6]"), line: 3 })
+}
+
 test "an error has its statement's line" {
   expect outcome_of("set x = 1\n# a comment\nset y = 1 / (a - 5)")
     == :failed(Fault { problem: :division_by_zero, line: 3 })
@@ -131,6 +161,8 @@ test "a mistake is refused, with its place" {
   opening = each("(", "a[", "- ", "sum(a[*, ")
   expect refusal("batch b txn t \{ set x = {opening.repeat(100_000)}").ends_with("too deeply")
   expect refusal("batch b txn t \{ {"if 1 \{".repeat(100_000)}").ends_with("too deeply")
+  loops = List.filled_by(300, at => "for x{at} in b[*] \{").join(" ")
+  expect refusal("batch b txn t \{ {loops}").ends_with("too deeply")
 }
 
 test "what the language rules out is refused" {
@@ -152,6 +184,13 @@ test "what the language rules out is refused" {
     ("set x = sum(b[* + 1])", "expected `]`"),
     ("set x = sum(b[*] + 1)", "expected `)`"),
     ("let b = 1 set x = count(b[*])", "b is already a local's name"),
+    ("for i in b[5] \{}", "expected a pattern, which has a `*`"),
+    ("for i in b[*, *] \{}", "a loop needs one local for each `*`"),
+    ("for i, j in b[*, 1] \{}", "a loop needs one local for each `*`"),
+    ("for in b[*] \{}", "expected `in`"),
+    ("for i, i in b[*, *] \{}", "i is already a local's name"),
+    ("for i in b[*] \{ for i in b[*] \{} }", "i is already a local's name"),
+    ("for i in b[*] \{ set i = 1 }", "i is already a local's name"),
     ("abort \"two\nlines\"", "expected the message's closing quote"),
     ("fail \"{Char(u8(27))}[2J\"", "expected the message's closing quote"),
   )

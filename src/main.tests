@@ -618,3 +618,135 @@ test "a sum that really overflows stops the batch" with scenarios {
     }
   })
 }
+
+test "a loop pays interest on every account, and an abort in one undoes it all" with scenarios {
+  source = `
+    batch month
+    txn open {
+      set balance[10] = 250  set balance[2] = 100  set balance[-1] = 40  set balance[7] = 0
+      set balance[2, 1] = 999  set balance = 5  set balances[1] = 1  set count = 0
+    }
+    txn interest {
+      for id in balance[*] {
+        if balance[id] == 0 { delete balance[id] } else {
+          set balance[id] = balance[id] + balance[id] / 10
+          set count = count + 1
+          set rank[count] = id
+        }
+      }
+      set accounts = count(balance[*])
+      set sum = sum(balance[*])
+      set loans = count(loan[*]) + sum(loan[*])
+    }
+    txn fee {
+      for id in balance[*] {
+        if balance[id] > 200 { abort "over the limit" }
+        set balance[id] = balance[id] - 1
+      }
+    }
+    `
+  with_tool(() => {
+    write_file("month", source)
+    expect run_command("run db month --workers 1") == CommandResult {
+      stdout: """
+        abort #3 fee: over the limit
+        committed 3 of 3
+        batch month: 2 applied, 1 aborted, 0 reruns, 0 pauses
+
+        """,
+    }
+
+    expect run_command("show db balance[*] loan[*] rank[*] balance[2,*] accounts sum loans")
+      == CommandResult {
+        stdout: """
+          balance[-1] = 44
+          balance[2] = 110
+          balance[10] = 275
+          rank[1] = -1
+          rank[2] = 2
+          rank[3] = 10
+          balance[2,1] = 999
+          accounts = 3
+          sum = 429
+          loans = 0
+
+          """,
+      }
+  })
+}
+
+test "loops nest, go in order of number, and keep the keys that they began with" with scenarios {
+  source = `
+    batch shops
+    txn open {
+      set stock[10, 1] = 1  set stock[2, 10] = 20  set stock[2, 9] = 300  set stock[10, 9] = 4000
+      set shop[2] = 0  set shop[10] = 0  set shop[11] = 0  set trail = 0
+    }
+    txn tally {
+      for s, i in stock[*, *] { set trail = trail * 10000 + s * 100 + i }
+      if trail != 209021010011009 { fail "wrong order" }
+      for s in shop[*] { for i in stock[s, *] { set shop[s] = shop[s] + stock[s, i] } }
+      if shop[2] != 320 or shop[10] != 4001 or shop[11] != 0 { fail "wrong totals" }
+      let in = 8
+      if sum(stock[*, in + 1]) != 4300 or count(stock[*]) != 0 { fail "wrong match" }
+    }
+    txn fixed {
+      set trail = 0
+      for s in shop[*] { set trail = trail * 100 + s  delete shop[10]  set shop[s + 100] = 1 }
+      if trail != 21011 or count(shop[*]) != 5 or sum(shop[*]) != 323 { fail "wrong keys" }
+    }
+    `
+  with_tool(() => {
+    write_file("shops", source)
+    expect run_command("run db shops --workers 1") == CommandResult {
+      stdout: """
+        committed 3 of 3
+        batch shops: 3 applied, 0 aborted, 0 reruns, 0 pauses
+
+        """,
+    }
+  })
+}
+
+test "another value only makes a sum wrong, but a record that vanishes makes a count wrong"
+    with scenarios {
+  source = `
+    batch audit
+    txn open { set balance[1] = 10  set balance[2] = 20 }
+    txn pay { set balance[2] = 25 }
+    txn heads { set heads = count(balance[*])  for id in balance[*] { set seen[id] = 1 } }
+    txn total { set total = sum(balance[*]) }
+    txn close { delete balance[1] }
+    txn left { set left = count(balance[*]) }
+    txn check { if heads != 2 or total != 35 or left != 1 { fail "wrong" } }
+    `
+  steps = "w1 run open, commit, w1 run heads, w1 run total, w1 run left, w1 run pay, "
+    + "w1 run close, commit, w1 run total, commit, w1 run left, w1 run check, commit"
+  with_tool(() => {
+    expect run_scheduled(source, steps) == CommandResult {
+      stdout: """
+        committed 1 of 7
+        committed 3 of 7
+        rerun #4 total on w1: in balance[*] it read balance[2] = 20 from #1 open, but validation found balance[2] = 25 from #2 pay
+        committed 5 of 7
+        rerun #6 left on w1: in balance[*] it read balance[1] = 10 from #1 open, but validation found no balance[1] from #5 close
+        committed 7 of 7
+        batch audit: 7 applied, 0 aborted, 2 reruns, 0 pauses
+
+        """,
+    }
+  })
+}
+
+test "a batch is refused whole for a loop with too few locals" with scenarios {
+  source = `
+    batch bad
+    txn open { set stock[1, 1] = 1 }
+    txn clear { for item in stock[*, *] { delete stock[1, item] } }
+    `
+  with_tool(() => {
+    write_file("bad.batch", source)
+    expect run_command("run db bad.batch --workers 1")
+      == refused(2, "bad.batch:3:13: a loop needs one local for each `*`")
+  })
+}

@@ -10,8 +10,14 @@ import ./transaction {
 pub spec type Effect = applied([Write]) | aborted(Text) | failed(Fault) | stuck
 
 pub spec fn effect_on(records: SpecMap<Text, Int>, source: Transaction) -> Effect {
-  effect_from(records, source.code, 0, [], SpecMap<Text, Int?>())
+  match effect_from(records, source.code, 0, [], SpecMap<Text, Int?>()) {
+    :end(effect) => effect
+    :block_end(_, _) => :stuck
+  }
 }
+
+// Code runs to the end of the transaction, or of the loop's block that it's in.
+pub spec type Reached = end(Effect) | block_end(stack: [Int], changes: SpecMap<Text, Int?>)
 
 pub spec fn as_effect(outcome: Outcome) -> Effect {
   match outcome {
@@ -28,11 +34,11 @@ pub spec fn effect_from(
   at: Int,
   stack: [Int],
   changes: SpecMap<Text, Int?>,
-) -> Effect {
+) -> Reached {
   decreases (max(code.size - at, 0), 1)
 
-  instruction = code.get(at) else return :applied(changes.entry_list()
-    .map(entry => Write { key: entry.key, value: entry.value }))
+  instruction = code.get(at) else return :end(:applied(changes.entry_list()
+    .map(entry => Write { key: entry.key, value: entry.value })))
   effect_after(records, code, at, step(records, instruction.action, stack, changes))
 }
 
@@ -42,21 +48,47 @@ pub spec fn effect_after(
   code: [Instruction],
   at: Int,
   made: Step,
-) -> Effect {
+) -> Reached {
   decreases (max(code.size - at, 0), 0)
 
-  instruction = code.get(at) else return :stuck
+  instruction = code.get(at) else return :end(:stuck)
   match made {
     :go_on(skipped, new_stack, new_changes) =>
       effect_from(records, code, at + 1 + skipped, new_stack, new_changes)
-    :abort(reason) => :aborted(reason)
-    :raise(problem) => :failed(Fault { problem, line: instruction.line })
-    :stuck => :stuck
+    :begin_loop(length, rows, new_stack, new_changes) =>
+      visits(records, code, at + 1, length, rows, 0, new_stack, new_changes)
+    :end_block(new_stack, new_changes) => :block_end(new_stack, new_changes)
+    :abort(reason) => :end(:aborted(reason))
+    :raise(problem) => :end(:failed(Fault { problem, line: instruction.line }))
+    :stuck => :end(:stuck)
+  }
+}
+
+// Runs a loop's block for each row after those that are `done`, and then the code that follows it.
+pub spec fn visits(
+  records: SpecMap<Text, Int>,
+  code: [Instruction],
+  block: Int,
+  length: Size,
+  rows: [List<Int>],
+  done: Int,
+  stack: [Int],
+  changes: SpecMap<Text, Int?>,
+) -> Reached {
+  decreases (max(code.size - block, 0), 2 + max(rows.size - done, 0))
+
+  row = rows.get(done) else return effect_from(records, code, block + length, stack, changes)
+  match effect_from(records, code, block, stack + row, changes) {
+    :block_end(new_stack, new_changes) =>
+      visits(records, code, block, length, rows, done + 1, new_stack, new_changes)
+    :end(effect) => :end(effect)
   }
 }
 
 pub spec type Step =
   | go_on(skipped: Size, stack: [Int], changes: SpecMap<Text, Int?>)
+  | begin_loop(length: Size, rows: [List<Int>], stack: [Int], changes: SpecMap<Text, Int?>)
+  | end_block(stack: [Int], changes: SpecMap<Text, Int?>)
   | abort(Text)
   | raise(Problem)
   | stuck
@@ -100,6 +132,7 @@ pub spec fn step(
       keys = members(records, changes, shape.name, given(shape, stack[rest..]))
       use_members(records, purpose, keys, stack[..rest], changes)
     }
+    :repeat => :end_block(stack, changes)
     :set(form) => {
       value = stack.last() else return :stuck
       key = key_on(stack[..size - 1], form) else return :stuck
@@ -132,6 +165,7 @@ pub spec fn use_members(
       total = keys.sum(key => seen(records, changes, key) else 0)
       if fits(total) { :go_on(0, stack + [total], changes) } else { :raise(:overflow) }
     }
+    :visit(length) => :begin_loop(length, keys.map(key => numbers_in(key)).sorted(), stack, changes)
   }
 }
 
@@ -152,6 +186,10 @@ pub spec fn matches(name: Text, subscripts: [Int?], key: Text) -> Bool {
     and parts.name == name
     and parts.subscripts.size == subscripts.size
     and every at, value in subscripts { value is none or value == parts.subscripts[at] }
+}
+
+pub spec fn numbers_in(key: Text) -> List<Int> {
+  if parts_of(key) is some(parts) { parts.subscripts } else { [] }
 }
 
 // A pattern's subscripts, with none for each `*`.

@@ -7,16 +7,17 @@ part proofs/transaction
 
 import ./index { Index }
 import ./meaning {
-  Effect, Step, as_effect, effect_after, effect_from, effect_on, exactly, fits, key_on, matches,
-  members, seen, spelling, step, use_members,
+  Effect, Reached, Step, as_effect, effect_after, effect_from, effect_on, exactly, fits, key_on,
+  matches, members, seen, spelling, step, use_members, visits,
 }
-import ./patterns { Pattern, Shape }
+import ./patterns { Pattern, Shape, subscripts_of }
 
 pub data Transaction { name: Text, code: List<Instruction> }
 
 pub data Instruction { action: Action, line: Int }
 
-// Skips only go forward, so a transaction ends whatever it reads.
+// Skips only go forward, and a loop's keys are fixed as it begins, so a transaction ends whatever
+// it reads.
 pub type Action =
   | push(Int)
   | load(Size)  // Pushes the local that's at this depth from the bottom of the stack.
@@ -27,6 +28,7 @@ pub type Action =
   | get(KeyForm)
   | exists(KeyForm)
   | scan(Frozen<Shape>, Purpose)  // The stack has a number for each subscript, even a `*`.
+  | repeat                        // Ends a loop's block.
   | set(KeyForm)
   | delete(KeyForm)
   | abort(Text)
@@ -35,8 +37,8 @@ pub type Action =
 // A key such as `stock[2,7]`, whose subscripts are on the stack.
 pub data KeyForm { name: Text, subscripts: Size = 0 }
 
-// Why a pattern is read.
-pub type Purpose = count | sum
+// Why a pattern is read. A loop's block is the next `length` instructions.
+pub type Purpose = count | sum | visit(length: Size)
 
 // The shape of each pattern that this transaction may read.
 pub fn Transaction.shapes(self) -> List<Shape> {
@@ -101,6 +103,7 @@ pub type Machine { pub readonly status: Status, pub readonly at: Size, memory: M
 // is the written part of that, in the form that meaning.stet uses.
 type Memory {
   stack: List<Int> = [],
+  loops: List<Loop> = [],  // The innermost is last.
   known: Map<Text, Int?> = Map(),
   written: Set<Text> = Set(),
   written_by_pattern: Index = Index.new([]),
@@ -111,9 +114,18 @@ type Memory {
     if @changes.has(key) { @known.get(key) == @changes.get(key) }
   }
 
+// A loop that's under way. `rows` has the subscripts of each match, and `begun` of them have had a
+// turn.
+data Loop { block: Size, length: Size, rows: List<List<Int>>, begun: Size = 0 }
+
 // Whether the machine is on its way to the effect that its transaction has alone on these records.
 pub spec fn Machine.follows(self, source: Transaction, records: SpecMap<Text, Int>) -> Bool {
   @leads_to(records, source.code, effect_on(records, source))
+}
+
+// Only a loop takes a machine back.
+pub spec fn Machine.has_advanced(self, earlier: Machine, code: [Instruction]) -> Bool {
+  @status is :ended(_) or (@at < code.size and (earlier.at < @at or earlier.memory.loops.size > 0))
 }
 
 // Runs a transaction up to its first read, or to its end.
@@ -125,7 +137,7 @@ pub fn start(transaction: Transaction) -> Machine {
 
 // Supplies the record that the machine needs, and runs up to the next read, or to the end.
 pub fn resume(transaction: Transaction, take machine: Machine, value: Int?) -> Machine {
-  claim result.status is :ended(_) or old machine.at < result.at < transaction.code.size
+  claim result.has_advanced(old machine, transaction.code)
   claim every records: SpecMap<Text, Int> {
     if (old machine).follows(transaction, records)
         and (old machine).status is :needs(key)
@@ -152,7 +164,7 @@ pub fn resume_scan(
   take machine: Machine,
   found: Map<Text, Int>,
 ) -> Machine {
-  claim result.status is :ended(_) or old machine.at < result.at < transaction.code.size
+  claim result.has_advanced(old machine, transaction.code)
   claim every records: SpecMap<Text, Int> {
     if (old machine).follows(transaction, records)
         and (old machine).status is :scans(query)
@@ -166,16 +178,31 @@ pub fn resume_scan(
   instruction = transaction.code[at]
   :scan(_, purpose) = instruction.action else panic("a machine stopped at the wrong instruction")
   var memory = take machine.memory
-  if memory.use_matches(purpose, memory.with_own(found, query.own)) is :raise(problem) {
-    return ended(:failed(Fault { problem, line: instruction.line }), at)
+  visible = memory.with_own(found, query.own)
+  match purpose {
+    :count => memory.stack.push(visible.size)
+    :sum => {
+      sum = total(visible)
+        else return ended(:failed(Fault { problem: :overflow, line: instruction.line }), at)
+      memory.stack.push(sum)
+    }
+    :visit(length) => {
+      var rows = visible.keys().map(key => subscripts_of(key))
+      rows.sort()
+      memory.loops.push(Loop { block: at + 1, length, rows })
+      first = memory.take_turn()
+      return run_from(transaction.code, first, memory)
+    }
   }
 
   run_from(transaction.code, at + 1, memory)
 }
 
 fn run_from(code: [Instruction], first: Size, take memory: Memory) -> Machine {
-  claim result.status is :ended(_) or first <= result.at < code.size
   spec began = old memory
+  spec is_behind = every outer in began.loops { first <= outer.block }
+  claim result.status is :ended(_)
+    or (result.at < code.size and (first <= result.at or not is_behind))
   claim every records: SpecMap<Text, Int> {
     if began.agrees(records) {
       result.leads_to(records, code, began.effect(records, code, first))
@@ -195,6 +222,7 @@ fn run_from(code: [Instruction], first: Size, take memory: Memory) -> Machine {
     match memory.perform(instruction.action) {
       :next => at += 1
       :skip(count) => at += 1 + count
+      :repeat => at = memory.take_turn()
       :wait_for(key) => return Machine { status: :needs(key), at, memory }
       :wait_for_matches(query) => return Machine { status: :scans(query), at, memory }
       :abort(reason) => return ended(:aborted(reason), at)
@@ -213,6 +241,7 @@ fn ended(take outcome: Outcome, at: Size) -> Machine {
 type Flow =
   | next
   | skip(Size)
+  | repeat
   | wait_for(Text)
   | wait_for_matches(Query)
   | abort(Text)
@@ -247,6 +276,7 @@ fn Memory.perform(edit self, action: Action) -> Flow {
       return @push_record(action, key, value)
     }
     :scan(shape, purpose) => return :wait_for_matches(@pop_query(shape, purpose))
+    :repeat => return :repeat
     :set(form) => {
       number = @pop()
       @write(form, number)
@@ -298,14 +328,18 @@ fn Memory.with_own(self, take records: Map<Text, Int>, own: Set<Text>) -> Map<Te
   records
 }
 
-// Completes a `scan`.
-fn Memory.use_matches(edit self, purpose: Purpose, records: Map<Text, Int>) -> Flow {
-  match purpose {
-    :count => @stack.push(records.size)
-    :sum => @stack.push(total(records) else return :raise(:overflow))
+// Begins the innermost loop's next turn, or ends that loop. Returns the instruction to go on from.
+fn Memory.take_turn(edit self) -> Size {
+  edit inner = @loops.last() else panic("the code repeated a block that's in no loop")
+  if inner.rows.get(inner.begun) is some(row) {
+    @stack.extend(row)
+    inner.begun += 1
+    return inner.block
   }
 
-  :next
+  exit = inner.block + inner.length
+  _ = @loops.pop()
+  exit
 }
 
 // Only the whole total has to fit, and not the steps on the way to it.

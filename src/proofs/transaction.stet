@@ -9,7 +9,27 @@ spec fn Memory.agrees(self, records: SpecMap<Text, Int>) -> Bool {
 }
 
 spec fn Memory.effect(self, records: SpecMap<Text, Int>, code: [Instruction], at: Int) -> Effect {
-  effect_from(records, code, at, @stack, @changes)
+  unwind(records, code, @loops, effect_from(records, code, at, @stack, @changes))
+}
+
+// The effect once these loops, which are under way, have run the rest of their turns.
+spec fn unwind(
+  records: SpecMap<Text, Int>,
+  code: [Instruction],
+  loops: [Loop],
+  reached: Reached,
+) -> Effect {
+  decreases loops.size
+
+  match reached {
+    :end(effect) => effect
+    :block_end(stack, changes) => {
+      inner = loops.last() else return :stuck
+      rest =
+        visits(records, code, inner.block, inner.length, inner.rows, inner.begun, stack, changes)
+      unwind(records, code, loops[..loops.size - 1], rest)
+    }
+  }
 }
 
 // The step that an action has made, once any read that it waits for is answered from these records.
@@ -17,6 +37,7 @@ spec fn Memory.as_step(self, records: SpecMap<Text, Int>, action: Action, flow: 
   match flow {
     :next => :go_on(0, @stack, @changes)
     :skip(count) => :go_on(count, @stack, @changes)
+    :repeat => :end_block(@stack, @changes)
     :abort(reason) => :abort(reason)
     :raise(problem) => :raise(problem)
     :wait_for(key) => {
@@ -48,13 +69,14 @@ spec fn Machine.leads_to(
       if not @memory.agrees(records) { return false }
       value = answer(records, instruction.action, key)
         else return effect == :failed(Fault { problem: :missing(key), line: instruction.line })
-      effect == effect_from(records, code, @at + 1, @memory.stack + [value], @memory.changes)
+      rest = effect_from(records, code, @at + 1, @memory.stack + [value], @memory.changes)
+      effect == unwind(records, code, @memory.loops, rest)
     }
     :scans(query) => {
       instruction = code.get(@at) else return false
+      made = @memory.scan_step(records, instruction.action, query)
       @memory.agrees(records)
-        and effect
-          == effect_after(records, code, @at, @memory.scan_step(records, instruction.action, query))
+        and effect == unwind(records, code, @memory.loops, effect_after(records, code, @at, made))
     }
   }
 }
