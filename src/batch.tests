@@ -318,6 +318,6 @@ test "any two conditions choose the model's branch" {
 
 test "any transaction ends as the model says" (recipe: Recipe) {
   worlds = recipe.plan().history
-  var author = Author.new(recipe.seed)
+  var author = Author.new(recipe.seed, recipe.has_patterns)
   for _ in 0..30 { check_against_model(author.transaction(), worlds) }
 }

@@ -1,8 +1,9 @@
 import ./attempt { Found, Read }
 import ./batch
 import ./events { Cause, Event, Verdict }
+import ./language
 import ./model { Plan, Recipe }
-import ./transaction { Fault, Transaction }
+import ./transaction { Fault, Query, Transaction }
 
 type CrewSize = Int where 1 <= it <= 5
 
@@ -76,14 +77,79 @@ test "long runs meet many warnings and wrong errors, and end in the model's resu
   expect changes.count(change => change is :reran(_, cause) and cause.dropped is not none) > 50
 }
 
+test "long runs with patterns meet each kind of wrong key, and end in the model's result" {
+  set_time_limit(120s)
+  causes = List
+    .filled_by(
+      300,
+      seed => check_run(
+        Recipe { seed, size: 9, fails_at: u8(seed % 40), has_patterns: true }.plan(),
+        0,
+        3,
+        seed,
+        400,
+      ),
+    )
+    .flat_map(story => story.filter_map(event => {
+      if event.change is :reran(_, cause) and cause.pattern is not none {
+        some(cause)
+      } else {
+        none
+      }
+    }))
+
+  expect causes.count(cause => cause.guess.found.value is none) > 50
+  expect causes.count(
+    cause => cause.guess.found.value is none and cause.guess.found.writer is not none
+  ) > 2
+  expect causes.count(cause => cause.found.value is none) > 10
+  expect causes.count(
+    cause => cause.guess.found.value is not none and cause.found.value is not none
+  ) > 10
+  expect causes.count(cause => cause.dropped is not none) > 20
+}
+
 // What an onlooker knows of one transaction, from the events alone.
 data Watched {
   reads: List<Read> = [],
+  scans: List<Scanned> = [],
   writes: Map<Text, Int?> = Map(),
   fault: Fault? = none,
   is_warning: Bool = false,
   cause: Cause? = none,     // until its rerun is reported
   waits_for: Size? = none,  // until that writer has published again
+}
+
+// A read of a pattern, as if each key that it asks for had been read by itself.
+data Scanned { query: Query, seen: Map<Text, Found> }
+
+// This is none if one of those keys has a warning.
+fn scan_after(earlier: [Watched], query: Query, initial: Map<Text, Int>) -> Scanned? {
+  var seen = Map<Text, Found>()
+  for key in asked_for(query, initial.keys() + earlier.flat_map(watched => watched.writes.keys())) {
+    seen[key] = try visible(earlier, key, initial)
+  }
+
+  Scanned { query, seen }
+}
+
+fn asked_for(query: Query, keys: [Text]) -> List<Text> {
+  language.matching(keys, query.pattern.name, query.pattern.subscripts)
+    .map(((_, key)) => key)
+    .filter(key => not query.own.has(key))
+}
+
+// What it read for the first key that's wrong now.
+fn Scanned.first_wrong(self, now: Scanned) -> Read? {
+  for key in asked_for(@query, @seen.keys() + now.seen.keys()) {
+    found = @seen.get(key) else Found { value: none, writer: none }
+    value = now.seen.get(key)?.value
+    if (found.value is none) != (value is none) or (@query.needs_values and found.value != value) {
+      return Read { key, found }
+    }
+  }
+
+  none
 }
 
 // Each read sees the nearest earlier write, or pauses until its rerun if that's a warning. Each
@@ -100,6 +166,11 @@ fn check_story(story: [Event], count: Size, initial: Map<Text, Int>) {
         expect not all[at].reads.any(earlier => earlier.key == seen.key)
         all[at].reads.push(seen)
       }
+      :scanned(_, query) => {
+        scanned =
+          scan_after(all[..at], query, initial) else panic("a pattern was read past a warning")
+        all[at].scans.push(scanned)
+      }
       :paused(_, key, writer) => {
         expect nearest_writer(all[..at], key) == writer and all[writer].is_warning
         all[at].waits_for = writer
@@ -113,7 +184,17 @@ fn check_story(story: [Event], count: Size, initial: Map<Text, Int>) {
         }
       }
       :invalidated(cause) => {
-        expect all[at].reads.has(cause.guess) and cause.found.value != cause.guess.found.value
+        if cause.pattern is some(pattern) {
+          expect all[at].scans.any(
+            then => then.query.pattern == pattern
+              and scan_after(all[..at], then.query, initial) is some(now)
+              and then.first_wrong(now) == cause.guess
+          )
+        } else {
+          expect all[at].reads.has(cause.guess)
+        }
+
+        expect cause.found.value != cause.guess.found.value
         expect cause.found == visible(all[..at], cause.guess.key, initial)
         expect cause.dropped == all[at].fault
         all[at].is_warning = true
@@ -122,6 +203,7 @@ fn check_story(story: [Event], count: Size, initial: Map<Text, Int>) {
       :reran(_, cause) => {
         expect all[at].cause.take() == cause
         all[at].reads.clear()
+        all[at].scans.clear()
       }
       :validated(_, verdict) => {
         var expected = Verdict.holds
@@ -133,11 +215,19 @@ fn check_story(story: [Event], count: Size, initial: Map<Text, Int>) {
           }
         }
 
+        for then in all[at].scans {
+          if scan_after(all[..at], then.query, initial) is some(now) {
+            expect then.first_wrong(now) is none
+          } else {
+            expected = :undecided
+          }
+        }
+
         expect verdict == expected
       }
       :began(_) => expect all[at] == Watched {}
       :settled(_) => expect not all[at].is_warning
-      :resumed(_) | :scanned(_, _) => {}
+      :resumed(_) => {}
     }
   }
 }

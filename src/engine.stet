@@ -138,7 +138,7 @@ pub fn Engine.step(edit self, worker: Worker) fails Refusal {
     :scans(query) => match @survey(query, position) {
       :found(scan) => {
         @attempts[position].supply_matches(scan)
-        @note(position, :scanned(worker, query.pattern))
+        @note(position, :scanned(worker, query))
       }
       :warning(key, writer) => @pause(worker, position, key, writer)
     }

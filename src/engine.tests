@@ -99,3 +99,56 @@ test "a step that makes no sense is refused" {
   expect engine.validate(1, 2) fails Refusal.busy
   expect engine.start(2, 1) fails Refusal.wrong_stage(:running)
 }
+
+// `guess` has run too early. Its writes to x[10] and x[9] become warnings once that's found out.
+fn after_wrong_guess(reader: Str, scene: fn(edit Engine)) {
+  transactions = batch.parse("""
+    batch b
+    txn first \{ set flag = 1  set x[20] = 1 }
+    txn guess \{ if not exists flag \{ set x[10] = 1  delete x[9] } }
+    txn reader \{ {reader} }
+    """).transactions
+  var engine = Engine.new(transactions, 0, Map())
+  engine.run(1)
+  scene(edit engine)
+}
+
+test "a pattern pauses at its first warning, unless it had already written that key" {
+  (reader, key) = each(
+    ("set n = count(x[*])  set x[9] = 0", some("x[9]")),
+    ("set x[9] = 0  for i in x[*] \{}", some("x[10]")),
+    ("set x[9] = 0  delete x[10]  set n = sum(x[*])", none),
+    ("set n = count(x[*, *])", none),
+  )
+
+  after_wrong_guess(reader, (edit engine) => {
+    engine.run(0)
+    engine.validate(1, 1)
+    engine.run(2)
+    pauses = engine.take_events()
+      .filter_map(e => if e.change is :paused(_, at, _) { some(at) } else { none })
+    expect pauses.first() == key
+  })
+}
+
+test "a key that had already been written can't make a pattern wrong" {
+  (reader, stage) = each(
+    ("set x[20] = 5  set n = sum(x[*])", Stage.executed),
+    ("set n = sum(x[*])  set x[20] = 5", Stage.invalid),
+  )
+
+  after_wrong_guess(reader, (edit engine) => {
+    for position in [2, 0] { engine.run(position) }
+    engine.validate(1, 2)
+    expect engine.stages[2] == stage
+  })
+}
+
+test "a pattern that now meets a warning isn't wrong yet" {
+  after_wrong_guess("set n = count(x[*])", (edit engine) => {
+    for position in [2, 0] { engine.run(position) }
+    engine.validate(1, 1)
+    engine.validate(1, 2)
+    expect engine.take_events().last() == Event { position: 2, change: :validated(1, :undecided) }
+  })
+}

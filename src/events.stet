@@ -1,7 +1,7 @@
 // What the engine tells its driver. Workers are numbered from 1, and positions from 0.
 import ./attempt { Found, Read }
 import ./patterns { Pattern }
-import ./transaction { Fault, Outcome }
+import ./transaction { Fault, Outcome, Query }
 
 pub type Worker = Int where it >= 1
 
@@ -21,7 +21,7 @@ pub type Change =
   | paused(Worker, key: Text, writer: Size)
   | resumed(Worker)
   | fetched(Worker, Read)
-  | scanned(Worker, Pattern)
+  | scanned(Worker, Query)
   | published(Worker, Outcome)
   | validated(Worker, Verdict)
   | invalidated(Cause)

@@ -26,17 +26,23 @@ pub type Expression =
   | number(Int)
   | named(Key)  // a local, or else a record
   | exists(Key)
+  | count(Pattern)
+  | sum(Pattern)
   | negative(Expression)
   | negation(Expression)
   | binary(Operator, Expression, Expression)
 
 pub data Key { name: Text, subscripts: List<Expression> = [] }
 
+// A subscript of none is a `*`.
+pub data Pattern { name: Text, subscripts: List<Expression?> }
+
 pub type Statement =
   | local(Text, Expression)
   | set(Key, Expression)
   | delete(Key)
   | choose(List<Branch>, otherwise: Block?)
+  | visit(locals: List<Text>, Pattern, Block)
   | abort(Text)
   | raise(Text)
 
@@ -58,6 +64,7 @@ fn statement_text(statement: Statement) -> Text {
       if otherwise is some(body) { parts.push(block_text(body)) }
       parts.join(" else\n")
     }
+    :visit(names, pattern, body) => "for {names.join(", ")} in {pattern.text()} {block_text(body)}"
     :abort(reason) => "abort \"{reason}\""
     :raise(message) => "fail \"{message}\""
   }
@@ -69,6 +76,8 @@ pub fn Expression.text(self, least_level: Int = 0) -> Text {
     :number(number) => (operand_level, "{number}")
     :named(key) => (operand_level, key.text())
     :exists(key) => (operand_level, "exists {key.text()}")
+    :count(pattern) => (operand_level, "count({pattern.text()})")
+    :sum(pattern) => (operand_level, "sum({pattern.text()})")
     :negative(inner) => (operand_level, "-{inner.text(operand_level)}")
     :negation(inner) => (not_level, "not {inner.text(not_level)}")
     :binary(operator, left, right) => {
@@ -84,6 +93,28 @@ pub fn Expression.text(self, least_level: Int = 0) -> Text {
 fn Key.text(self) -> Text {
   if @subscripts.is_empty() { return @name }
   "{@name}[{@subscripts.map(subscript => subscript.text()).join(", ")}]"
+}
+
+fn Pattern.text(self) -> Text {
+  "{@name}[{@subscripts.map(subscript => subscript?.text() else "*").join(", ")}]"
+}
+
+// Those of these keys that match, in the pattern's order, each with what it has for the `*`s.
+pub fn matching(keys: [Text], name: Str, given: [Int?]) -> List<(List<Int>, Text)> {
+  var found = List<(List<Int>, Text)>()
+  for key in keys {
+    words = key.replace("[", " ").replace(",", " ").replace("]", "").words().map(word => Text(word))
+    if words[0] != name or words.size != 1 + given.size { continue }
+    var starred = List<Int>(), is_match = true
+    for at, wanted in given {
+      number = words[1 + at].to_int() else panic("a subscript isn't a number")
+      if wanted is none { starred.push(number) } else if wanted != number { is_match = false }
+    }
+
+    if is_match { found.push((starred, key)) }
+  }
+
+  found.sorted()
 }
 
 pub type Records = Map<Text, Int>
@@ -113,7 +144,7 @@ fn State.run_block(edit self, block: Block) {
 }
 
 fn State.run_statement(edit self, statement: Statement) {
-  if statement is not :choose(_, _) { @line = statement_text(statement) }
+  if statement is not :choose(_, _) { @line = statement_text(statement).cut('\n').0 }
   match statement {
     :local(name, value) => @locals[name] = @value(value)
     :set(key, value) => {
@@ -128,6 +159,11 @@ fn State.run_statement(edit self, statement: Statement) {
       }
 
       if otherwise is some(body) { @run_block(body) }
+    }
+    :visit(names, pattern, body) => for (starred, _) in @matches(pattern) {
+      for at, name in names { @locals[name] = starred[at] }
+      @run_block(body)
+      for name in names { _ = @locals.swap_remove(name) }
     }
     :abort(reason) => fail Stop.abort(reason)
     :raise(message) => fail Stop.error(message)
@@ -145,6 +181,8 @@ fn State.value(self, expression: Expression) -> Int {
       @records.get(spelled) else fail Stop.error("there's no record {spelled}")
     }
     :exists(key) => one_if(@records.has(@spell(key)))
+    :count(pattern) => @matches(pattern).size
+    :sum(pattern) => fitting(Int.of(@matches(pattern).sum(((_, key)) => i128(@records[key]))))
     :negative(inner) => fitting(Int(-1).checked_mul(@value(inner)))
     :negation(inner) => one_if(not @holds(inner))
     :binary(operator, left, right) => @combine(operator, @value(left), right)
@@ -171,6 +209,11 @@ fn State.combine(self, operator: Operator, a: Int, right: Expression) -> Int {
     :over => fitting(a.checked_div(b))
     :modulo => if b == -1 { 0 } else { a - a / b * b }
   }
+}
+
+fn State.matches(self, pattern: Pattern) -> List<(List<Int>, Text)> {
+  given = pattern.subscripts.map(subscript => subscript.map(expression => @value(expression)))
+  matching(@records.keys(), pattern.name, given)
 }
 
 fn State.spell(self, key: Key) -> Text {

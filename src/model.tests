@@ -1,10 +1,10 @@
 // Batches for generated tests, drawn from the whole language, and what they do in their given
 // order. That's worked out by language.tests, so nothing here calls the program.
 import random
-import ./language { Block, Branch, Ending, Expression, Key, Operator, Records, Statement }
+import ./language { Block, Branch, Ending, Expression, Key, Operator, Pattern, Records, Statement }
 
 // What a batch is drawn from. With a `fails_at` beyond its size, it has no real error.
-pub data Recipe { seed: Int, size: Count, fails_at: u8 }
+pub data Recipe { seed: Int, size: Count, fails_at: u8, has_patterns: Bool = false }
 pub type Count = Int where 0 <= it <= 9
 
 pub data Plan {
@@ -16,7 +16,8 @@ pub data Plan {
 // The first transaction makes the records, so those that run ahead of it meet errors. The others
 // are drawn until they suit the records that they'll meet, since most would stop the batch.
 pub fn Recipe.plan(self, initial: Records = Map()) -> Plan {
-  var author = Author.new(@seed), plan = Plan { blocks: [], history: [initial], endings: [] }
+  var author = Author.new(@seed, @has_patterns)
+  var plan = Plan { blocks: [], history: [initial], endings: [] }
   plan.add(opening(initial))
   for at in 0..@size {
     var block = author.transaction()
@@ -84,9 +85,11 @@ pub fn opening(initial: Records) -> Block {
 }
 
 // Draws transactions that the parser has to accept. `locals` are those in scope.
-pub type Author { dice: random.Rng, locals: List<Text> = [] }
+pub type Author { dice: random.Rng, has_patterns: Bool, locals: List<Text> = [] }
 
-pub fn Author.new(seed: Int) -> Author { Author { dice: random.new(seed) } }
+pub fn Author.new(seed: Int, has_patterns: Bool) -> Author {
+  Author { dice: random.new(seed), has_patterns }
+}
 
 pub fn Author.transaction(edit self) -> Block { @block(depth: 2, most: 4) }
 
@@ -105,6 +108,10 @@ fn Author.block(edit self, depth: Int, most: Int) -> Block {
 }
 
 fn Author.statement(edit self, depth: Int) -> Statement {
+  if @has_patterns and depth > 0 and @dice.below(4) == 0 and @loop_statement(depth) is some(drawn) {
+    return drawn
+  }
+
   name = local_names[@dice.below(local_names.size)]
   match @dice.below(16) {
     0..=2 if not @locals.has(name) => @local(name)
@@ -123,6 +130,19 @@ fn Author.statement(edit self, depth: Int) -> Statement {
   }
 }
 
+// This is none if too few names are left for its locals.
+fn Author.loop_statement(edit self, depth: Int) -> Statement? {
+  pattern = @pattern(1)
+  stars = pattern.subscripts.count(subscript => subscript is none)
+  names = copy local_names.filter(name => not @locals.has(name)).last_items(stars)
+  if names.size < stars { return none }
+
+  @locals.extend(names)
+  body = @block(depth - 1, 2)
+  @locals.truncate(@locals.size - stars)
+  :visit(names, pattern, body)
+}
+
 fn Author.local(edit self, name: Str) -> Statement {
   value = @expression(2)
   @locals.push(name)
@@ -130,6 +150,10 @@ fn Author.local(edit self, name: Str) -> Statement {
 }
 
 fn Author.expression(edit self, depth: Int) -> Expression {
+  if @has_patterns and @dice.below(8) == 0 {
+    return if @dice.below(2) == 0 { :count(@pattern(depth)) } else { :sum(@pattern(depth)) }
+  }
+
   match @dice.below(if depth > 0 { 16 } else { 8 }) {
     0 if @dice.below(3) == 0 => :number(large_numbers[@dice.below(large_numbers.size)])
     0 | 1 => :number(@dice.below(6) - 2)
@@ -158,6 +182,15 @@ fn Author.key(edit self, depth: Int) -> Key {
   key
 }
 
+// A key with a `*` for at least one subscript.
+fn Author.pattern(edit self, depth: Int) -> Pattern {
+  var key = @key(depth)
+  while key.subscripts.is_empty() { key = @key(depth) }
+  var subscripts = key.subscripts.map(given => if @dice.below(3) == 0 { none } else { some(given) })
+  subscripts[@dice.below(key.subscripts.size)] = none
+  Pattern { name: key.name, subscripts }
+}
+
 // If this fails, the generated tests have stopped trying part of the language.
 test "the batches have every kind of statement, expression and ending" {
   plans = List.filled_by(100, seed => Recipe { seed, size: 9, fails_at: 8 }.plan())
@@ -181,5 +214,26 @@ test "the batches have every kind of statement, expression and ending" {
   expect endings.size == 1000 and endings.any(ending => ending is :aborted(_))
   for part in ["no record", "by zero", "64 bits", "broken"] {
     expect endings.any(ending => ending is :failed(_, message) and message.contains(part))
+  }
+}
+
+test "the batches with patterns have every kind of pattern and loop" {
+  text = List
+    .filled_by(
+      100,
+      seed => Recipe { seed, size: 9, fails_at: 8, has_patterns: true }.plan().source(),
+    )
+    .join("")
+  for part in [
+    "count(c[*])",
+    "sum(order[*, 0])",
+    "sum(order[1, *])",
+    "[*, count(",
+    "for s, t in order[*, *]",
+    "] \{\nfor ",
+    "] \{\ndelete ",
+    "] \{\nabort ",
+  ] {
+    expect text.contains(part)
   }
 }

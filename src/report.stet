@@ -47,7 +47,7 @@ fn Report.line(self, event: Event) -> Text {
       "pause {subject} on w{worker}: {key} has a warning from {label(@batch, writer)}"
     :resumed(worker) => "resume {subject} on w{worker}"
     :fetched(worker, seen) => "read {subject} on w{worker}: {@reading(seen.key, seen.found)}"
-    :scanned(worker, pattern) => "read {subject} on w{worker}: {pattern.spelling()}"
+    :scanned(worker, query) => "read {subject} on w{worker}: {query.pattern.spelling()}"
     :published(worker, outcome) => "publish {subject} on w{worker}: {describe_outcome(outcome)}"
     :validated(worker, :holds) => "validate {subject} on w{worker}: its reads hold so far"
     :validated(worker, :undecided) => "validate {subject} on w{worker}: a warning leaves it open"

@@ -1,3 +1,5 @@
+import ./patterns { Shape }
+
 type Position = Int where 0 <= it <= 3
 type Record = a | ab | b
 type Step = publish(Position, Map<Record, Int?>) | warn(Position) | withdraw(Position)
@@ -31,4 +33,18 @@ test "a reader sees the nearest earlier writer, and nothing of its older runs" (
       }
     }
   }
+}
+
+test "a key is listed for its pattern until its last version goes" {
+  shape = Shape { name: "x", is_star: [true] }
+  var versions = Versions.new([shape])
+  for writer in 0..2 {
+    versions.publish(writer, [Write { key: "x[1]", value: none }])
+  }
+
+  first = each(0, 1)
+  versions.withdraw(first)
+  expect versions.index.keys_matching(shape.pattern_for([0])) == ["x[1]"]
+  versions.publish(1 - first, [])
+  expect versions.index.keys_matching(shape.pattern_for([0])).is_empty()
 }
