@@ -121,7 +121,7 @@ pub fn matches_in(records: Map<Text, Int>, index: Index, query: Query) -> Map<Te
 pub fn Scan.wrong_key(self, now: Map<Text, Int>) -> Text? {
   var keys = List<Text>()
   for key, value in @values {
-    if not now.has(key) or (@query.needs_values and now[key] != value) { keys.push(key) }
+    if not now.has(key) or (@query.needs_values() and now[key] != value) { keys.push(key) }
   }
 
   for key, _ in now {

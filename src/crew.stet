@@ -13,6 +13,8 @@ pub type Crew {
   dice: random.Rng?,
   round: Int = 0,
   free_at: Map<Worker, Int> = Map(),  // the first round in which each may take another task
+  // the first in which it may do anything, after a large pattern
+  back_at: Map<Worker, Int> = Map(),
 }
 
 // With no seed the workers keep in step. With one, a busy worker sits out about half of its turns.
@@ -26,23 +28,41 @@ pub fn Crew.play_round(edit self, edit engine: Engine) {
 
   @round += 1
   for worker in engine.jobs.keys().sorted() {
+    if @is_away(worker) { continue }
     if edit @dice is some(dice) and dice.below(2) == 0 { continue }
+    work_before = engine.pattern_work
     engine.step(worker) catch _ { panic("a busy worker couldn't step") }
+    @charge(worker, engine.pattern_work - work_before)
   }
 
   engine.settle()
   if engine.prefix.is_finished() { return }
 
   for worker in 1..=@size {
-    if engine.jobs.has(worker) or @round < (@free_at.get(worker) else 0) { continue }
+    if engine.jobs.has(worker) or @round < (@free_at.get(worker) else 0) or @is_away(worker) {
+      continue
+    }
+
     task = engine.next_task() else break
     length = engine.prefix.batch[task.position()].code.size
     @free_at[worker] = @round + length / instructions_per_round
+    work_before = engine.pattern_work
     match task {
       :start(position) => engine.start(worker, position)
       :validate(position) => engine.validate(worker, position)
     } catch _ {
       panic("the engine refused a task that it offered")
     }
+
+    @charge(worker, engine.pattern_work - work_before)
   }
 }
+
+// What a pattern costs is only known once it has been read, so its worker sits that time out then.
+fn Crew.charge(edit self, worker: Worker, instructions: Int) {
+  if instructions > 0 {
+    @back_at[worker] = @round + instructions / instructions_per_round
+  }
+}
+
+fn Crew.is_away(self, worker: Worker) -> Bool { @round < (@back_at.get(worker) else 0) }

@@ -144,7 +144,8 @@ fn Scanned.first_wrong(self, now: Scanned) -> Read? {
   for key in asked_for(@query, @seen.keys() + now.seen.keys()) {
     found = @seen.get(key) else Found { value: none, writer: none }
     value = now.seen.get(key)?.value
-    if (found.value is none) != (value is none) or (@query.needs_values and found.value != value) {
+    if (found.value is none) != (value is none)
+        or (@query.purpose is :sum and found.value != value) {
       return Read { key, found }
     }
   }
@@ -274,21 +275,26 @@ test "a crew that fights over one record reruns and pauses, and still counts rig
 
 fn repeated(count: Size, text: fn(Int) -> Text) -> Text { List.filled_by(count, text).join(" ") }
 
+// A transaction with a pattern may repeat its instructions for each of this many matches.
+const family_size = 1500
+
 // Lets four workers finish the batch. Running or validating a transaction can take as long as it
 // has instructions, and all of that together has to stay in proportion to the batch.
 fn check_effort(edit engine: Engine, transactions: [Transaction]) {
+  lengths =
+    transactions.map(one => one.code.size * if one.shapes().is_empty() { 1 } else { family_size })
   var crew = Crew.new(4, none), effort = 0
   while not engine.prefix.is_finished() {
     crew.play_round(edit engine)
     for event in engine.take_events() {
       if event.change is :began(_) | :reran(_, _) | :validated(_, _) | :invalidated(_) {
-        effort += transactions[event.position].code.size
+        effort += lengths[event.position]
       }
     }
   }
 
   expect engine.prefix.fault is none
-  expect effort <= 30 * transactions.sum(each_one => each_one.code.size)
+  expect effort <= 30 * lengths.sum()
 }
 
 fn opening_records() -> Map<Text, Int> { Map.of_pairs([("rate", 1), ("fees", 0), ("last", 0)]) }
@@ -323,17 +329,37 @@ fn Part.source(self, name: Str) -> Text {
   }
 }
 
+// Everything else runs before the first transaction, and so with the old rate.
+fn run_all_but_first(edit engine: Engine) {
+  for position in 1..engine.stages.size {
+    engine.start(1, position)
+    while engine.jobs.has(1) { engine.step(1) }
+  }
+}
+
 test "effort stays in proportion, however long and short transactions are mixed" {
   set_time_limit(120s)
   parts = [each(Part.all).source("a"), each(Part.all).source("b"), each(Part.all).source("c")]
   transactions = batch.parse("batch b txn reprice \{ set rate = 2 } {parts.join(" ")}").transactions
 
-  // Everything else runs before the first transaction, and so with the old rate.
   var engine = Engine.new(transactions, 0, opening_records())
-  for position in 1..transactions.size {
-    engine.start(1, position)
-    while engine.jobs.has(1) { engine.step(1) }
-  }
+  run_all_but_first(edit engine)
+  check_effort(edit engine, transactions)
+}
 
+test "a pattern with many matches isn't read again for each of the fees before it" {
+  audit = each(
+    "set total = count(b[*])",
+    "set total = sum(b[*]) + fees",
+    "for i in b[*] \{ set c[i] = b[i] }",
+    "for i in b[*] \{ set c[i] = last }",
+  )
+  transactions = batch.parse("""
+    batch b txn reprice \{ set rate = 2 } {Part.chain.source("fee")} txn audit \{ {audit} }
+    """).transactions
+  var records = opening_records()
+  for at in 0..family_size { records["b[{at}]"] = 1 }
+  var engine = Engine.new(transactions, 0, records)
+  run_all_but_first(edit engine)
   check_effort(edit engine, transactions)
 }

@@ -42,7 +42,8 @@ pub type Engine {
   causes: Map<Size, Cause> = Map(),            // one for each invalid transaction
   startable: SortedSet<Size>,
   executed: SortedSet<Size> = SortedSet.new(),
-  unchecked_from: Size = 0,  // Those from here on may have missed a new version.
+  unchecked_from: Size = 0,            // Those from here on may have missed a new version.
+  pub readonly pattern_work: Int = 0,  // what the workers' patterns have cost, in instructions
   pub readonly events: List<Event> = [],
 }
   claim every position, attempt in @attempts {
@@ -135,12 +136,15 @@ pub fn Engine.step(edit self, worker: Worker) fails Refusal {
       }
       :warning(writer) => @pause(worker, position, key, writer)
     }
-    :scans(query) => match @survey(query, position) {
-      :found(scan) => {
-        @attempts[position].supply_matches(scan)
-        @note(position, :scanned(worker, query))
+    :scans(query) => {
+      @pattern_work += @cost_of(query)
+      match @survey(query, position) {
+        :found(scan) => {
+          @attempts[position].supply_matches(scan)
+          @note(position, :scanned(worker, query))
+        }
+        :warning(key, writer) => @pause(worker, position, key, writer)
       }
-      :warning(key, writer) => @pause(worker, position, key, writer)
     }
     :ended(outcome) => {
       _ = @jobs.swap_remove(worker)
@@ -174,11 +178,14 @@ pub fn Engine.validate(edit self, worker: Worker, position: Size) fails Refusal 
         }
         :warning(_) => verdict = :undecided
       }
-      :family(scan) => match @survey(scan.query, position) {
-        :found(now) => if scan.wrong_key(now.values) is some(key) {
-          return @invalidate(position, :member(scan, key), @found_in(now, key))
+      :family(scan) => {
+        @pattern_work += @cost_of(scan.query)
+        match @survey(scan.query, position) {
+          :found(now) => if scan.wrong_key(now.values) is some(key) {
+            return @invalidate(position, :member(scan, key), @found_in(now, key))
+          }
+          :warning(_, _) => verdict = :undecided
         }
-        :warning(_, _) => verdict = :undecided
       }
     }
   }
@@ -275,6 +282,15 @@ fn Engine.survey(self, query: Query, reader: Size) -> Survey {
   }
 
   :found(Scan { query, values, writers, prefix_end: @prefix.end })
+}
+
+// A match costs about as much as a key that's spelled out, and a loop's block is repeated for each.
+const instructions_per_match = 4
+
+fn Engine.cost_of(self, query: Query) -> Int {
+  matches =
+    @prefix.index.count(query.pattern) + @versions.index.count(query.pattern) + query.own.size
+  matches * (instructions_per_match + if query.purpose is :visit(length) { length } else { 0 })
 }
 
 // What a read of this one key would have found at the time. A scan doesn't list the prefix's

@@ -45,6 +45,8 @@ pub fn Index.keys_matching(self, pattern: Pattern) -> List<Text> {
   if @families.get(pattern) is some(family) { family.keys() } else { [] }
 }
 
+pub fn Index.count(self, pattern: Pattern) -> Int { @families.get(pattern)?.size else 0 }
+
 fn Index.patterns_matching(self, key: Str) -> List<Pattern> {
   if not @has_shapes() { return [] }
   shapes = @shapes.get(key.cut('[').0) else return []

@@ -80,13 +80,16 @@ pub fn Outcome.writes(self) -> [Write] {
 }
 
 // Asks for the records that match a pattern, apart from `own`, which the transaction has written.
-pub data Query { pattern: Pattern, own: Set<Text>, needs_values: Bool }
+pub data Query { pattern: Pattern, own: Set<Text>, purpose: Purpose }
+
+// A count or a loop only depends on which records there are.
+pub fn Query.needs_values(self) -> Bool { @purpose is :sum }
 
 // Whether `found` is the right answer on these records.
 pub spec fn Query.is_answered_by(self, found: Map<Text, Int>, records: SpecMap<Text, Int>) -> Bool {
   every key: Text {
     found.has(key) == (@asks_for(key) and records.has(key))
-      and (not @needs_values or not found.has(key) or found.get(key) == records.get(key))
+      and (@purpose is not :sum or not found.has(key) or found.get(key) == records.get(key))
   }
 }
 
@@ -176,10 +179,9 @@ pub fn resume_scan(
   :scans(query) = machine.status else panic("a machine that needs no matches was given some")
   at = machine.at
   instruction = transaction.code[at]
-  :scan(_, purpose) = instruction.action else panic("a machine stopped at the wrong instruction")
   var memory = take machine.memory
   visible = memory.with_own(found, query.own)
-  match purpose {
+  match query.purpose {
     :count => memory.stack.push(visible.size)
     :sum => {
       sum = total(visible)
@@ -316,7 +318,7 @@ fn Memory.pop_query(edit self, shape: Shape, purpose: Purpose) -> Query {
   pattern = shape.pattern_for(@stack[@stack.size - shape.is_star.size..])
   @drop(shape.is_star.size)
   own = Set.of(@written_by_pattern.keys_matching(pattern))
-  Query { pattern, own, needs_values: purpose is :sum }
+  Query { pattern, own, purpose }
 }
 
 // These records, and those that the transaction has left under these keys of its own.

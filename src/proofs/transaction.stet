@@ -44,15 +44,13 @@ spec fn Memory.as_step(self, records: SpecMap<Text, Int>, action: Action, flow: 
       value = answer(records, action, key) else return :raise(:missing(key))
       :go_on(0, @stack + [value], @changes)
     }
-    :wait_for_matches(query) => @scan_step(records, action, query)
+    :wait_for_matches(query) => @scan_step(records, query)
   }
 }
 
-spec fn Memory.scan_step(self, records: SpecMap<Text, Int>, action: Action, query: Query) -> Step {
-  :scan(_, purpose) = action else return :stuck
-  if query.needs_values != (purpose is :sum) { return :stuck }
+spec fn Memory.scan_step(self, records: SpecMap<Text, Int>, query: Query) -> Step {
   keys = members(records, @changes, query.pattern.name, query.pattern.subscripts)
-  use_members(records, purpose, keys, @stack, @changes)
+  use_members(records, query.purpose, keys, @stack, @changes)
 }
 
 // Whether the machine ends in this effect, if it gets its further reads from these records.
@@ -73,8 +71,7 @@ spec fn Machine.leads_to(
       effect == unwind(records, code, @memory.loops, rest)
     }
     :scans(query) => {
-      instruction = code.get(@at) else return false
-      made = @memory.scan_step(records, instruction.action, query)
+      made = @memory.scan_step(records, query)
       @memory.agrees(records)
         and effect == unwind(records, code, @memory.loops, effect_after(records, code, @at, made))
     }
