@@ -41,6 +41,7 @@ pub type Attempt {
   pub readonly source: read Transaction,
   pub readonly machine: Machine,
   pub readonly reads: List<Guess>,
+  pub readonly scan_count: Int = 0,  // how often it has read a pattern
 }
   // It has seen nothing but what `reads` lists. So wherever those are right, it's on its way to the
   // effect that it would have alone.
@@ -83,6 +84,7 @@ pub fn Attempt.supply_matches(edit self, take scan: Scan) {
   claim @source == old @source
 
   @machine = transaction.resume_scan(@source, @machine, scan.values)
+  @scan_count += 1
   @reads.push(:family(Frozen.of(scan)))
 }
 

@@ -32,6 +32,7 @@ pub fn Crew.play_round(edit self, edit engine: Engine) {
     if edit @dice is some(dice) and dice.below(2) == 0 { continue }
     work_before = engine.pattern_work
     engine.step(worker) catch _ { panic("a busy worker couldn't step") }
+    if engine.pattern_work > work_before { engine.check_running(worker) }
     @charge(worker, engine.pattern_work - work_before)
   }
 

@@ -205,6 +205,7 @@ fn check_story(story: [Event], count: Size, initial: Map<Text, Int>) {
         expect all[at].cause.take() == cause
         all[at].reads.clear()
         all[at].scans.clear()
+        all[at].fault = none
       }
       :validated(_, verdict) => {
         var expected = Verdict.holds
@@ -271,6 +272,27 @@ test "a crew that fights over one record reruns and pauses, and still counts rig
   check_story(story, 40, initial)
   expect story.any(event => event.change is :reran(_, _))
   expect story.any(event => event.change is :paused(_, _, _))
+}
+
+// Each would take 30 to the power of 8 turns. `slow` reads for long enough that they all begin.
+test "loops that only a wrong guess began are given up, and don't hold up the batch" {
+  loops = "{repeated(8, at => "for i{at} in b[*] \{")} set n = 1 {"}".repeat(8)}"
+  guard = each("go", "count(open[*])")
+  transactions = batch.parse("""
+    batch b
+    txn slow \{ set go = 0 {repeated(100, at => "+ exists c[{at}]")}  delete open[1] }
+    {repeated(5, at => "txn t{at} \{ if {guard} \{ {loops} } }")}
+    txn after \{ set done = exists n }
+    """).transactions
+  var initial: Map<Text, Int> = Map.of_pairs([("go", 1), ("open[1]", 1)])
+  for at in 0..30 { initial["b[{at}]"] = 1 }
+  var engine = Engine.new(transactions, 0, initial)
+  finish(edit engine, each(2, 4, 9), each(none, some(1)))
+  expect engine.prefix.records["done"] == 0
+
+  story = engine.take_events()
+  check_story(story, transactions.size, initial)
+  expect story.any(event => event.change is :reran(_, _))
 }
 
 fn repeated(count: Size, text: fn(Int) -> Text) -> Text { List.filled_by(count, text).join(" ") }

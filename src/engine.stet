@@ -169,12 +169,31 @@ pub fn Engine.validate(edit self, worker: Worker, position: Size) fails Refusal 
   if @stages[position] is not :executed { fail Refusal.wrong_stage(@stages[position]) }
   if @next_unchecked() == position { @unchecked_from = position + 1 }
 
+  if @check_reads(position) is some(verdict) { @note(position, :validated(worker, verdict)) }
+}
+
+const scans_before_first_check = 16
+
+// Nested loops could turn a wrong guess into years of work. So a worker that has just read a
+// pattern validates its own run each time that its count of those has doubled, and gives the run up
+// if a read is wrong.
+pub fn Engine.check_running(edit self, worker: Worker) {
+  position = @jobs.get(worker) else return
+  count = @attempts[position].scan_count
+  if count < scans_before_first_check or (count & (count - 1)) != 0 { return }
+  if @attempts[position].machine.status is :ended(_) { return }
+  if @check_reads(position) is none { _ = @jobs.swap_remove(worker) }
+}
+
+// Returns none if a read is wrong, and then the transaction has to rerun.
+fn Engine.check_reads(edit self, position: Size) -> Verdict? {
   var verdict = Verdict.holds
   for guess in @attempts[position].reads {
     match guess {
       :record(seen) => match @look_up(seen.key, position) {
         :found(found) => if found.value != seen.found.value {
-          return @invalidate(position, :record(seen), found)
+          @invalidate(position, :record(seen), found)
+          return none
         }
         :warning(_) => verdict = :undecided
       }
@@ -182,7 +201,8 @@ pub fn Engine.validate(edit self, worker: Worker, position: Size) fails Refusal 
         @pattern_work += @cost_of(scan.query)
         match @survey(scan.query, position) {
           :found(now) => if scan.wrong_key(now.values) is some(key) {
-            return @invalidate(position, :member(scan, key), @found_in(now, key))
+            @invalidate(position, :member(scan, key), @found_in(now, key))
+            return none
           }
           :warning(_, _) => verdict = :undecided
         }
@@ -190,7 +210,7 @@ pub fn Engine.validate(edit self, worker: Worker, position: Size) fails Refusal 
     }
   }
 
-  @note(position, :validated(worker, verdict))
+  verdict
 }
 
 // Extends the validated prefix, up to a transaction that hasn't run, guessed wrong or really fails.
@@ -226,7 +246,7 @@ fn Engine.invalidate(edit self, position: Size, wrong: Wrong, found: Found) {
   claim @causes.get(position) is some(cause) and blames(cause, wrong) and cause.found == found
   claim every key: Text { @versions.get(key, position) is none | some(:warning) }
 
-  attempt = @attempts.swap_remove(position) else panic("an executed transaction has no attempt")
+  attempt = @attempts.swap_remove(position) else panic("a wrong transaction has no attempt")
   dropped = if attempt.machine.status is :ended(:failed(fault)) { some(fault) } else { none }
   cause = match wrong {
     :record(guess) => Cause { guess, found, dropped }
@@ -290,7 +310,7 @@ const instructions_per_match = 4
 fn Engine.cost_of(self, query: Query) -> Int {
   matches =
     @prefix.index.count(query.pattern) + @versions.index.count(query.pattern) + query.own.size
-  matches * (instructions_per_match + if query.purpose is :visit(length) { length } else { 0 })
+  1 + matches * (instructions_per_match + if query.purpose is :visit(length) { length } else { 0 })
 }
 
 // What a read of this one key would have found at the time. A scan doesn't list the prefix's

@@ -90,7 +90,7 @@ pub fn Versions.warn(edit self, writer: Size) {
       == if (old self).get(key, writer) is none { none } else { some(Version.warning) }
   }
 
-  keys = @keys_by_writer[writer]
+  keys = @keys_by_writer.get(writer) else return
   for at, key in keys {
     invariant same_but(self, old self, writer)
     invariant every other: Text {
