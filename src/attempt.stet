@@ -1,7 +1,7 @@
 // One run of a transaction, with every value that it has guessed so far.
 import ./index { Index }
 import ./meaning { as_effect, effect_on }
-import ./patterns
+import ./patterns { Pattern }
 import ./transaction { Machine, Query, Transaction }
 
 // What a read found. `writer` is the position that wrote it, or none if the batch didn't.
@@ -41,7 +41,8 @@ pub type Attempt {
   pub readonly source: read Transaction,
   pub readonly machine: Machine,
   pub readonly reads: List<Guess>,
-  pub readonly scan_count: Int = 0,  // how often it has read a pattern
+  pub readonly scan_count: Int = 0,        // how often it has read a pattern
+  last_scans: Map<Pattern, Size> = Map(),  // where each pattern last is in `reads`
 }
   // It has seen nothing but what `reads` lists. So wherever those are right, it's on its way to the
   // effect that it would have alone.
@@ -85,6 +86,16 @@ pub fn Attempt.supply_matches(edit self, take scan: Scan) {
 
   @machine = transaction.resume_scan(@source, @machine, scan.values)
   @scan_count += 1
+
+  // A loop may read one pattern at each turn, and a copy for each would soon fill the memory.
+  if @last_scans.get(scan.query.pattern) is some(at)
+      and @reads[at] is :family(earlier)
+      and earlier.query == scan.query
+      and earlier.values == scan.values {
+    return
+  }
+
+  @last_scans[scan.query.pattern] = @reads.size
   @reads.push(:family(Frozen.of(scan)))
 }
 

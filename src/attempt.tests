@@ -1,0 +1,18 @@
+import ./batch
+
+test "a pattern that's read again is only kept again if it found something else" {
+  transactions =
+    batch.parse(`batch b txn t { set n = sum(x[*]) + sum(x[*]) + sum(x[*]) }`).transactions
+  var attempt = Attempt.new(transactions[0])
+  for value in [1, 1, 2] {
+    :scans(query) = copy attempt.machine.status else panic("the attempt needs no matches")
+    values: Map<Text, Int> = Map.of_pairs([("x[1]", value)])
+    attempt.supply_matches(Scan { query, values, writers: Map(), prefix_end: 0 })
+  }
+
+  expect attempt.reads.size == 2
+
+  // No one value makes all three reads right.
+  records: Map<Text, Int> = Map.of_pairs([("x[1]", each(1, 2))])
+  expect attempt.wrong_read(records, Index.of(transactions[0].shapes(), records)) is not none
+}
