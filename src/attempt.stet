@@ -11,7 +11,7 @@ pub data Read { key: Text, found: Found }
 
 // What a read of a pattern found. The keys that aren't in `writers` were as the prefix left them.
 pub data Scan {
-  query: Query,
+  query: Frozen<Query>,
   values: Map<Text, Int>,
   writers: Map<Text, Size>,  // of the provisional versions that it met, including deletions
   prefix_end: Size,

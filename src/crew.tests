@@ -187,7 +187,7 @@ fn check_story(story: [Event], count: Size, initial: Map<Text, Int>) {
       :invalidated(cause) => {
         if cause.pattern is some(pattern) {
           expect all[at].scans.any(
-            then => then.query.pattern == pattern
+            then => then.query.pattern == pattern.value
               and scan_after(all[..at], then.query, initial) is some(now)
               and then.first_wrong(now) == cause.guess
           )

@@ -252,7 +252,7 @@ fn Engine.invalidate(edit self, position: Size, wrong: Wrong, found: Found) {
     :record(guess) => Cause { guess, found, dropped }
     :member(scan, key) => {
       guess = Read { key, found: @found_in(scan, key) }
-      Cause { guess, found, dropped, pattern: scan.query.pattern }
+      Cause { guess, found, dropped, pattern: Frozen.of(scan.query.pattern) }
     }
   }
 
@@ -283,7 +283,7 @@ fn Engine.look_up(self, key: Str, reader: Size) -> Lookup {
 type Survey = found(Scan) | warning(key: Text, writer: Size)
 
 // Lays the versions that a reader sees over the prefix's matches, or finds the first warning.
-fn Engine.survey(self, query: Query, reader: Size) -> Survey {
+fn Engine.survey(self, query: Frozen<Query>, reader: Size) -> Survey {
   var values = matches_in(@prefix.records, @prefix.index, query)
   var writers = Map<Text, Size>(), warnings = List<(Text, Size)>()
   for key in @versions.index.keys_matching(query.pattern) {

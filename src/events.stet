@@ -8,9 +8,9 @@ pub type Worker = Int where it >= 1
 // Why a transaction has to rerun.
 pub data Cause {
   guess: Read,
-  found: Found,              // what that read finds now
-  dropped: Fault?,           // the error that the abandoned run ended in
-  pattern: Pattern? = none,  // the one that the guess was part of
+  found: Found,                      // what that read finds now
+  dropped: Fault?,                   // the error that the abandoned run ended in
+  pattern: Frozen<Pattern>? = none,  // the one that the guess was part of
 }
 
 pub data Event { position: Size, change: Change }
@@ -21,7 +21,7 @@ pub type Change =
   | paused(Worker, key: Text, writer: Size)
   | resumed(Worker)
   | fetched(Worker, Read)
-  | scanned(Worker, Query)
+  | scanned(Worker, Frozen<Query>)
   | published(Worker, Outcome)
   | validated(Worker, Verdict)
   | invalidated(Cause)

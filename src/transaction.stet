@@ -97,7 +97,7 @@ pub spec fn Query.asks_for(self, key: Text) -> Bool {
   matches(@pattern.name, @pattern.subscripts, key) and not @own.has(key)
 }
 
-pub type Status = needs(Text) | scans(Query) | ended(Outcome)
+pub type Status = needs(Text) | scans(Frozen<Query>) | ended(Outcome)
 
 pub type Machine { pub readonly status: Status, pub readonly at: Size, memory: Memory }
   claim if @status is :needs(key) { not @memory.changes.has(key) }
@@ -245,7 +245,7 @@ type Flow =
   | skip(Size)
   | repeat
   | wait_for(Text)
-  | wait_for_matches(Query)
+  | wait_for_matches(Frozen<Query>)
   | abort(Text)
   | raise(Problem)
 
@@ -277,7 +277,7 @@ fn Memory.perform(edit self, action: Action) -> Flow {
       value = @known.get(key) else return :wait_for(key)
       return @push_record(action, key, value)
     }
-    :scan(shape, purpose) => return :wait_for_matches(@pop_query(shape, purpose))
+    :scan(shape, purpose) => return :wait_for_matches(Frozen.of(@pop_query(shape, purpose)))
     :repeat => return :repeat
     :set(form) => {
       number = @pop()
