@@ -50,6 +50,13 @@ pub type Attempt {
     if every guess in @reads { guess.is_right(records) } { @machine.follows(@source, records) }
   }
 
+  // A pattern has only been given records that it asked for.
+  claim every guess in @reads { guess is not :family(scan) or scan.is_in_scope() }
+
+pub spec fn Scan.is_in_scope(self) -> Bool {
+  every key: Text { not @values.has(key) or @query.asks_for(key) }
+}
+
 spec fn Guess.is_right(self, records: SpecMap<Text, Int>) -> Bool {
   match self {
     :record(guess) => records.get(guess.key) == guess.found.value
@@ -82,6 +89,7 @@ pub fn Attempt.supply(edit self, found: Found) {
 // The same for the records that match a pattern.
 pub fn Attempt.supply_matches(edit self, take scan: Scan) {
   proved require @machine.status is :scans(query) and identical(query, scan.query)
+  proved require scan.is_in_scope()
   claim @source == old @source
 
   @machine = transaction.resume_scan(@source, @machine, scan.values)
@@ -101,14 +109,20 @@ pub fn Attempt.supply_matches(edit self, take scan: Scan) {
 
 // The first read that these records contradict.
 pub fn Attempt.wrong_read(self, records: Map<Text, Int>, index: Index) -> Wrong? {
+  proved require index.is_of(records)
+
   // An attempt that passes has ended just as the transaction would have, alone on these records.
   claim if result is none and @machine.status is :ended(outcome) {
     effect_on(SpecMap.of(records), @source) == as_effect(outcome)
   }
 
-  claim if result is some(wrong) { records.get(wrong.key()) != wrong.value() }
+  claim if result is some(wrong) {
+    @has_made(wrong) and records.get(wrong.key()) != wrong.value()
+  }
 
-  for guess in @reads {
+  for at, guess in @reads {
+    invariant every earlier in @reads[..at] { earlier.is_right(SpecMap.of(records)) }
+
     match guess {
       :record(seen) => if records.get(seen.key) != seen.found.value { return :record(seen) }
       :family(scan) => if scan.wrong_key(matches_in(records, index, scan.query)) is some(key) {
@@ -122,22 +136,55 @@ pub fn Attempt.wrong_read(self, records: Map<Text, Int>, index: Index) -> Wrong?
 
 // The records that a query asks for.
 pub fn matches_in(records: Map<Text, Int>, index: Index, query: Query) -> Map<Text, Int> {
+  proved require index.is_of(records)
+  claim every key: Text {
+    result.get(key) == if query.asks_for(key) { records.get(key) } else { none }
+  }
+
   var values = Map<Text, Int>()
-  for key in index.keys_matching(query.pattern) {
+  keys = index.keys_matching(query.pattern)
+  for at, key in keys {
+    invariant every other: Text {
+      values.get(other)
+        == if keys[..at].has(other) and not query.own.has(other) {
+          records.get(other)
+        } else {
+          none
+        }
+    }
+
     if not query.own.has(key) { values[key] = records[key] }
   }
 
   values
 }
 
+pub spec fn Scan.is_wrong_at(self, key: Text, now: Map<Text, Int>) -> Bool {
+  @values.has(key) != now.has(key) or (@query.purpose is :sum and @values.get(key) != now.get(key))
+}
+
 // The first key, in the pattern's order, that's wrong if the same read now finds these records.
 pub fn Scan.wrong_key(self, now: Map<Text, Int>) -> Text? {
+  claim if result is some(key) {
+    @is_wrong_at(key, now)
+  } else {
+    every key: Text { not @is_wrong_at(key, now) }
+  }
+
   var keys = List<Text>()
   for key, value in @values {
+    invariant every other: Text {
+      keys.has(other) == (@values.has(other) and not _rest.has(other) and @is_wrong_at(other, now))
+    }
+
     if not now.has(key) or (@query.needs_values() and now[key] != value) { keys.push(key) }
   }
 
   for key, _ in now {
+    invariant every other: Text {
+      keys.has(other) == ((@values.has(other) or not _rest.has(other)) and @is_wrong_at(other, now))
+    }
+
     if not @values.has(key) { keys.push(key) }
   }
 

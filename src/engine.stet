@@ -284,9 +284,13 @@ type Survey = found(Scan) | warning(key: Text, writer: Size)
 
 // Lays the versions that a reader sees over the prefix's matches, or finds the first warning.
 fn Engine.survey(self, query: Frozen<Query>, reader: Size) -> Survey {
+  claim if result is :found(scan) { identical(scan.query, query) and scan.is_in_scope() }
+
   var values = matches_in(@prefix.records, @prefix.index, query)
   var writers = Map<Text, Size>(), warnings = List<(Text, Size)>()
   for key in @versions.index.keys_matching(query.pattern) {
+    invariant every other: Text { not values.has(other) or query.asks_for(other) }
+
     if query.own.has(key) { continue }
     tagged = @versions.latest_before(key, reader) else continue
     writers[key] = tagged.writer

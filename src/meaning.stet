@@ -1,6 +1,8 @@
 // What a compiled transaction means when it runs alone: it sees its own changes, and otherwise the
 // records. This is for claims. The machine in transaction.stet is proved to agree with it, so the
 // two mustn't share their working.
+part proofs/meaning
+
 import ./patterns { Shape, parts_of }
 import ./transaction {
   Action, Fault, Instruction, KeyForm, Operator, Outcome, Problem, Purpose, Transaction, Write,
@@ -70,7 +72,7 @@ pub spec fn visits(
   code: [Instruction],
   block: Int,
   length: Size,
-  rows: [List<Int>],
+  rows: [[Int]],
   done: Int,
   stack: [Int],
   changes: SpecMap<Text, Int?>,
@@ -87,7 +89,7 @@ pub spec fn visits(
 
 pub spec type Step =
   | go_on(skipped: Size, stack: [Int], changes: SpecMap<Text, Int?>)
-  | begin_loop(length: Size, rows: [List<Int>], stack: [Int], changes: SpecMap<Text, Int?>)
+  | begin_loop(length: Size, rows: [[Int]], stack: [Int], changes: SpecMap<Text, Int?>)
   | end_block(stack: [Int], changes: SpecMap<Text, Int?>)
   | abort(Text)
   | raise(Problem)
@@ -165,7 +167,8 @@ pub spec fn use_members(
       total = keys.sum(key => seen(records, changes, key) else 0)
       if fits(total) { :go_on(0, stack + [total], changes) } else { :raise(:overflow) }
     }
-    :visit(length) => :begin_loop(length, keys.map(key => numbers_in(key)).sorted(), stack, changes)
+    :visit(length) =>
+      :begin_loop(length, ascending(keys.map(key => numbers_in(key))), stack, changes)
   }
 }
 
@@ -188,8 +191,19 @@ pub spec fn matches(name: Text, subscripts: [Int?], key: Text) -> Bool {
     and every at, value in subscripts { value is none or value == parts.subscripts[at] }
 }
 
-pub spec fn numbers_in(key: Text) -> List<Int> {
+pub spec fn numbers_in(key: Text) -> [Int] {
   if parts_of(key) is some(parts) { parts.subscripts } else { [] }
+}
+
+// These rows in order, by their first numbers first.
+pub spec fn ascending(rows: [[Int]]) -> [[Int]] {
+  last = rows.last() else return []
+  inserted(ascending(rows[..rows.size - 1]), last)
+}
+
+spec fn inserted(rows: [[Int]], row: [Int]) -> [[Int]] {
+  last = rows.last() else return [row]
+  if row < last { inserted(rows[..rows.size - 1], row) + [last] } else { rows + [row] }
 }
 
 // A pattern's subscripts, with none for each `*`.

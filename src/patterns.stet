@@ -1,4 +1,5 @@
 // Patterns such as `stock[2,*]`, and the keys that they match.
+import ./meaning { numbers_in }
 
 pub const word_bytes = ascii_set_where(c => c is 'a'..='z' | 'A'..='Z' | '0'..='9' | '_')
 
@@ -26,13 +27,23 @@ pub fn parse(text: Str) -> Pattern? {
   if pattern.subscripts.has(none) and pattern.spelling() == text { pattern } else { none }
 }
 
+pub spec fn Pattern.has_shape(self, shape: Shape) -> Bool {
+  @name == shape.name
+    and @subscripts.size == shape.is_star.size
+    and every at in 0..@subscripts.size { (@subscripts[at] is none) == shape.is_star[at] }
+}
+
 pub fn Pattern.shape(self) -> Shape {
+  claim @has_shape(result)
+
   Shape { name: @name, is_star: @subscripts.map(given => given is none) }
 }
 
 // The one pattern of this shape that matches a key with its name and these subscripts.
 pub fn Shape.pattern_for(self, subscripts: [Int]) -> Pattern {
   require subscripts.size == @is_star.size
+  claim result.has_shape(self)
+  claim every at in 0..subscripts.size { @is_star[at] or result.subscripts[at] == subscripts[at] }
 
   given =
     List.filled_by(subscripts.size, at => if @is_star[at] { none } else { some(subscripts[at]) })
@@ -50,6 +61,8 @@ pub fn parts_of(key: Str) -> KeyParts? {
 
 // A pattern's order is that of these lists.
 pub fn subscripts_of(key: Str) -> List<Int> {
+  claim result == numbers_in(key)
+
   if parts_of(key) is some(parts) { parts.subscripts } else { [] }
 }
 

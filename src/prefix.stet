@@ -22,6 +22,8 @@ pub type Prefix {
 }
   claim @first <= @saved_end <= @end <= @batch.size
 
+  claim @index.is_of(@records)
+
   // The records are those of the given order.
   claim identical(records_after(@initial, @batch[@first..@end]), some(SpecMap.of(@records)))
 
@@ -93,8 +95,8 @@ pub fn Prefix.extend(edit self, attempt: Attempt) -> Wrong? {
       writes_follow(saved, @unsaved, outcome.writes())
     }
 
+    reindex(edit @index, outcome.writes(), proof_only(SpecMap.of(@records)))
     apply(edit @records, outcome.writes())
-    reindex(edit @index, outcome.writes())
     @unsaved.extend(outcome.writes())
     @end += 1
   }
@@ -124,8 +126,15 @@ pub fn apply(edit records: Map<Text, Int>, writes: [Write]) {
   }
 }
 
-fn reindex(edit index: Index, writes: [Write]) {
-  for write in writes {
+fn reindex(edit index: Index, writes: [Write], records: ProofOnly<SpecMap<Text, Int>>) {
+  proved require every key: Text { index.has(key) == records.has(key) }
+  claim every key: Text { index.has(key) == with_writes(records, writes).has(key) }
+
+  for at, write in writes {
+    invariant every key: Text {
+      index.has(key) == with_writes(records, writes[..at]).has(key)
+    }
+
     if write.value is none { index.remove(write.key) } else { index.add(write.key) }
   }
 }

@@ -7,8 +7,9 @@ part proofs/transaction
 
 import ./index { Index }
 import ./meaning {
-  Effect, Reached, Step, as_effect, effect_after, effect_from, effect_on, exactly, fits, key_on,
-  matches, members, seen, spelling, step, use_members, visits,
+  Effect, Reached, Step, as_effect, effect_after, effect_from, effect_on, exactly, fits, given,
+  key_on, numbers_in, ascending, members_in_any_order, only_one_order, matches, members, seen,
+  spelling, step, use_members, visits,
 }
 import ./patterns { Pattern, Shape, subscripts_of }
 
@@ -101,6 +102,7 @@ pub type Status = needs(Text) | scans(Frozen<Query>) | ended(Outcome)
 
 pub type Machine { pub readonly status: Status, pub readonly at: Size, memory: Memory }
   claim if @status is :needs(key) { not @memory.changes.has(key) }
+  claim if @status is :scans(query) { @memory.is_own(query) }
 
 // `known` has each record that the transaction has read or written, as it now sees it. `changes`
 // is the written part of that, in the form that meaning.stet uses.
@@ -116,6 +118,8 @@ type Memory {
   claim every key: Text {
     if @changes.has(key) { @known.get(key) == @changes.get(key) }
   }
+
+  claim every key: Text { @written_by_pattern.has(key) == @changes.has(key) }
 
 // A loop that's under way. `rows` has the subscripts of each match, and `begun` of them have had a
 // turn.
@@ -181,6 +185,14 @@ pub fn resume_scan(
   instruction = transaction.code[at]
   var memory = take machine.memory
   visible = memory.with_own(found, query.own)
+  prove every records: SpecMap<Text, Int> {
+    if query.is_answered_by(found, records) { memory.has_found(visible, records, query) }
+  } by {
+    members_in_any_order(
+      visible, records, memory.changes, query.pattern.name, query.pattern.subscripts,
+    )
+  }
+
   match query.purpose {
     :count => memory.stack.push(visible.size)
     :sum => {
@@ -189,9 +201,7 @@ pub fn resume_scan(
       memory.stack.push(sum)
     }
     :visit(length) => {
-      var rows = visible.keys().map(key => subscripts_of(key))
-      rows.sort()
-      memory.loops.push(Loop { block: at + 1, length, rows })
+      memory.loops.push(Loop { block: at + 1, length, rows: rows_of(visible) })
       first = memory.take_turn()
       return run_from(transaction.code, first, memory)
     }
@@ -219,6 +229,9 @@ fn run_from(code: [Instruction], first: Size, take memory: Memory) -> Machine {
           and memory.effect(records, code, at) == began.effect(records, code, first)
       }
     }
+
+    invariant not is_behind
+      or (first <= at and every outer in memory.loops { first <= outer.block })
 
     instruction = code[at]
     match memory.perform(instruction.action) {
@@ -251,6 +264,8 @@ type Flow =
 
 fn Memory.perform(edit self, action: Action) -> Flow {
   claim if result is :wait_for(key) { not @changes.has(key) }
+  claim if result is :wait_for_matches(query) { @is_own(query) }
+  claim identical(@loops, old @loops)
   claim every records: SpecMap<Text, Int> {
     if (old self).agrees(records) {
       @agrees(records)
@@ -315,6 +330,14 @@ fn Memory.push_record(edit self, action: Action, key: Str, value: Int?) -> Flow 
 }
 
 fn Memory.pop_query(edit self, shape: Shape, purpose: Purpose) -> Query {
+  spec rest = (old @stack).size - shape.is_star.size
+  claim rest >= 0
+    and identical(self, Memory { ..old self, stack: @stack })
+    and @stack == (old @stack)[..rest]
+  claim result.pattern.name == shape.name
+    and result.pattern.subscripts == given(shape, (old @stack)[rest..])
+  claim result.purpose == purpose and @is_own(result)
+
   pattern = shape.pattern_for(@stack[@stack.size - shape.is_star.size..])
   @drop(shape.is_star.size)
   own = Set.of(@written_by_pattern.keys_matching(pattern))
@@ -323,6 +346,16 @@ fn Memory.pop_query(edit self, shape: Shape, purpose: Purpose) -> Query {
 
 // These records, and those that the transaction has left under these keys of its own.
 fn Memory.with_own(self, take records: Map<Text, Int>, own: Set<Text>) -> Map<Text, Int> {
+  proved require every key in own { @changes.has(key) }
+  claim every key: Text {
+    result.get(key)
+      == if own.has(key) and @changes.get(key) is some(some(value)) {
+        some(value)
+      } else {
+        (old records).get(key)
+      }
+  }
+
   for key in own {
     if @known[key] is some(value) { records[key] = value }
   }
@@ -344,8 +377,21 @@ fn Memory.take_turn(edit self) -> Size {
   exit
 }
 
+// The subscripts of these records, in a pattern's order.
+fn rows_of(records: Map<Text, Int>) -> List<List<Int>> {
+  claim identical(result[..], ascending(records.keys().map(key => numbers_in(key))))
+
+  var rows = records.keys().map(key => subscripts_of(key))
+  rows.sort()
+  proof only_one_order(rows, records.keys().map(key => numbers_in(key)))
+  rows
+}
+
 // Only the whole total has to fit, and not the steps on the way to it.
 fn total(records: Map<Text, Int>) -> Int? {
+  spec whole = records.entry_list().sum(entry => entry.value)
+  claim if fits(whole) { result == whole } else { result is none }
+
   var exact: i128 = 0
   for _, value in records { exact += value }
   Int.of(exact)

@@ -8,6 +8,33 @@ spec fn Memory.agrees(self, records: SpecMap<Text, Int>) -> Bool {
   }
 }
 
+// Whether the query lists just the matching keys that have been written.
+spec fn Memory.is_own(self, query: Query) -> Bool {
+  every key: Text {
+    query.own.has(key)
+      == (@changes.has(key) and matches(query.pattern.name, query.pattern.subscripts, key))
+  }
+}
+
+// Whether `visible` serves the query's purpose as the pattern's members on these records would.
+spec fn Memory.has_found(
+  self,
+  visible: Map<Text, Int>,
+  records: SpecMap<Text, Int>,
+  query: Query,
+) -> Bool {
+  keys = members(records, @changes, query.pattern.name, query.pattern.subscripts)
+  match query.purpose {
+    :count => keys.size == visible.size
+    :sum => keys.sum(key => seen(records, @changes, key) else 0)
+      == visible.entry_list().sum(entry => entry.value)
+    :visit(_) => identical(
+      ascending(keys.map(key => numbers_in(key))),
+      ascending(visible.keys().map(key => numbers_in(key))),
+    )
+  }
+}
+
 spec fn Memory.effect(self, records: SpecMap<Text, Int>, code: [Instruction], at: Int) -> Effect {
   unwind(records, code, @loops, effect_from(records, code, at, @stack, @changes))
 }
