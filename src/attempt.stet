@@ -67,7 +67,8 @@ spec fn Guess.is_right(self, records: SpecMap<Text, Int>) -> Bool {
 pub spec fn Attempt.has_made(self, wrong: Wrong) -> Bool {
   match wrong {
     :record(guess) => @reads.has(:record(guess))
-    :member(scan, _) => any guess in @reads { guess is :family(made) and identical(made, scan) }
+    :member(scan, key) => scan.query.asks_for(key)
+      and any guess in @reads { guess is :family(made) and identical(made, scan) }
   }
 }
 

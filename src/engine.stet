@@ -127,6 +127,19 @@ pub fn Engine.step(edit self, worker: Worker) fails Refusal {
     }
   }
 
+  // So does a pattern's, if that's so of any key that fits it and that it hasn't written.
+  claim if (old @jobs).get(worker) is some(reader)
+      and (old @attempts)[reader].machine.status is :scans(query) {
+    if any key: Text {
+      query.asks_for(key) and meets_warning(old @versions, key, reader)
+    } {
+      @stages[reader] is :paused and identical(@attempts, old @attempts)
+    } else {
+      @stages == old @stages
+        and @attempts[reader].scan_count == (old @attempts)[reader].scan_count + 1
+    }
+  }
+
   position = @jobs.get(worker) else fail Refusal.idle
   match copy @attempts[position].machine.status {
     :needs(key) => match @look_up(key, position) {
@@ -280,15 +293,34 @@ fn Engine.look_up(self, key: Str, reader: Size) -> Lookup {
   }
 }
 
+spec fn meets_warning(versions: Versions, key: Text, reader: Size) -> Bool {
+  versions.latest_before(key, reader)?.version == :warning
+}
+
 type Survey = found(Scan) | warning(key: Text, writer: Size)
 
 // Lays the versions that a reader sees over the prefix's matches, or finds the first warning.
 fn Engine.survey(self, query: Frozen<Query>, reader: Size) -> Survey {
   claim if result is :found(scan) { identical(scan.query, query) and scan.is_in_scope() }
+  claim match result {
+    :found(_) => every key: Text {
+      not query.asks_for(key) or not meets_warning(@versions, key, reader)
+    }
+    :warning(key, _) => query.asks_for(key) and meets_warning(@versions, key, reader)
+  }
 
   var values = matches_in(@prefix.records, @prefix.index, query)
   var writers = Map<Text, Size>(), warnings = List<(Text, Size)>()
-  for key in @versions.index.keys_matching(query.pattern) {
+  keys = @versions.index.keys_matching(query.pattern)
+  for at, key in keys {
+    invariant every (warned, _) in warnings {
+      query.asks_for(warned) and meets_warning(@versions, warned, reader)
+    }
+
+    invariant not warnings.is_empty() or every done in keys[..at] {
+      query.own.has(done) or not meets_warning(@versions, done, reader)
+    }
+
     invariant every other: Text { not values.has(other) or query.asks_for(other) }
 
     if query.own.has(key) { continue }

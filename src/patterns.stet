@@ -1,5 +1,7 @@
 // Patterns such as `stock[2,*]`, and the keys that they match.
-import ./meaning { numbers_in }
+part proofs/patterns
+
+import ./meaning { numbers_in, spelling }
 
 pub const word_bytes = ascii_set_where(c => c is 'a'..='z' | 'A'..='Z' | '0'..='9' | '_')
 
@@ -52,10 +54,32 @@ pub fn Shape.pattern_for(self, subscripts: [Int]) -> Pattern {
 
 // This is none for a key with no subscripts, which no pattern matches.
 pub fn parts_of(key: Str) -> KeyParts? {
+  // The meaning of a pattern relies on this, so it's proved to undo a key's spelling.
+  claim every made: KeyParts {
+    if key == spelling(made.name, made.subscripts) and not made.name.has('[') {
+      result == if made.subscripts.is_empty() { none } else { some(made) }
+    }
+  }
+
+  prove every made: KeyParts {
+    made.name.has('[')
+      or made.subscripts.is_empty()
+      or comes_apart(spelling(made.name, made.subscripts), made)
+  } by {
+    spelling_comes_apart(made)
+  }
+
   (name, rest) = key.cut('[')
   inside = try rest?.strip_suffix("]")
+  parts = inside.split(',').list()
   var subscripts = List<Int>()
-  for part in inside.split(',') { subscripts.push(try part.to_int()) }
+  for at, part in parts {
+    invariant subscripts.size == at
+      and every done in 0..at { parsed_int(parts[done]) == subscripts[done] }
+
+    subscripts.push(try part.to_int())
+  }
+
   KeyParts { name, subscripts }
 }
 

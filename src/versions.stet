@@ -23,6 +23,11 @@ pub type Versions {
     }
   }
 
+  // No version is hidden from a pattern.
+  claim every key: Text {
+    every writer: Size { not @by_key.has((key, writer)) or @index.has(key) }
+  }
+
 pub spec fn Versions.get(self, key: Text, writer: Size) -> Version? { @by_key.get((key, writer)) }
 
 // Whether the two tables differ only in this writer's versions.
@@ -75,6 +80,10 @@ pub fn Versions.publish(edit self, writer: Size, writes: [Write]) {
       }
     }
 
+    invariant every key: Text {
+      every other: Size { @get(key, other) is none or @index.has(key) }
+    }
+
     _ = @by_key.put((write.key, writer), :provisional(write.value))
     @index.add(write.key)
   }
@@ -114,12 +123,19 @@ pub fn Versions.withdraw(edit self, writer: Size) {
       if @get(other, writer) is not none { listed[at..].has(other) }
     }
 
+    invariant every held: Text {
+      every other: Size { @get(held, other) is none or @index.has(held) }
+    }
+
     _ = @by_key.remove((key, writer))
     if @index.has_shapes() and not has_version(@by_key, key) { @index.remove(key) }
   }
 }
 
 fn has_version(by_key: sorted.SortedMap<(Text, Size), Version>, key: Str) -> Bool {
+  proved require by_key.is_valid()
+  claim every writer: Size { result or not by_key.has((key, writer)) }
+
   var from_key = by_key.iter().at_least((key, 0))
   from_key.next() is some(entry) and entry.key.0 == key
 }
