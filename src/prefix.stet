@@ -130,11 +130,7 @@ fn reindex(edit index: Index, writes: [Write], records: ProofOnly<SpecMap<Text, 
   proved require every key: Text { index.has(key) == records.has(key) }
   claim every key: Text { index.has(key) == with_writes(records, writes).has(key) }
 
-  for at, write in writes {
-    invariant every key: Text {
-      index.has(key) == with_writes(records, writes[..at]).has(key)
-    }
-
+  for write in writes {
     if write.value is none { index.remove(write.key) } else { index.add(write.key) }
   }
 }

@@ -64,7 +64,6 @@ pub proof fn only_one_order(in_order: [[Int]], rows: [[Int]]) {
   claim identical(in_order, ascending(rows))
 
   ascending_sorts(rows)
-  permutation_transitive(ascending(rows), rows, in_order)
   permutation_sorted(ascending(rows), in_order, (a, b) => a < b)
 }
 
