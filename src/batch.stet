@@ -292,8 +292,9 @@ fn Parser.pattern(edit self) -> Shape {
 fn Parser.keyword(edit self, word: Str) -> Bool { @input.eat_keyword(word, word_bytes) }
 
 fn Parser.operator(edit self, choices: [Operator]) -> Operator? {
+  _ = @input.skip_to_token()
   for choice in choices {
-    if @input.eat_token(choice.symbol) { return choice }
+    if @input.eat(choice.symbol) { return choice }
   }
 
   none

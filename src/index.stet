@@ -107,7 +107,7 @@ pub fn Index.keys_matching(self, pattern: Pattern) -> List<Text> {
 
 pub fn Index.count(self, pattern: Pattern) -> Int { @families.get(pattern)?.size else 0 }
 
-fn Index.patterns_matching(self, key: Str) -> List<Pattern> {
+inline fn Index.patterns_matching(self, key: Str) -> List<Pattern> {
   claim every pattern: Pattern { result.has(pattern) == is_listed_for(@shapes, pattern, key) }
 
   if not @has_shapes() { return [] }
