@@ -48,7 +48,8 @@
   time in proportion to its length. The records that its patterns match, and each time round a loop,
   add to that.
 - After the schedule, a transaction that keeps reading patterns is validated now and then as it runs.
-  So it may be rerun before it has published anything.
+  So it may be rerun before it has published anything. A schedule's own steps never do that, so a
+  `run` or `finish` there sees a transaction through, however long a wrong guess makes its loops.
 - The rest of a schedule is ignored once the batch is complete or has failed.
 - `show` with no keys sorts them by their bytes. It spells them with no spaces, as in `stock[2,7]`. A
   pattern that's spelled any other way, as `stock[2, *]` and `stock[02,*]` are, is a key that's missing.

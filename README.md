@@ -25,7 +25,7 @@ The second command prints this, and with `--trace` it prints [every step](exampl
 | Command | What it does |
 |-|-|
 | `run STORE BATCH` | Runs a batch, or the rest of one. STORE is a folder, which is made if it's missing |
-| `show STORE [KEY...]` | Prints those records, or all of them |
+| `show STORE [KEY...]` | Prints those records, or all of them. A KEY may be a pattern, such as `'stock[2,*]'` |
 | `status STORE` | Prints how far each batch has got |
 | `abandon STORE NAME` | Gives up the rest of an unfinished batch. What it committed stays |
 
@@ -60,8 +60,29 @@ is known by its name, so running a complete one again changes nothing.
 
 A record is a 64-bit whole number. Its key is a name with any number of computed subscripts, as in
 `stock[shop, item + 1]`. From loosest to tightest, the operators are `or`, `and`, `not`, the six
-comparisons, `+ -`, and `* / %`. Zero is false. There are no loops, so no wrong guess can make a
-transaction run forever. Reading a missing record, dividing by zero and overflow are errors, like `fail`.
+comparisons, `+ -`, and `* / %`. Zero is false. Reading a missing record, dividing by zero and
+overflow are errors, like `fail`.
+
+## Patterns
+    txn month_end {
+      for id in balance[*] { set balance[id] = balance[id] + balance[id] / 10 }
+      set mean = sum(balance[*]) / count(balance[*])
+      for shop, item in stock[*, *] { if stock[shop, item] == 0 { delete stock[shop, item] } }
+    }
+
+A pattern is a key with `*` for one or more subscripts, as in `stock[shop + 1, *]`. It matches the
+records with that name, that many subscripts and the values that are given, and sees the transaction's
+own writes and deletes. Its order is ascending by number, first subscript first.
+
+- `count` and `sum` give 0 if nothing matches. A sum only overflows if its exact total doesn't fit.
+- `for` runs its block for each match in order, with one new local for each `*`. The keys are fixed as
+  it begins, so no wrong guess can make it run forever. An `abort` or an error ends the whole transaction.
+- `show` prints a pattern's records in that order. One that matches nothing isn't a miss.
+
+A `*` subscript is refused anywhere else. `count`, `sum`, `for` and `in` can still be names. Reading a
+pattern is one step, and a rerun that it causes names its first wrong key:
+
+    rerun #2 audit on w1: in balance[*] it read no balance[3] from the store, but validation found balance[3] = 5 from #1 open
 
 ## Schedules
 | Line | What happens |
@@ -82,7 +103,7 @@ the workers finish the batch by themselves, taking the earliest work first.
 src/driver.stet):
 - Each commit that a run hands to the store brings the records to exactly those of running the batch
   one transaction at a time, from its last commit as far as this one says. So no abandoned write gets
-  in, and nothing committed is applied again.
+  in, nothing committed is applied again, and no pattern overlooks a record or counts a later one.
 - A run only succeeds if it has committed the whole batch. A command whose output couldn't be written
   exits with 3. The other exit codes are only tested.
 - A transaction's error only fails the batch if the given order has the same error at the same place.
@@ -91,17 +112,19 @@ src/driver.stet):
 - Nothing else commits but `abandon`, which changes no record and no count.
 
 "One at a time" is defined in src/in_order.stet and src/meaning.stet, apart from the workers'
-interpreter. That's proved to agree with it, on arithmetic, overflow, conditions, keys and a
-transaction's own writes. The proofs begin at the parser's instructions and digests, and at the records
-that were loaded. They end where a commit is handed to the store: what its file then holds, that
-rewriting the file keeps it, and what `show` prints are only tested. They don't say that a run gets to
-its end, or that it never panics.
+interpreter. That's proved to agree with it, on arithmetic, overflow, conditions, keys, a
+transaction's own writes, and what a pattern matches, counts, sums and visits in what order. The two
+share the function that takes a key apart, which is proved to undo a key's spelling. The proofs begin
+at the parser's instructions and digests, and at the records that were loaded. They end where a commit
+is handed to the store: what its file then holds, that rewriting the file keeps it, and what `show`
+prints are only tested. They don't say that a run gets to its end, or that it never panics.
 
 **Proved about single steps.** That these add up to the rule over a whole run is only tested.
 - The table gives a reader the nearest earlier version, and a rerun's writes replace all its old ones.
-- A transaction that's found wrong has only warnings left, and a reader that meets one pauses.
-- Starting a rerun records its cause, which is a read that it made and a different value. No commit is
-  made until the lines printed so far have been written.
+- A transaction that's found wrong has only warnings left, and a reader that meets one pauses. A pattern
+  pauses just if it meets one on a key that fits it and that its transaction hasn't written.
+- Starting a rerun records its cause, which is a read that it made and a different value. For a
+  pattern, that's of such a key. No commit is made until the lines printed so far have been written.
 - A commit is synced before it's reported, and opening or reading a store syncs its folder or saves it
   anew. That these calls are enough to survive a crash is only tested.
 
@@ -113,6 +136,8 @@ its end, or that it never panics.
 - That the digest notices any edit to a committed transaction, by trying every one-character edit of one.
 - That a pause lasts until the writer has rerun, each rerun is printed with a true cause, and the
   workers finish, with an effort in proportion to the batch.
+- That a pattern's pause or rerun names the first such key in its order, and the right writers, and that
+  another value alone doesn't rerun a `count` or a loop.
 - The disk: what `run`, `status` or `show` has reported survives simulated kills, power cuts and disk
   failures, an earlier build's file is still read, and commands that overlap take turns. Damage is
   refused, unless it looks just like a crash (see NOTES.md).
@@ -122,3 +147,7 @@ its end, or that it never panics.
 The batch and the records are held in memory, and a run that commits ends by rewriting the store's one
 file. A million transfers over 100,000 accounts took about 13 seconds and 1.4 GB. If every transaction
 fights over one record, expect up to about one rerun of each for every worker.
+
+Reading a pattern takes time for each record that it matches, and none for the others. Paying interest
+on 100,000 accounts after 100,000 transfers took about 3 seconds. A pattern is read afresh each time, so
+put a `sum` that a loop doesn't change in a `let` before it.
