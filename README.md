@@ -123,8 +123,9 @@ prints are only tested. They don't say that a run gets to its end, or that it ne
 - The table gives a reader the nearest earlier version, and a rerun's writes replace all its old ones.
 - A transaction that's found wrong has only warnings left, and a reader that meets one pauses. A pattern
   pauses just if it meets one on a key that fits it and that its transaction hasn't written.
-- Starting a rerun records its cause, which is a read that it made and a different value. For a
-  pattern, that's of such a key. No commit is made until the lines printed so far have been written.
+- Starting a rerun records its cause, which is a read that it made and a different value. A pattern's
+  cause is a key that fits it and that its transaction hadn't written. No commit is made until the
+  lines printed so far have been written.
 - A commit is synced before it's reported, and opening or reading a store syncs its folder or saves it
   anew. That these calls are enough to survive a crash is only tested.
 
