@@ -1,35 +1,36 @@
 # Notes
 
 ## Open questions about the spec
-- **Is a pattern that's used twice read twice?** Here it is: each `count`, `sum` and `for` is a step
-  of its own, and so is a later read of one of its records. The result is the same either way, but a
-  schedule has to count those steps.
-- **What if validation finds both a warning and a wrong key in one pattern?** Here the pattern is one
-  read, so the warning leaves all of it undecided. The alternative is to rerun at once, and name a key
-  that may not turn out to be the first wrong one.
+- **Should a schedule's step see a range through, however long it is?** A wrong guess can make one
+  last for centuries, which rule 7 forbids. So here a step defers a transaction that counts for very long
+  ahead of its turn (see below). The result is the same, but the schedule has to start it again.
 
 ## Rules that must always hold
 1. What's stored is exactly what running the batch in its given order gives, whatever the workers do.
    A pattern overlooks no record that an earlier transaction added or deleted, and counts no later write.
 2. A write that a rerun abandoned is never seen in the result, or counted by a pattern.
-3. An error that came from a wrong guess never fails the batch, and that includes a wrong count, sum
-   or loop.
+3. An error that came from a wrong guess never fails the batch, and that includes a wrong count, sum,
+   loop or range.
 4. What was reported as committed survives a crash, and a crash leaves a whole prefix of the batch.
 5. No transaction is applied twice, however often its batch is run.
 6. Every rerun is reported, with the read that caused it. For a pattern, that's a key that really
    differed.
 7. A reader that meets a warning pauses until its writer has rerun, and the batch still always ends.
+   A range that the given order doesn't run can't keep it from ending.
+8. A loop over a range stores just what its block would, if it were written out once for each number in
+   turn.
 
 ## Other rules that a user would notice
 - An error that the given order also meets stops the batch at that transaction, and those before it
   stay stored. No other batch runs until an unfinished one is finished or abandoned.
 - A read is only wrong when its value is, and not because another writer now supplies the same value.
 - A transaction reads each record once by its key. Later reads by that key see that value, or its own
-  write. A pattern is read afresh each time.
+  write. A pattern is read afresh each time that it's used, as a step of its own.
 - A pattern pauses at a warning on any key that fits it, even one with no record, and names the first
   in its order. It's wrong when a match has appeared or vanished, or, for `sum`, has another value.
   Keys that the transaction had already written play no part in either rule.
-- Validation that meets a warning leaves that read undecided, and causes no rerun.
+- Validation that meets a warning leaves that read undecided, and causes no rerun. A pattern is one
+  read, so a warning leaves all of it undecided, even if another of its keys is wrong.
 - A rerun is printed as it begins, and a commit is only made once the lines before it are written. So
   reruns and aborts after the last commit may be printed again by the run that resumes the batch.
 - The report isn't stored. Its last line counts only this run's work.
@@ -39,7 +40,9 @@
 - A complete or abandoned batch's name can't be used for a different batch in that store.
 - Names of batches and transactions have letters, digits, `_`, `-` and `.`, and a batch's transactions
   all have different ones. A local can't be reassigned or hide another, but it hides records of its name.
-  That goes for a loop's locals too, which begin at its block, after the pattern has been worked out.
+  That goes for a loop's locals too, which begin at its block, after the pattern or the range's ends have
+  been worked out.
+- A range isn't a read, so counting takes no step of a schedule. It has no limit on its length.
 - A line, and so a comment, ends only at LF or CR LF. A batch can't begin with a byte-order mark.
 - `/` and `%` round toward zero. Comparisons don't chain. A message has no escapes and is one line.
 - Blocks nest at most 256 levels deep, and so do expressions.
@@ -49,7 +52,14 @@
   add to that.
 - After the schedule, a transaction that keeps reading patterns is validated now and then as it runs.
   So it may be rerun before it has published anything. A schedule's own steps never do that, so a
-  `run` or `finish` there sees a transaction through, however long a wrong guess makes its loops.
+  `run` or `finish` there sees a transaction through, however long a wrong guess makes its pattern
+  loops.
+- A transaction that has counted through ranges for long only goes on once its guesses are known to be
+  right. If all those before it have run and their reads hold, it's validated, and goes on or has to
+  rerun. Otherwise it's *deferred*: it keeps its progress, frees its worker, and can resume once those
+  before it are final. That isn't counted as a pause, and only a trace shows it.
+- "Long" is about a thousand short turns for the workers. For a schedule's step it's about two million,
+  unless another transaction is already deferred. Longer blocks and large patterns count for more.
 - The rest of a schedule is ignored once the batch is complete or has failed.
 - `show` with no keys sorts them by their bytes. It spells them with no spaces, as in `stock[2,7]`. A
   pattern that's spelled any other way, as `stock[2, *]` and `stock[02,*]` are, is a key that's missing.
