@@ -104,7 +104,7 @@ fn Parser.statement(edit self) {
   } else if @keyword("fail") {
     @emit(:raise(@message()))
   } else {
-    fail @input.error("expected let, set, delete, if, abort, fail or }")
+    fail @input.error("expected let, set, delete, if, for, abort, fail or }")
   }
 }
 

@@ -151,7 +151,7 @@ test "a mistake is refused, with its place" {
   expect refusal("batch b set n = 1") == "1:9 expected `txn`"
   expect refusal("batch b txn \{}") == "1:13 expected a name"
   expect refusal("batch b\ntxn t \{}\ntxn t \{}") == "3:1 two transactions are named t"
-  expect refusal("batch b txn t \{") == "1:16 expected let, set, delete, if, abort, fail or }"
+  expect refusal("batch b txn t \{") == "1:16 expected let, set, delete, if, for, abort, fail or }"
   expect refusal(`batch b txn t { let x = 1 set x = 2 }`) == "1:31 x is already a local's name"
   expect refusal(`batch b txn t { set if = 2 }`) == "1:21 expected a record's or a local's name"
   expect refusal(`batch b txn t { abort "x }`) == "1:27 expected the message's closing quote"
@@ -167,7 +167,7 @@ test "a mistake is refused, with its place" {
 
 test "what the language rules out is refused" {
   (statements, message) = each(
-    ("set x = 1 < 2 < 3", "expected let, set, delete, if, abort, fail or }"),
+    ("set x = 1 < 2 < 3", "expected let, set, delete, if, for, abort, fail or }"),
     ("set x = 1set y = 2", "expected a whole number that fits in 64 bits"),
     ("set 1x = 1", "expected a record's or a local's name"),
     ("let n = 1 let n = 2", "n is already a local's name"),

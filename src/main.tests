@@ -750,3 +750,11 @@ test "a batch is refused whole for a loop with too few locals" with scenarios {
       == refused(2, "bad.batch:3:13: a loop needs one local for each `*`")
   })
 }
+
+test "the refusal of an unknown statement lists every kind" with scenarios {
+  with_tool(() => {
+    write_file("word.batch", "batch word\ntxn fill \{ repeat 3 \{ set x = 1 } }\n")
+    expect run_command("run db word.batch --workers 1")
+      == refused(2, "word.batch:2:12: expected let, set, delete, if, for, abort, fail or }")
+  })
+}
