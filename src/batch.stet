@@ -130,7 +130,7 @@ fn Parser.branches(edit self) {
   for exit in exits { @end_skip(exit) }
 }
 
-// Compiles what follows a `for`. The block begins with all of a match's subscripts on the stack.
+// Compiles what follows a `for`.
 fn Parser.for_loop(edit self) {
   start = @input.offset() - "for".size
   var names = Set<Text>()
@@ -140,6 +140,42 @@ fn Parser.for_loop(edit self) {
   }
 
   if not @keyword("in") { fail @input.error("expected `in`") }
+  if @has_range_ahead() {
+    @range_loop(start, names.keys())
+  } else {
+    @pattern_loop(start, names.keys())
+  }
+}
+
+// Whether there's a `..` before the next block. A range may begin just as a pattern does.
+fn Parser.has_range_ahead(self) -> Bool {
+  var ahead = copy @input
+  while ahead.skip_to_token() is some(next) and next != '{' {
+    if ahead.eat("..") { return true }
+    _ = ahead.next()
+  }
+
+  false
+}
+
+// The block begins with its number on the stack.
+fn Parser.range_loop(edit self, start: Size, names: [Text]) {
+  if names.size != 1 {
+    fail @input.error_at(start, "a loop over a range has just one local")
+  }
+
+  @expression()
+  @input.expect_token("..")
+  @expression()
+
+  head = @code.size
+  @emit(:range(0))
+  @loop_block(names)
+  @code[head].action = :range(@code.size - head - 1)
+}
+
+// The block begins with all of a match's subscripts on the stack.
+fn Parser.pattern_loop(edit self, start: Size, names: [Text]) {
   shape = Frozen.of(@pattern())
   if names.size != shape.is_star.count(is_star => is_star) {
     fail @input.error_at(start, "a loop needs one local for each `*`")
@@ -147,16 +183,21 @@ fn Parser.for_loop(edit self) {
 
   head = @code.size
   @emit(:scan(shape, :visit(0)))
-  outer = @local_names.size
-  var unplaced = names.keys().reversed()
+  var unplaced = names.reversed(), locals = List<Text>()
   for is_star in shape.is_star {
-    @add_local(if is_star { unplaced.pop() else panic("a `*` has no local") } else { "" })
+    locals.push(if is_star { unplaced.pop() else panic("a `*` has no local") } else { "" })
   }
 
+  @loop_block(locals)
+  @code[head].action = :scan(shape, :visit(@code.size - head - 1))
+}
+
+fn Parser.loop_block(edit self, locals: [Text]) {
+  outer = @local_names.size
+  for name in locals { @add_local(name) }
   @block()
   @end_locals(outer)
   @emit(:repeat)
-  @code[head].action = :scan(shape, :visit(@code.size - head - 1))
 }
 
 // `or` and `and` skip their right side if they can, so that it reads no record.

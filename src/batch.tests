@@ -139,6 +139,41 @@ test "an abort or an error in a loop ends the whole transaction" {
     == :failed(Fault { problem: :missing("b[6]"), line: 3 })
 }
 
+// The numbers that a loop over this range is run for.
+fn numbers_of(range: Str) -> List<Int> {
+  outcome_of("set turns = 0  for n in {range} \{ set turns = turns + 1  set seen[turns] = n }")
+    .writes()[1..]
+    .filter_map(write => write.value)
+}
+
+test "a range has both of its ends, and counting never overflows" {
+  (low, high) = (Int.min_value(), Int.max_value())
+  expect numbers_of("-2..1") == [-2, -1, 0, 1] and numbers_of("3..3") == [3]
+  expect numbers_of("3..2") == [] and numbers_of("{high}..{low}") == []
+  expect numbers_of("{high - 1}..{high}") == [high - 1, high]
+  expect numbers_of("{low}..{low + 1}") == [low, low + 1] and numbers_of("{low}..{low}") == [low]
+  expect outcome_of("for n in {low}..{high} \{ if n > {low} \{ abort \"seen\" } }")
+    == :aborted("seen")
+}
+
+test "a range's ends are any expressions, and `..` binds most loosely" {
+  expect numbers_of("2 * 2 .. 3 + 2") == [4, 5] and numbers_of("b[a]..b[a]+1") == [7, 8]
+  expect numbers_of("not a..0 or a") == [0, 1] and numbers_of("1 < 2..2 < 3") == [1]
+  expect numbers_of("count(b[*])..sum(b[*])-a") == [1, 2] and numbers_of("-a..-a") == [-5]
+}
+
+test "a comment doesn't make a loop a range, or keep it from being one" {
+  expect numbers_of("b[*] # 1..2\n") == [5] and numbers_of("1 # \{\n..2") == [1, 2]
+}
+
+test "a range's ends are worked out once, in order, and before its local begins" {
+  expect outcome_of("for a in 4..a \{ set x = a }") == sets("x", 5)
+  expect outcome_of("for n in 4..a \{ set a = n - 4 }") == sets("a", 1)
+  expect outcome_of("\nfor n in c..\nd \{}") == :failed(Fault { problem: :missing("c"), line: 2 })
+  expect outcome_of("let k = 1  for n in 2..3 \{ let m = 4 } let n = 5  set x = k * 10 + n")
+    == sets("x", 15)
+}
+
 test "an error has its statement's line" {
   expect outcome_of("set x = 1\n# a comment\nset y = 1 / (a - 5)")
     == :failed(Fault { problem: :division_by_zero, line: 3 })
@@ -161,7 +196,8 @@ test "a mistake is refused, with its place" {
   opening = each("(", "a[", "- ", "sum(a[*, ")
   expect refusal("batch b txn t \{ set x = {opening.repeat(100_000)}").ends_with("too deeply")
   expect refusal("batch b txn t \{ {"if 1 \{".repeat(100_000)}").ends_with("too deeply")
-  loops = List.filled_by(300, at => "for x{at} in b[*] \{").join(" ")
+  over = each("b[*]", "1..2")
+  loops = List.filled_by(300, at => "for x{at} in {over} \{").join(" ")
   expect refusal("batch b txn t \{ {loops}").ends_with("too deeply")
 }
 
@@ -191,6 +227,20 @@ test "what the language rules out is refused" {
     ("for i, i in b[*, *] \{}", "i is already a local's name"),
     ("for i in b[*] \{ for i in b[*] \{} }", "i is already a local's name"),
     ("for i in b[*] \{ set i = 1 }", "i is already a local's name"),
+    ("for i, j in 1..3 \{}", "a loop over a range has just one local"),
+    ("for i in 1..3 \{ for i in 1..3 \{} }", "i is already a local's name"),
+    ("for i in 1..3 \{ set i = 1 }", "i is already a local's name"),
+    ("for i in ..3 \{}", "expected a record's or a local's name"),
+    ("for i in 1.. \{}", "expected a record's or a local's name"),
+    ("for i in 1...3 \{}", "expected a record's or a local's name"),
+    ("for i in 1..2..3 \{}", "expected `\{`"),
+    ("for i in (1..3) \{}", "expected `)`"),
+    ("for i in b[1..3, *] \{}", "expected `]`"),
+    ("for i in b[*]..3 \{}", "only count, sum and for take a `*`"),
+    ("set x = 1..3", "expected let, set, delete, if, for, abort, fail or }"),
+    ("set x = sum(b[1..3, *])", "expected `]`"),
+    ("delete b[1..3]", "expected `]`"),
+    ("if 1..3 \{}", "expected `\{`"),
     ("abort \"two\nlines\"", "expected the message's closing quote"),
     ("fail \"{Char(u8(27))}[2J\"", "expected the message's closing quote"),
   )

@@ -59,6 +59,8 @@ pub spec fn effect_after(
       effect_from(records, code, at + 1 + skipped, new_stack, new_changes)
     :begin_loop(length, rows, new_stack, new_changes) =>
       visits(records, code, at + 1, length, rows, 0, new_stack, new_changes)
+    :begin_range(length, first, last, new_stack, new_changes) =>
+      counts(records, code, at + 1, length, first, last, new_stack, new_changes)
     :end_block(new_stack, new_changes) => :block_end(new_stack, new_changes)
     :abort(reason) => :end(:aborted(reason))
     :raise(problem) => :end(:failed(Fault { problem, line: instruction.line }))
@@ -87,9 +89,34 @@ pub spec fn visits(
   }
 }
 
+// Runs a loop's block for each number from `first` to `last`, and then the code that follows it.
+pub spec fn counts(
+  records: SpecMap<Text, Int>,
+  code: [Instruction],
+  block: Int,
+  length: Size,
+  first: Int,
+  last: Int,
+  stack: [Int],
+  changes: SpecMap<Text, Int?>,
+) -> Reached {
+  decreases (max(code.size - block, 0), 2 + max(last + 1 - first, 0))
+
+  if first > last {
+    return effect_from(records, code, block + length, stack, changes)
+  }
+
+  match effect_from(records, code, block, stack + [first], changes) {
+    :block_end(new_stack, new_changes) =>
+      counts(records, code, block, length, first + 1, last, new_stack, new_changes)
+    :end(effect) => :end(effect)
+  }
+}
+
 pub spec type Step =
   | go_on(skipped: Size, stack: [Int], changes: SpecMap<Text, Int?>)
   | begin_loop(length: Size, rows: [[Int]], stack: [Int], changes: SpecMap<Text, Int?>)
+  | begin_range(length: Size, first: Int, last: Int, stack: [Int], changes: SpecMap<Text, Int?>)
   | end_block(stack: [Int], changes: SpecMap<Text, Int?>)
   | abort(Text)
   | raise(Problem)
@@ -133,6 +160,10 @@ pub spec fn step(
       rest = size - shape.is_star.size
       keys = members(records, changes, shape.name, given(shape, stack[rest..]))
       use_members(records, purpose, keys, stack[..rest], changes)
+    }
+    :range(length) => {
+      if size < 2 { return :stuck }
+      :begin_range(length, stack[size - 2], stack[size - 1], stack[..size - 2], changes)
     }
     :repeat => :end_block(stack, changes)
     :set(form) => {

@@ -9,7 +9,7 @@ import ./index { Index }
 import ./meaning {
   Effect, Reached, Step, as_effect, effect_after, effect_from, effect_on, exactly, fits, given,
   key_on, numbers_in, ascending, members_in_any_order, only_one_order, matches, members, seen,
-  spelling, step, use_members, visits,
+  counts, spelling, step, use_members, visits,
 }
 import ./patterns { Pattern, Shape, subscripts_of }
 
@@ -17,8 +17,8 @@ pub data Transaction { name: Text, code: List<Instruction> }
 
 pub data Instruction { action: Action, line: Int }
 
-// Skips only go forward, and a loop's keys are fixed as it begins, so a transaction ends whatever
-// it reads.
+// Skips only go forward, and a loop's keys or ends are fixed as it begins, so a transaction ends
+// whatever it reads.
 pub type Action =
   | push(Int)
   | load(Size)  // Pushes the local that's at this depth from the bottom of the stack.
@@ -29,7 +29,8 @@ pub type Action =
   | get(KeyForm)
   | exists(KeyForm)
   | scan(Frozen<Shape>, Purpose)  // The stack has a number for each subscript, even a `*`.
-  | repeat                        // Ends a loop's block.
+  | range(length: Size)  // Loops over the next `length` instructions. Its ends are on the stack.
+  | repeat  // Ends a loop's block.
   | set(KeyForm)
   | delete(KeyForm)
   | abort(Text)
@@ -121,9 +122,13 @@ type Memory {
 
   claim every key: Text { @written_by_pattern.has(key) == @changes.has(key) }
 
-// A loop that's under way. `rows` has the subscripts of each match, and `begun` of them have had a
-// turn.
-data Loop { block: Size, length: Size, rows: List<List<Int>>, begun: Size = 0 }
+// A loop that's under way.
+data Loop { block: Size, length: Size, turns: Turns }
+
+type Turns =
+  // each one's subscripts, and how many have had a turn
+  | matches(rows: List<List<Int>>, begun: Size)
+  | numbers(next: i128, last: Int)  // `next` ends up past `last`, which may be the largest Int.
 
 // Whether the machine is on its way to the effect that its transaction has alone on these records.
 pub spec fn Machine.follows(self, source: Transaction, records: SpecMap<Text, Int>) -> Bool {
@@ -201,7 +206,7 @@ pub fn resume_scan(
       memory.stack.push(sum)
     }
     :visit(length) => {
-      memory.loops.push(Loop { block: at + 1, length, rows: rows_of(visible) })
+      memory.loops.push(Loop { block: at + 1, length, turns: :matches(rows_of(visible), 0) })
       first = memory.take_turn()
       return run_from(transaction.code, first, memory)
     }
@@ -237,6 +242,10 @@ fn run_from(code: [Instruction], first: Size, take memory: Memory) -> Machine {
     match memory.perform(instruction.action) {
       :next => at += 1
       :skip(count) => at += 1 + count
+      :begin_range(length, low, high) => {
+        memory.loops.push(Loop { block: at + 1, length, turns: :numbers(low, high) })
+        at = memory.take_turn()
+      }
       :repeat => at = memory.take_turn()
       :wait_for(key) => return Machine { status: :needs(key), at, memory }
       :wait_for_matches(query) => return Machine { status: :scans(query), at, memory }
@@ -256,6 +265,7 @@ fn ended(take outcome: Outcome, at: Size) -> Machine {
 type Flow =
   | next
   | skip(Size)
+  | begin_range(length: Size, first: Int, last: Int)
   | repeat
   | wait_for(Text)
   | wait_for_matches(Frozen<Query>)
@@ -293,6 +303,10 @@ fn Memory.perform(edit self, action: Action) -> Flow {
       return @push_record(action, key, value)
     }
     :scan(shape, purpose) => return :wait_for_matches(Frozen.of(@pop_query(shape, purpose)))
+    :range(length) => {
+      last = @pop()
+      return :begin_range(length, @pop(), last)
+    }
     :repeat => return :repeat
     :set(form) => {
       number = @pop()
@@ -366,10 +380,17 @@ fn Memory.with_own(self, take records: Map<Text, Int>, own: Set<Text>) -> Map<Te
 // Begins the innermost loop's next turn, or ends that loop. Returns the instruction to go on from.
 fn Memory.take_turn(edit self) -> Size {
   edit inner = @loops.last() else panic("the code repeated a block that's in no loop")
-  if inner.rows.get(inner.begun) is some(row) {
-    @stack.extend(row)
-    inner.begun += 1
-    return inner.block
+  match edit inner.turns {
+    :matches(rows, begun) => if rows.get(begun) is some(row) {
+      @stack.extend(row)
+      begun += 1
+      return inner.block
+    }
+    :numbers(next, last) => if next <= last {
+      @stack.push(Int(next))
+      next += 1
+      return inner.block
+    }
   }
 
   exit = inner.block + inner.length

@@ -52,8 +52,13 @@ spec fn unwind(
     :end(effect) => effect
     :block_end(stack, changes) => {
       inner = loops.last() else return :stuck
-      rest =
-        visits(records, code, inner.block, inner.length, inner.rows, inner.begun, stack, changes)
+      rest = match inner.turns {
+        :matches(rows, begun) =>
+          visits(records, code, inner.block, inner.length, rows, begun, stack, changes)
+        :numbers(next, last) =>
+          counts(records, code, inner.block, inner.length, next, last, stack, changes)
+      }
+
       unwind(records, code, loops[..loops.size - 1], rest)
     }
   }
@@ -64,6 +69,7 @@ spec fn Memory.as_step(self, records: SpecMap<Text, Int>, action: Action, flow: 
   match flow {
     :next => :go_on(0, @stack, @changes)
     :skip(count) => :go_on(count, @stack, @changes)
+    :begin_range(length, first, last) => :begin_range(length, first, last, @stack, @changes)
     :repeat => :end_block(@stack, @changes)
     :abort(reason) => :abort(reason)
     :raise(problem) => :raise(problem)
