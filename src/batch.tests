@@ -368,6 +368,6 @@ test "any two conditions choose the model's branch" {
 
 test "any transaction ends as the model says" (recipe: Recipe) {
   worlds = recipe.plan().history
-  var author = Author.new(recipe.seed, recipe.has_patterns)
+  var author = Author.new(recipe)
   for _ in 0..30 { check_against_model(author.transaction(), worlds) }
 }

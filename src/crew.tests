@@ -109,6 +109,26 @@ test "long runs with patterns meet each kind of wrong key, and end in the model'
   expect causes.count(cause => cause.dropped is not none) > 20
 }
 
+fn with_ranges(seed: Int) -> Plan {
+  Recipe {
+    seed,
+    size: 9,
+    fails_at: u8(seed % 40),
+    has_patterns: seed % 3 == 0,
+    has_ranges: true,
+  }.plan()
+}
+
+test "long runs with ranges meet wrong guesses, and end in the model's result" {
+  set_time_limit(120s)
+  changes = List
+    .filled_by(300, seed => check_run(with_ranges(seed), 0, 3, seed, 400))
+    .flat_map(story => story.map(event => event.change))
+
+  expect changes.count(change => change is :paused(_, _, _)) > 50
+  expect changes.count(change => change is :reran(_, cause) and cause.dropped is not none) > 50
+}
+
 // What an onlooker knows of one transaction, from the events alone.
 data Watched {
   reads: List<Read> = [],

@@ -43,6 +43,7 @@ pub type Statement =
   | delete(Key)
   | choose(List<Branch>, otherwise: Block?)
   | visit(locals: List<Text>, Pattern, Block)
+  | range(local: Text, first: Expression, last: Expression, Block)
   | abort(Text)
   | raise(Text)
 
@@ -65,6 +66,8 @@ fn statement_text(statement: Statement) -> Text {
       parts.join(" else\n")
     }
     :visit(names, pattern, body) => "for {names.join(", ")} in {pattern.text()} {block_text(body)}"
+    :range(name, first, last, body) =>
+      "for {name} in {first.text()}..{last.text()} {block_text(body)}"
     :abort(reason) => "abort \"{reason}\""
     :raise(message) => "fail \"{message}\""
   }
@@ -165,9 +168,20 @@ fn State.run_statement(edit self, statement: Statement) {
       @run_block(body)
       for name in names { _ = @locals.swap_remove(name) }
     }
+    :range(name, first, last, body) => {
+      (low, high) = (@value(first), @value(last))
+      for number in low..=high { @run_block(written_out(name, number, body)) }
+    }
     :abort(reason) => fail Stop.abort(reason)
     :raise(message) => fail Stop.error(message)
   }
+}
+
+// One turn of a loop over a range, as it would be written without the loop.
+fn written_out(name: Str, number: Int, body: Block) -> Block {
+  var block: Block = [:local(name, :number(number))]
+  block.extend(body)
+  block
 }
 
 fn State.holds(self, condition: Expression) -> Bool { @value(condition) != 0 }

@@ -4,7 +4,14 @@ import random
 import ./language { Block, Branch, Ending, Expression, Key, Operator, Pattern, Records, Statement }
 
 // What a batch is drawn from. With a `fails_at` beyond its size, it has no real error.
-pub data Recipe { seed: Int, size: Count, fails_at: u8, has_patterns: Bool = false }
+pub data Recipe {
+  seed: Int,
+  size: Count,
+  fails_at: u8,
+  has_patterns: Bool = false,
+  has_ranges: Bool = false,
+}
+
 pub type Count = Int where 0 <= it <= 9
 
 pub data Plan {
@@ -13,16 +20,21 @@ pub data Plan {
   endings: List<Ending>,   // of each transaction, up to and including one that fails
 }
 
+// A range can double a family at each turn, and then nested pattern loops rightly take very long.
+const most_records = 16
+
 // The first transaction makes the records, so those that run ahead of it meet errors. The others
 // are drawn until they suit the records that they'll meet, since most would stop the batch.
 pub fn Recipe.plan(self, initial: Records = Map()) -> Plan {
-  var author = Author.new(@seed, @has_patterns)
+  var author = Author.new(self)
   var plan = Plan { blocks: [], history: [initial], endings: [] }
   plan.add(opening(initial))
   for at in 0..@size {
     var block = author.transaction()
     for _ in 0..50 {
-      if (language.run(block, plan.result()) is :failed(_, _)) == (at == @fails_at) { break }
+      ending = language.run(block, plan.result())
+      is_crowded = @has_ranges and ending is :applied(after) and after.size > most_records
+      if (ending is :failed(_, _)) == (at == @fails_at) and not is_crowded { break }
       block = author.transaction()
     }
 
@@ -85,10 +97,14 @@ pub fn opening(initial: Records) -> Block {
 }
 
 // Draws transactions that the parser has to accept. `locals` are those in scope.
-pub type Author { dice: random.Rng, has_patterns: Bool, locals: List<Text> = [] }
+pub type Author { dice: random.Rng, has_patterns: Bool, has_ranges: Bool, locals: List<Text> = [] }
 
-pub fn Author.new(seed: Int, has_patterns: Bool) -> Author {
-  Author { dice: random.new(seed), has_patterns }
+pub fn Author.new(recipe: Recipe) -> Author {
+  Author {
+    dice: random.new(recipe.seed),
+    has_patterns: recipe.has_patterns,
+    has_ranges: recipe.has_ranges,
+  }
 }
 
 pub fn Author.transaction(edit self) -> Block { @block(depth: 2, most: 4) }
@@ -113,6 +129,10 @@ fn Author.statement(edit self, depth: Int) -> Statement {
   }
 
   name = local_names[@dice.below(local_names.size)]
+  if @has_ranges and depth > 0 and not @locals.has(name) and @dice.below(3) == 0 {
+    return @range_statement(name, depth)
+  }
+
   match @dice.below(16) {
     0..=2 if not @locals.has(name) => @local(name)
     3..=6 if depth > 0 => {
@@ -141,6 +161,26 @@ fn Author.loop_statement(edit self, depth: Int) -> Statement? {
   body = @block(depth - 1, 2)
   @locals.truncate(@locals.size - stars)
   :visit(names, pattern, body)
+}
+
+// Its ends are never far apart, since the model has to get through it. Some are at the extremes.
+fn Author.range_statement(edit self, name: Str, depth: Int) -> Statement {
+  middle = if @dice.below(8) > 0 { 0 } else { large_numbers[@dice.below(large_numbers.size)] }
+  (first, last) = (@near(middle, :minus), @near(middle, :plus))
+  @locals.push(name)
+  body = @block(depth - 1, 2)
+  _ = @locals.pop()
+  :range(name, first, last, body)
+}
+
+fn Author.near(edit self, middle: Int, side: Operator) -> Expression {
+  offset: Expression = match @dice.below(3) {
+    0 => :number(@dice.below(3))
+    1 => :binary(:modulo, @expression(1), :number(4))
+    else => :binary(Operator.all[@dice.below(8)], @expression(1), @expression(1))  // 0 or 1
+  }
+
+  if middle == 0 and side is :plus { offset } else { :binary(side, :number(middle), offset) }
 }
 
 fn Author.local(edit self, name: Str) -> Statement {
@@ -236,4 +276,27 @@ test "the batches with patterns have every kind of pattern and loop" {
   ] {
     expect text.contains(part)
   }
+}
+
+test "the batches with ranges nest them with pattern loops, and have every kind of end" {
+  lines = List
+    .filled_by(
+      100,
+      seed => Recipe { seed, size: 9, fails_at: 8, has_patterns: true, has_ranges: true }.plan()
+        .source(),
+    )
+    .join("")
+    .lines()
+    .map(line => Text(line))
+  ranges = lines.filter(line => line.contains(".."))
+  for part in ["..c[", "..count(", " or ", "{Int.min_value()} - 0..", "..{Int.max_value()} + "] {
+    expect ranges.any(line => line.contains(part))
+  }
+
+  (outer, inner) = each(("..", ".."), ("..", "*]"), ("*]", ".."))
+  expect (List.filled_by(lines.size - 1, at => at)).any(at => {
+    lines[at..at + 2].all(line => line.starts_with("for "))
+      and lines[at].contains(outer)
+      and lines[at + 1].contains(inner)
+  })
 }
