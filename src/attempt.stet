@@ -41,7 +41,8 @@ pub type Attempt {
   pub readonly source: read Transaction,
   pub readonly machine: Machine,
   pub readonly reads: List<Guess>,
-  pub readonly scan_count: Int = 0,        // how often it has read a pattern
+  pub readonly scan_count: Int = 0,  // how often it has read a pattern
+  pub readonly range_work: Int = 0,  // what the turns of its ranges have cost, in instructions
   last_scans: Map<Pattern, Size> = Map(),  // where each pattern last is in `reads`
 }
   // It has seen nothing but what `reads` lists. So wherever those are right, it's on its way to the
@@ -78,7 +79,7 @@ pub fn Attempt.new(source: Transaction) -> Attempt {
   Attempt { source, machine: transaction.start(source), reads: [] }
 }
 
-// Gives the attempt the record that it needs, and runs it up to its next read.
+// Gives the attempt the record that it needs, and runs it up to its next stop.
 pub fn Attempt.supply(edit self, found: Found) {
   claim @source == old @source
 
@@ -106,6 +107,16 @@ pub fn Attempt.supply_matches(edit self, take scan: Scan) {
 
   @last_scans[scan.query.pattern] = @reads.size
   @reads.push(:family(Frozen.of(scan)))
+}
+
+// Takes the turns of ranges that come before its next read, or its end.
+pub fn Attempt.count_on(edit self) {
+  claim @source == old @source
+
+  while @machine.status is :yields(cost) {
+    @range_work += cost
+    @machine = transaction.resume_turn(@source, @machine)
+  }
 }
 
 // The first read that these records contradict.

@@ -170,8 +170,11 @@ fn Parser.range_loop(edit self, start: Size, names: [Text]) {
 
   head = @code.size
   @emit(:range(0))
+  @emit(:yield(0))
   @loop_block(names)
-  @code[head].action = :range(@code.size - head - 1)
+  length: Size = @code.size - head - 1
+  @code[head].action = :range(length)
+  @code[head + 1].action = :yield(length)
 }
 
 // The block begins with all of a match's subscripts on the stack.

@@ -13,6 +13,7 @@ fn run_alone(compiled: Transaction, records: Records) -> Outcome {
     match machine.status {
       :ended(outcome) => return outcome
       :needs(key) => machine = transaction.resume(compiled, machine, records.get(key))
+      :yields(_) => machine = transaction.resume_turn(compiled, machine)
       :scans(query) => {
         found = matches_in(records, Index.of(compiled.shapes(), records), query)
         machine = transaction.resume_scan(compiled, machine, found)

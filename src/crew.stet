@@ -13,7 +13,8 @@ pub type Crew {
   dice: random.Rng?,
   round: Int = 0,
   free_at: Map<Worker, Int> = Map(),  // the first round in which each may take another task
-  back_at: Map<Worker, Int> = Map(),  // and in which it may do anything, after a large pattern
+  // and in which it may do anything, after a large pattern or range
+  back_at: Map<Worker, Int> = Map(),
 }
 
 // With no seed the workers keep in step. With one, a busy worker sits out about half of its turns.
@@ -29,10 +30,10 @@ pub fn Crew.play_round(edit self, edit engine: Engine) {
   for worker in engine.jobs.keys().sorted() {
     if @is_away(worker) { continue }
     if edit @dice is some(dice) and dice.below(2) == 0 { continue }
-    work_before = engine.pattern_work
+    (work_before, pattern_work_before) = (engine.work(), engine.pattern_work)
     engine.step(worker) catch _ { panic("a busy worker couldn't step") }
-    if engine.pattern_work > work_before { engine.check_running(worker) }
-    @charge(worker, engine.pattern_work - work_before)
+    if engine.pattern_work > pattern_work_before { engine.check_running(worker) }
+    @charge(worker, engine.work() - work_before)
   }
 
   engine.settle()
@@ -46,7 +47,7 @@ pub fn Crew.play_round(edit self, edit engine: Engine) {
     task = engine.next_task() else break
     length = engine.prefix.batch[task.position()].code.size
     @free_at[worker] = @round + length / instructions_per_round
-    work_before = engine.pattern_work
+    work_before = engine.work()
     match task {
       :start(position) => engine.start(worker, position)
       :validate(position) => engine.validate(worker, position)
@@ -54,11 +55,11 @@ pub fn Crew.play_round(edit self, edit engine: Engine) {
       panic("the engine refused a task that it offered")
     }
 
-    @charge(worker, engine.pattern_work - work_before)
+    @charge(worker, engine.work() - work_before)
   }
 }
 
-// What a pattern costs is only known once it has been read, so its worker sits that time out then.
+// What a pattern or a range costs is only known afterward, so its worker sits that time out then.
 fn Crew.charge(edit self, worker: Worker, instructions: Int) {
   if instructions > 0 {
     @back_at[worker] = @round + instructions / instructions_per_round

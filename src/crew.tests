@@ -317,14 +317,17 @@ test "loops that only a wrong guess began are given up, and don't hold up the ba
 
 fn repeated(count: Size, text: fn(Int) -> Text) -> Text { List.filled_by(count, text).join(" ") }
 
-// A transaction with a pattern may repeat its instructions for each of this many matches.
+// A transaction with a pattern or a range may repeat its instructions this many times.
 const family_size = 1500
+
+fn may_repeat(source: Transaction) -> Bool {
+  source.code.any(instruction => instruction.action is :scan(_, _) | :range(_))
+}
 
 // Lets four workers finish the batch. Running or validating a transaction can take as long as it
 // has instructions, and all of that together has to stay in proportion to the batch.
 fn check_effort(edit engine: Engine, transactions: [Transaction]) {
-  lengths =
-    transactions.map(one => one.code.size * if one.shapes().is_empty() { 1 } else { family_size })
+  lengths = transactions.map(one => one.code.size * if may_repeat(one) { family_size } else { 1 })
   var crew = Crew.new(4, none), effort = 0
   while not engine.prefix.is_finished() {
     crew.play_round(edit engine)
@@ -389,12 +392,14 @@ test "effort stays in proportion, however long and short transactions are mixed"
   check_effort(edit engine, transactions)
 }
 
-test "a pattern with many matches isn't read again for each of the fees before it" {
+test "a large pattern or range isn't gone through again for each of the fees before it" {
   audit = each(
     "set total = count(b[*])",
     "set total = sum(b[*]) + fees",
     "for i in b[*] \{ set c[i] = b[i] }",
     "for i in b[*] \{ set c[i] = last }",
+    "for i in 0..{family_size - 1} \{ set c[i] = b[i] }",
+    "for i in 0..{family_size - 1} \{ set c[i] = last }",
   )
   transactions = batch.parse("""
     batch b txn reprice \{ set rate = 2 } {Part.chain.source("fee")} txn audit \{ {audit} }

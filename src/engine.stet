@@ -44,6 +44,7 @@ pub type Engine {
   executed: SortedSet<Size> = SortedSet.new(),
   unchecked_from: Size = 0,            // Those from here on may have missed a new version.
   pub readonly pattern_work: Int = 0,  // what the workers' patterns have cost, in instructions
+  range_work: Int = 0,                 // and their ranges
   pub readonly events: List<Event> = [],
 }
   claim every position, attempt in @attempts {
@@ -159,6 +160,10 @@ pub fn Engine.step(edit self, worker: Worker) fails Refusal {
         :warning(key, writer) => @pause(worker, position, key, writer)
       }
     }
+    :yields(_) => {
+      @count_on(position)
+      @step(worker)  // Counting isn't a step of its own.
+    }
     :ended(outcome) => {
       _ = @jobs.swap_remove(worker)
       @versions.publish(position, outcome.writes())
@@ -168,6 +173,16 @@ pub fn Engine.step(edit self, worker: Worker) fails Refusal {
     }
   }
 }
+
+fn Engine.count_on(edit self, position: Size) {
+  edit attempt = @attempts[position]
+  work_before = attempt.range_work
+  attempt.count_on()
+  @range_work += attempt.range_work - work_before
+}
+
+// What all patterns and ranges have cost so far, on top of their transactions' own lengths.
+pub fn Engine.work(self) -> Int { @pattern_work + @range_work }
 
 fn Engine.pause(edit self, worker: Worker, position: Size, key: Str, writer: Size) {
   _ = @jobs.swap_remove(worker)
@@ -182,6 +197,7 @@ pub fn Engine.validate(edit self, worker: Worker, position: Size) fails Refusal 
   if @stages[position] is not :executed { fail Refusal.wrong_stage(@stages[position]) }
   if @next_unchecked() == position { @unchecked_from = position + 1 }
 
+  @range_work += @attempts[position].range_work
   if @check_reads(position) is some(verdict) { @note(position, :validated(worker, verdict)) }
 }
 

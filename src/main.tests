@@ -905,3 +905,23 @@ test "a batch is refused whole for a range with two locals" with scenarios {
       == refused(2, "two.batch:3:12: a loop over a range has just one local")
   })
 }
+
+test "counting takes no step of a schedule" with scenarios {
+  source = `
+    batch steps
+    txn open { set x[100000] = 7 }
+    txn find { for n in 1..200000 { if n % 100000 == 0 { set seen[n] = exists x[n] } } }
+    `
+  with_tool(() => {
+    steps = "w1 start find, w1 step, w2 run open, w1 step, w1 step, stop"
+    expect run_scheduled(source, steps, "--trace").stdout == """
+      begin #2 find on w1
+      read #2 find on w1: no x[100000] from the store
+      begin #1 open on w2
+      publish #1 open on w2: x[100000] = 7
+      read #2 find on w1: no x[200000] from the store
+      publish #2 find on w1: seen[100000] = 0, seen[200000] = 0
+
+      """
+  })
+}

@@ -165,6 +165,7 @@ pub spec fn step(
       if size < 2 { return :stuck }
       :begin_range(length, stack[size - 2], stack[size - 1], stack[..size - 2], changes)
     }
+    :yield(_) => :go_on(0, stack, changes)
     :repeat => :end_block(stack, changes)
     :set(form) => {
       value = stack.last() else return :stuck

@@ -2,7 +2,7 @@
 //
 // The machine never looks at a store. It stops whenever it needs a record, or those that match a
 // pattern, and its caller supplies them. That lets a worker be interrupted, or paused, between any
-// two reads.
+// two reads. It also stops before each turn of a range, which may go on for long with no read.
 part proofs/transaction
 
 import ./index { Index }
@@ -30,6 +30,7 @@ pub type Action =
   | exists(KeyForm)
   | scan(Frozen<Shape>, Purpose)  // The stack has a number for each subscript, even a `*`.
   | range(length: Size)  // Loops over the next `length` instructions. Its ends are on the stack.
+  | yield(cost: Size)  // Begins a range's block, which has that many instructions.
   | repeat  // Ends a loop's block.
   | set(KeyForm)
   | delete(KeyForm)
@@ -99,7 +100,7 @@ pub spec fn Query.asks_for(self, key: Text) -> Bool {
   matches(@pattern.name, @pattern.subscripts, key) and not @own.has(key)
 }
 
-pub type Status = needs(Text) | scans(Frozen<Query>) | ended(Outcome)
+pub type Status = needs(Text) | scans(Frozen<Query>) | yields(cost: Size) | ended(Outcome)
 
 pub type Machine { pub readonly status: Status, pub readonly at: Size, memory: Memory }
   claim if @status is :needs(key) { not @memory.changes.has(key) }
@@ -140,14 +141,14 @@ pub spec fn Machine.has_advanced(self, earlier: Machine, code: [Instruction]) ->
   @status is :ended(_) or (@at < code.size and (earlier.at < @at or earlier.memory.loops.size > 0))
 }
 
-// Runs a transaction up to its first read, or to its end.
+// Runs a transaction up to its first stop, or to its end.
 pub fn start(transaction: Transaction) -> Machine {
   claim every records: SpecMap<Text, Int> { result.follows(transaction, records) }
 
   run_from(transaction.code, 0, Memory { written_by_pattern: Index.new(transaction.shapes()) })
 }
 
-// Supplies the record that the machine needs, and runs up to the next read, or to the end.
+// Supplies the record that the machine needs, and runs up to the next stop, or to the end.
 pub fn resume(transaction: Transaction, take machine: Machine, value: Int?) -> Machine {
   claim result.has_advanced(old machine, transaction.code)
   claim every records: SpecMap<Text, Int> {
@@ -215,6 +216,18 @@ pub fn resume_scan(
   run_from(transaction.code, at + 1, memory)
 }
 
+// The same for a machine that has stopped before a turn of a range, and needs nothing.
+pub fn resume_turn(transaction: Transaction, take machine: Machine) -> Machine {
+  claim result.has_advanced(old machine, transaction.code)
+  claim every records: SpecMap<Text, Int> {
+    if (old machine).follows(transaction, records) { result.follows(transaction, records) }
+  }
+
+  :yields(_) = machine.status else panic("a machine that isn't counting was told to go on")
+  at = machine.at
+  run_from(transaction.code, at + 1, take machine.memory)
+}
+
 fn run_from(code: [Instruction], first: Size, take memory: Memory) -> Machine {
   spec began = old memory
   spec is_behind = every outer in began.loops { first <= outer.block }
@@ -247,6 +260,7 @@ fn run_from(code: [Instruction], first: Size, take memory: Memory) -> Machine {
         at = memory.take_turn()
       }
       :repeat => at = memory.take_turn()
+      :yield(cost) => return Machine { status: :yields(cost), at, memory }
       :wait_for(key) => return Machine { status: :needs(key), at, memory }
       :wait_for_matches(query) => return Machine { status: :scans(query), at, memory }
       :abort(reason) => return ended(:aborted(reason), at)
@@ -266,6 +280,7 @@ type Flow =
   | next
   | skip(Size)
   | begin_range(length: Size, first: Int, last: Int)
+  | yield(Size)
   | repeat
   | wait_for(Text)
   | wait_for_matches(Frozen<Query>)
@@ -307,6 +322,7 @@ fn Memory.perform(edit self, action: Action) -> Flow {
       last = @pop()
       return :begin_range(length, @pop(), last)
     }
+    :yield(cost) => return :yield(cost)
     :repeat => return :repeat
     :set(form) => {
       number = @pop()

@@ -67,7 +67,7 @@ spec fn unwind(
 // The step that an action has made, once any read that it waits for is answered from these records.
 spec fn Memory.as_step(self, records: SpecMap<Text, Int>, action: Action, flow: Flow) -> Step {
   match flow {
-    :next => :go_on(0, @stack, @changes)
+    :next | :yield(_) => :go_on(0, @stack, @changes)
     :skip(count) => :go_on(count, @stack, @changes)
     :begin_range(length, first, last) => :begin_range(length, first, last, @stack, @changes)
     :repeat => :end_block(@stack, @changes)
@@ -103,6 +103,7 @@ spec fn Machine.leads_to(
       rest = effect_from(records, code, @at + 1, @memory.stack + [value], @memory.changes)
       effect == unwind(records, code, @memory.loops, rest)
     }
+    :yields(_) => @memory.agrees(records) and effect == @memory.effect(records, code, @at + 1)
     :scans(query) => {
       made = @memory.scan_step(records, query)
       @memory.agrees(records)
