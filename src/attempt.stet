@@ -43,6 +43,7 @@ pub type Attempt {
   pub readonly reads: List<Guess>,
   pub readonly scan_count: Int = 0,  // how often it has read a pattern
   pub readonly range_work: Int = 0,  // what the turns of its ranges have cost, in instructions
+  pattern_work: Int = 0,  // and what its patterns have
   last_scans: Map<Pattern, Size> = Map(),  // where each pattern last is in `reads`
 }
   // It has seen nothing but what `reads` lists. So wherever those are right, it's on its way to the
@@ -88,14 +89,15 @@ pub fn Attempt.supply(edit self, found: Found) {
   @machine = transaction.resume(@source, @machine, found.value)
 }
 
-// The same for the records that match a pattern.
-pub fn Attempt.supply_matches(edit self, take scan: Scan) {
+// The same for the records that match a pattern, which cost this many instructions.
+pub fn Attempt.supply_matches(edit self, take scan: Scan, cost: Int) {
   proved require @machine.status is :scans(query) and identical(query, scan.query)
   proved require scan.is_in_scope()
   claim @source == old @source
 
   @machine = transaction.resume_scan(@source, @machine, scan.values)
   @scan_count += 1
+  @pattern_work += cost
 
   // A loop may read one pattern at each turn, and a copy for each would soon fill the memory.
   if @last_scans.get(scan.query.pattern) is some(at)
@@ -109,11 +111,13 @@ pub fn Attempt.supply_matches(edit self, take scan: Scan) {
   @reads.push(:family(Frozen.of(scan)))
 }
 
-// Takes the turns of ranges that come before its next read, or its end.
-pub fn Attempt.count_on(edit self) {
+// Takes the turns of ranges that come before its next read, or its end. It stops short of one that
+// would take all of its work past the limit.
+pub fn Attempt.count_on(edit self, limit: Int?) {
   claim @source == old @source
 
   while @machine.status is :yields(cost) {
+    if limit is some(most) and @range_work + @pattern_work + cost > most { return }
     @range_work += cost
     @machine = transaction.resume_turn(@source, @machine)
   }

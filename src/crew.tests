@@ -8,9 +8,9 @@ import ./transaction { Fault, Query, Transaction }
 type CrewSize = Int where 1 <= it <= 5
 
 // Lets a crew finish the batch, and fails the test if that takes too long.
-fn finish(edit engine: Engine, size: Worker, seed: Int?) {
+fn finish(edit engine: Engine, size: Worker, seed: Int?, rounds: Int = 2000) {
   var crew = Crew.new(size, seed)
-  for _ in 0..2000 {
+  for _ in 0..rounds {
     if not engine.prefix.is_finished() { crew.play_round(edit engine) }
   }
 
@@ -23,7 +23,8 @@ fn act_at_random(edit engine: Engine, edit dice: random.Rng, size: Worker) {
   position = dice.below(engine.stages.size)
   match dice.below(10) {
     0..=2 => engine.start(worker, position)
-    3..=7 => engine.step(worker)
+    3..=5 => engine.step(worker)
+    6 | 7 => engine.step(worker, patience: 20)
     8 => engine.validate(worker, position)
     else => engine.settle()
   } catch _ {}
@@ -45,7 +46,7 @@ fn check_run(plan: Plan, first: Size, size: Worker, seed: Int, steps: Int) -> Li
   expect engine.prefix.records == history[engine.prefix.end]
   expect (engine.prefix.fault is not none) == plan.has_error()
   story = engine.take_events()
-  check_story(story, transactions.size, history[first])
+  check_story(story, transactions.size, history[first], first)
   story
 }
 
@@ -126,6 +127,7 @@ test "long runs with ranges meet wrong guesses, and end in the model's result" {
     .flat_map(story => story.map(event => event.change))
 
   expect changes.count(change => change is :paused(_, _, _)) > 50
+  expect changes.count(change => change is :deferred(_)) > 50
   expect changes.count(change => change is :reran(_, cause) and cause.dropped is not none) > 50
 }
 
@@ -136,6 +138,8 @@ data Watched {
   writes: Map<Text, Int?> = Map(),
   fault: Fault? = none,
   is_warning: Bool = false,
+  is_deferred: Bool = false,
+  is_final: Bool = false,
   cause: Cause? = none,     // until its rerun is reported
   waits_for: Size? = none,  // until that writer has published again
 }
@@ -175,11 +179,13 @@ fn Scanned.first_wrong(self, now: Scanned) -> Read? {
 
 // Each read sees the nearest earlier write, or pauses until its rerun if that's a warning. Each
 // rerun follows a read that its transaction made, and says what that read would now find.
-fn check_story(story: [Event], count: Size, initial: Map<Text, Int>) {
-  var all = List.filled(count, Watched {})
+// A run is only deferred ahead of its turn, and resumes in its turn.
+fn check_story(story: [Event], count: Size, initial: Map<Text, Int>, first: Size = 0) {
+  var all = List.filled_by(count, at => Watched { is_final: at < first })
   for event in story {
     at = event.position
     expect all[at].waits_for is none
+    expect not all[at].is_deferred or event.change is :resumed(_)
     expect (all[at].cause is not none) == (event.change is :reran(_, _))
     match event.change {
       :fetched(_, seen) => {
@@ -248,8 +254,17 @@ fn check_story(story: [Event], count: Size, initial: Map<Text, Int>) {
         expect verdict == expected
       }
       :began(_) => expect all[at] == Watched {}
-      :settled(_) => expect not all[at].is_warning
-      :resumed(_) => {}
+      :settled(_) => {
+        expect not all[at].is_warning
+        all[at].is_final = true
+      }
+      :deferred(_) => {
+        expect all[..at].any(earlier => not earlier.is_final)
+        all[at].is_deferred = true
+      }
+      :resumed(_) => if replace(edit all[at].is_deferred, false) {
+        expect all[..at].all(earlier => earlier.is_final)
+      }
     }
   }
 }
@@ -313,6 +328,50 @@ test "loops that only a wrong guess began are given up, and don't hold up the ba
   story = engine.take_events()
   check_story(story, transactions.size, initial)
   expect story.any(event => event.change is :reran(_, _))
+}
+
+// The workers all begin with an endless range, which leaves none for the transaction that ends it.
+test "ranges that only a wrong guess made endless don't hold up the batch" {
+  statement = each(
+    "for i in 1..term \{}",
+    "for i in -term..0 \{ set due[i] = 1 }",
+    "for i in 1..term \{ set due[i] = exists paid[i] }",
+    "for i in 1..term \{ set due[i] = count(b[*]) }",
+    "for i in b[*] \{ for j in 1..term \{ for k in 1..0 \{} } }",
+    "if term > 3 \{ for i in 0..{Int.max_value()} \{ set n = i } }",
+  )
+  transactions = batch.parse("""
+    batch b txn shorten \{ set term = 3 } {repeated(4, at => "txn t{at} \{ {statement} }")}
+    """).transactions
+  initial: Map<Text, Int> = Map.of_pairs([("term", Int.max_value()), ("b[1]", 1)])
+  size = each(1, 4)
+  var engine = Engine.new(transactions, 0, initial), alone = Engine.new(transactions, 0, initial)
+  for worker in 1..=size { engine.start(worker, worker) }
+  finish(edit engine, size, each(none, some(1)), rounds: 10_000)
+  finish(edit alone, 1, none)
+  expect engine.prefix.fault is none and engine.prefix.records == alone.prefix.records
+
+  story = engine.take_events()
+  check_story(story, transactions.size, initial)
+  expect story.count(event => event.change is :reran(_, cause) and cause.guess.key == "term")
+    == size
+}
+
+test "an endless range after a real error doesn't keep the batch from stopping" {
+  transactions = batch.parse("""
+    batch b txn broken \{ set x = {repeated(50, at => "exists c[{at}] +")} missing }
+    txn endless \{ for i in 0..{Int.max_value()} \{} }
+    """).transactions
+  var engine = Engine.new(transactions, 0, Map())
+  if each(false, true) {
+    engine.start(1, 0)
+    while engine.jobs.has(1) { engine.step(1) }
+    engine.start(1, 1)
+    engine.step(1)
+  }
+
+  finish(edit engine, 2, none)
+  expect engine.prefix.end == 0 and engine.prefix.fault?.problem == :missing("missing")
 }
 
 fn repeated(count: Size, text: fn(Int) -> Text) -> Text { List.filled_by(count, text).join(" ") }

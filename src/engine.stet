@@ -13,6 +13,7 @@ pub table Stage | description: Str {
   fresh         | "hasn't begun"
   running       | "is running"
   paused        | "is paused at a warning"
+  deferred      | "is deferred until those before it are final"
   resumable     | "is ready to resume"
   executed      | "has run, and no read has proved wrong"
   invalid       | "has to rerun"
@@ -42,9 +43,11 @@ pub type Engine {
   causes: Map<Size, Cause> = Map(),            // one for each invalid transaction
   startable: SortedSet<Size>,
   executed: SortedSet<Size> = SortedSet.new(),
-  unchecked_from: Size = 0,            // Those from here on may have missed a new version.
+  unchecked_from: Size = 0,  // Those from here on may have missed a new version.
   pub readonly pattern_work: Int = 0,  // what the workers' patterns have cost, in instructions
-  range_work: Int = 0,                 // and their ranges
+  range_work: Int = 0,  // and their ranges
+  confirmed: Size? = none,  // the latest whose run is known to be that of the given order
+  pub readonly deferred_count: Int = 0,
   pub readonly events: List<Event> = [],
 }
   claim every position, attempt in @attempts {
@@ -107,7 +110,7 @@ pub fn Engine.start(edit self, worker: Worker, position: Size) fails Refusal {
     :fresh => :began(worker)
     :invalid => :reran(worker, @causes.swap_remove(position) else panic("a rerun has no cause"))
     :resumable => :resumed(worker)
-    :running | :paused | :executed | :final => fail Refusal.wrong_stage(stage)
+    :running | :paused | :deferred | :executed | :final => fail Refusal.wrong_stage(stage)
   }
 
   if stage is not :resumable { @attempts[position] = Attempt.new(@prefix.batch[position]) }
@@ -115,8 +118,12 @@ pub fn Engine.start(edit self, worker: Worker, position: Size) fails Refusal {
   @move(position, :running, change)
 }
 
+// About a thousand short turns of a range, in instructions.
+pub const usual_patience = 6000
+
 // A busy worker makes its transaction's next read, or publishes its writes if there's none left.
-pub fn Engine.step(edit self, worker: Worker) fails Refusal {
+// `patience` is how much work the run may have cost, and still count on through a range on a guess.
+pub fn Engine.step(edit self, worker: Worker, patience: Int = usual_patience) fails Refusal {
   // A reader pauses if, and only if, the nearest earlier version is a warning.
   claim if (old @jobs).get(worker) is some(reader)
       and (old @attempts)[reader].machine.status is :needs(key) {
@@ -151,18 +158,20 @@ pub fn Engine.step(edit self, worker: Worker) fails Refusal {
       :warning(writer) => @pause(worker, position, key, writer)
     }
     :scans(query) => {
-      @pattern_work += @cost_of(query)
+      cost = @cost_of(query)
+      @pattern_work += cost
       match @survey(query, position) {
         :found(scan) => {
-          @attempts[position].supply_matches(scan)
+          @attempts[position].supply_matches(scan, cost)
           @note(position, :scanned(worker, query))
         }
         :warning(key, writer) => @pause(worker, position, key, writer)
       }
     }
     :yields(_) => {
-      @count_on(position)
-      @step(worker)  // Counting isn't a step of its own.
+      @count_on(position, if @confirmed == position { none } else { some(patience) })
+      if @attempts[position].machine.status is :yields(_) { @confirm_or_leave(worker, position) }
+      if @jobs.has(worker) { @step(worker, patience) }  // Counting isn't a step of its own.
     }
     :ended(outcome) => {
       _ = @jobs.swap_remove(worker)
@@ -174,11 +183,39 @@ pub fn Engine.step(edit self, worker: Worker) fails Refusal {
   }
 }
 
-fn Engine.count_on(edit self, position: Size) {
+fn Engine.count_on(edit self, position: Size, limit: Int?) {
   edit attempt = @attempts[position]
   work_before = attempt.range_work
-  attempt.count_on()
+  attempt.count_on(limit)
   @range_work += attempt.range_work - work_before
+}
+
+// One wrong guess can make a range last for centuries, and validation can't tell until the earlier
+// transactions have run, for which they may need this very worker. So a long run only keeps its
+// worker if it's the one that the given order makes.
+fn Engine.confirm_or_leave(edit self, worker: Worker, position: Size) {
+  if not @check_all_before(position) {
+    _ = @jobs.swap_remove(worker)
+    @deferred_count += 1
+    @move(position, :deferred, :deferred(worker))
+  } else if @check_reads(position) is none {
+    _ = @jobs.swap_remove(worker)
+  } else {
+    @confirmed = position
+  }
+}
+
+// Whether all the earlier transactions could be final just as they are, and none stops the batch.
+fn Engine.check_all_before(edit self, position: Size) -> Bool {
+  for earlier in @prefix.end..position {
+    if @stages[earlier] is not :executed
+        or @attempts[earlier].machine.status is :ended(:failed(_))
+        or @check_reads(earlier) != :holds {
+      return false
+    }
+  }
+
+  true
 }
 
 // What all patterns and ranges have cost so far, on top of their transactions' own lengths.
@@ -251,6 +288,11 @@ pub fn Engine.settle(edit self) {
     }
 
     if @prefix.fault is none { @retire(position) }
+  }
+
+  if @stages.get(@prefix.end) is some(:deferred) {
+    @deferred_count -= 1
+    @set_stage(@prefix.end, :resumable)
   }
 }
 

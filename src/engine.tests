@@ -152,3 +152,39 @@ test "a pattern that now meets a warning isn't wrong yet" {
     expect engine.take_events().last() == Event { position: 2, change: :validated(1, :undecided) }
   })
 }
+
+const loans = `
+  batch loans
+  txn rate { set term = years * 12000 }
+  txn plan { for month in 1..term { set last = month } }
+  `
+
+test "a long range is deferred ahead of its turn, and then goes on from where it was" {
+  transactions = batch.parse(loans).transactions
+  var engine = Engine.new(transactions, 0, records([("years", 1), ("term", 12000)]))
+  engine.run(1)
+  engine.run(0)
+  expect engine.stages == [:executed, :deferred] and engine.deferred_count == 1
+  expect engine.start(1, 1) fails Refusal.wrong_stage(:deferred)
+
+  engine.settle()
+  engine.run(1)
+  engine.settle()
+  expect engine.prefix.records["last"] == 12000 and engine.deferred_count == 0
+  expect engine.take_events().count(event => event.change is :fetched(_, _)) == 2
+}
+
+test "a long range isn't deferred if all before it have run, unless one of those guessed wrong" {
+  transactions =
+    batch.parse(loans.replace("txn rate", "txn cut \{ set years = 1 } txn rate")).transactions
+  years = each(1, 1 << 40)
+  var engine = Engine.new(transactions, 0, records([("years", years)]))
+  for position in [1, 0, 2] { engine.run(position) }
+  expected: List<Stage> = if years == 1 {
+    [:executed, :executed, :executed]
+  } else {
+    [:executed, :invalid, :deferred]
+  }
+
+  expect engine.stages == expected
+}

@@ -19,6 +19,7 @@ pub type Change =
   | began(Worker)
   | reran(Worker, Cause)
   | paused(Worker, key: Text, writer: Size)
+  | deferred(Worker)
   | resumed(Worker)
   | fetched(Worker, Read)
   | scanned(Worker, Frozen<Query>)

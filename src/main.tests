@@ -925,3 +925,40 @@ test "counting takes no step of a schedule" with scenarios {
       """
   })
 }
+
+test "a schedule's step defers a range that a wrong guess made endless" with scenarios {
+  set_time_limit(120s)
+  source = `
+    batch endless
+    txn open { set term = 9223372036854775807 }
+    txn shorten { set term = 2 }
+    txn plan { for month in 1..term { set last = month } }
+    `
+  with_tool(() => {
+    steps = "w1 run open, w1 run plan, w1 run plan, w1 run shorten, commit, w1 run plan"
+    expect run_scheduled(source, steps, "--workers 1 --trace") == CommandResult {
+      stdout: """
+        begin #1 open on w1
+        publish #1 open on w1: term = 9223372036854775807
+        begin #3 plan on w1
+        read #3 plan on w1: term = 9223372036854775807 from #1 open
+        defer #3 plan on w1: it has counted for long ahead of its turn
+        skip line 3: the transaction is deferred until those before it are final
+        begin #2 shorten on w1
+        publish #2 shorten on w1: term = 2
+        apply #1 open
+        apply #2 shorten
+        committed 2 of 3
+        resume #3 plan on w1
+        invalidate #3 plan: it read term = 9223372036854775807 from #1 open, but validation found term = 2 from #2 shorten
+        rerun #3 plan on w1: it read term = 9223372036854775807 from #1 open, but validation found term = 2 from #2 shorten
+        read #3 plan on w1: term = 2 from #2 shorten
+        publish #3 plan on w1: last = 2
+        apply #3 plan
+        committed 3 of 3
+        batch endless: 3 applied, 0 aborted, 1 rerun, 0 pauses
+
+        """,
+    }
+  })
+}

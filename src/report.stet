@@ -45,6 +45,7 @@ fn Report.line(self, event: Event) -> Text {
     :reran(worker, cause) => "rerun {subject} on w{worker}: {@explain(cause)}"
     :paused(worker, key, writer) =>
       "pause {subject} on w{worker}: {key} has a warning from {label(@batch, writer)}"
+    :deferred(worker) => "defer {subject} on w{worker}: it has counted for long ahead of its turn"
     :resumed(worker) => "resume {subject} on w{worker}"
     :fetched(worker, seen) => "read {subject} on w{worker}: {@reading(seen.key, seen.found)}"
     :scanned(worker, query) => "read {subject} on w{worker}: {query.pattern.spelling()}"

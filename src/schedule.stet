@@ -1,6 +1,6 @@
 // A schedule says what the workers do, a step on each line. README.md lists the steps.
 import ./batch { Batch }
-import ./engine { Engine, Refusal }
+import ./engine { Engine, Refusal, usual_patience }
 import ./events { Worker }
 import ./prefix { same_commit }
 
@@ -58,17 +58,22 @@ fn position_of(name: Str, batch: Batch) -> Size {
   batch.positions.get(name) else fail Wrong { message: "the batch has no transaction {name}" }
 }
 
+// A step should do as it's told if it can, so it counts for some seconds before it defers a run.
+const long_patience = 2000 * usual_patience
+
 pub fn perform(edit engine: Engine, worker: Worker, work: Work) fails Refusal {
   claim same_commit(engine.prefix, old engine.prefix)
 
+  // A deferred run keeps all that it has written, and several long ones would fill the memory.
+  patience = if engine.deferred_count == 0 { long_patience } else { usual_patience }
   match work {
     :start(position) | :run(position) => engine.start(worker, position)
-    :step | :finish => engine.step(worker)
+    :step | :finish => engine.step(worker, patience)
     :validate(position) => engine.validate(worker, position)
   }
 
   if work is :run(_) | :finish {
-    while engine.jobs.has(worker) { engine.step(worker) }
+    while engine.jobs.has(worker) { engine.step(worker, patience) }
   }
 }
 
