@@ -115,6 +115,13 @@ pub fn Attempt.supply_matches(edit self, take scan: Scan, cost: Int) {
 // would take all of its work past the limit.
 pub fn Attempt.count_on(edit self, limit: Int?) {
   claim @source == old @source
+  claim if limit is some(most) {
+    @range_work == old @range_work or @range_work + @pattern_work <= most
+  }
+
+  claim if @machine.status is :yields(cost) {
+    limit is some(most) and @range_work + @pattern_work + cost > most
+  }
 
   while @machine.status is :yields(cost) {
     if limit is some(most) and @range_work + @pattern_work + cost > most { return }
