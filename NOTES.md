@@ -57,7 +57,8 @@
 - A transaction that has counted through ranges for long only goes on once its guesses are known to be
   right. If all those before it have run and their reads hold, it's validated, and goes on or has to
   rerun. Otherwise it's *deferred*: it keeps its progress, frees its worker, and can resume once those
-  before it are final. That isn't counted as a pause, and only a trace shows it.
+  before it are final. That isn't counted as a pause, and only a trace shows it. So a schedule's step
+  may end with no read, and may find this transaction or an earlier one wrong.
 - "Long" is about a thousand short turns for the workers. For a schedule's step it's about two million,
   unless another transaction is already deferred. Longer blocks and large patterns count for more.
 - The rest of a schedule is ignored once the batch is complete or has failed.

@@ -84,12 +84,27 @@ pattern is one step, and a rerun that it causes names its first wrong key:
 
     rerun #2 audit on w1: in balance[*] it read no balance[3] from the store, but validation found balance[3] = 5 from #1 open
 
+## Ranges
+    txn plan {
+      for month in 1..term[7] { set due[7, month] = principal[7] / term[7] }
+    }
+
+`for NAME in FIRST..LAST` runs its block for each whole number from FIRST up to LAST, both included, and
+not at all if FIRST is greater. The ends are any expressions, and are worked out once, in that order,
+before the loop begins. Ranges and pattern loops nest in each other. `..` is refused anywhere else.
+
+A range isn't a read, but a wrong guess at its end could make it all but endless. So a transaction that
+counts for long, while those before it still have to run, is *deferred*: it frees its worker, and goes
+on or reruns once they're final. NOTES.md says how long that is. With `--trace` it looks like this:
+
+    defer #3 plan on w1: it has counted for long ahead of its turn
+
 ## Schedules
 | Line | What happens |
 |-|-|
 | `w1 start NAME` | Worker 1 begins, reruns or resumes that transaction |
 | `w1 step` | It makes the next read, or publishes the writes if there's none left |
-| `w1 finish` | It steps until it has published or paused. Either frees the worker |
+| `w1 finish` | It steps until it has published, paused or been deferred. Each frees the worker |
 | `w1 run NAME` | `start`, and then `finish` |
 | `w1 validate NAME` | It repeats that transaction's reads. A wrong one turns its writes into warnings |
 | `commit` | The prefix is validated as far as it goes, and stored |
@@ -112,12 +127,13 @@ src/driver.stet):
 - Nothing else commits but `abandon`, which changes no record and no count.
 
 "One at a time" is defined in src/in_order.stet and src/meaning.stet, apart from the workers'
-interpreter. That's proved to agree with it, on arithmetic, overflow, conditions, keys, a
-transaction's own writes, and what a pattern matches, counts, sums and visits in what order. The two
-share the function that takes a key apart, which is proved to undo a key's spelling. The proofs begin
-at the parser's instructions and digests, and at the records that were loaded. They end where a commit
-is handed to the store: what its file then holds, that rewriting the file keeps it, and what `show`
-prints are only tested. They don't say that a run gets to its end, or that it never panics.
+interpreter. That's proved to agree with it, on arithmetic, overflow, conditions, keys, a transaction's
+own writes, what a pattern matches, counts, sums and visits in what order, and that a range runs its
+block once for each number in turn. The two share the function that takes a key apart, which is proved
+to undo a key's spelling. The proofs begin at the parser's instructions and digests, and at the records
+that were loaded. They end where a commit is handed to the store: what its file then holds, that
+rewriting the file keeps it, and what `show` prints are only tested. They don't say that a run gets to
+its end, or that it never panics.
 
 **Proved about single steps.** That these add up to the rule over a whole run is only tested.
 - The table gives a reader the nearest earlier version, and a rerun's writes replace all its old ones.
@@ -131,7 +147,8 @@ prints are only tested. They don't say that a run gets to its end, or that it ne
 
 **Only tested:**
 - The parser, against a separate model of the whole language (src/language.tests): every pair of
-  operators, extreme values, and generated transactions.
+  operators, extreme values, and generated transactions. The model writes a range's block out for each
+  number.
 - Generated batches against that model, under generated schedules. They stop, resume under other
   schedules, and start from the records of earlier batches.
 - That the digest notices any edit to a committed transaction, by trying every one-character edit of one.
@@ -139,6 +156,8 @@ prints are only tested. They don't say that a run gets to its end, or that it ne
   workers finish, with an effort in proportion to the batch.
 - That a pattern's pause or rerun names the first such key in its order, and the right writers, and that
   another value alone doesn't rerun a `count` or a loop.
+- That counting never overflows, and that a range which the given order doesn't run is deferred or
+  rerun, so that the batch ends.
 - The disk: what `run`, `status` or `show` has reported survives simulated kills, power cuts and disk
   failures, an earlier build's file is still read, and commands that overlap take turns. Damage is
   refused, unless it looks just like a crash (see NOTES.md).
@@ -152,3 +171,6 @@ fights over one record, expect up to about one rerun of each for every worker.
 Reading a pattern takes time for each record that it matches, and none for the others. Paying interest
 on 100,000 accounts after 100,000 transfers took about 3 seconds. A pattern is read afresh each time, so
 put a `sum` that a loop doesn't change in a `let` before it.
+
+Opening a million accounts with one range took about 2 seconds and 400 MB. A range has no limit, so one
+that really is endless runs until it's killed or the memory runs out.

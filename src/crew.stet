@@ -13,8 +13,7 @@ pub type Crew {
   dice: random.Rng?,
   round: Int = 0,
   free_at: Map<Worker, Int> = Map(),  // the first round in which each may take another task
-  // and in which it may do anything, after a large pattern or range
-  back_at: Map<Worker, Int> = Map(),
+  back_at: Map<Worker, Int> = Map(),  // and do anything at all, after a large pattern or range
 }
 
 // With no seed the workers keep in step. With one, a busy worker sits out about half of its turns.
