@@ -116,32 +116,37 @@ the workers finish the batch by themselves, taking the earliest work first.
 ## How sure it is
 **Proved about the result,** for every compiled batch, schedule and number of workers (`run_batch` in
 src/driver.stet):
-- Each commit that a run hands to the store brings the records to exactly those of running the batch
-  one transaction at a time, from its last commit as far as this one says. So no abandoned write gets
-  in, nothing committed is applied again, and no pattern overlooks a record or counts a later one.
+- Each commit leaves exactly the records that running the batch one transaction at a time would, up to
+  that point. So no abandoned write gets in, nothing committed is applied again, and no pattern
+  overlooks a record or counts a later one.
 - A run only succeeds if it has committed the whole batch. A command whose output couldn't be written
   exits with 3. The other exit codes are only tested.
 - A transaction's error only fails the batch if the given order has the same error at the same place.
-- A batch only goes on if it wasn't abandoned, and its committed transactions have the recorded digest.
-  It only begins if no other is unfinished.
+- A batch only resumes if it wasn't abandoned, and its committed transactions still have the same
+  *digest*, which is a hash of their text. It only begins if no other is unfinished.
 - Nothing else commits but `abandon`, which changes no record and no count.
 
 "One at a time" is defined in src/in_order.stet and src/meaning.stet, apart from the workers'
-interpreter. That's proved to agree with it, on arithmetic, overflow, conditions, keys, a transaction's
-own writes, what a pattern matches, counts, sums and visits in what order, and that a range runs its
-block once for each number in turn. The two share the function that takes a key apart, which is proved
-to undo a key's spelling. The proofs begin at the parser's instructions and digests, and at the records
-that were loaded. They end where a commit is handed to the store: what its file then holds, that
-rewriting the file keeps it, and what `show` prints are only tested. They don't say that a run gets to
-its end, or that it never panics.
+interpreter. The two are proved to agree on arithmetic, overflow, conditions, keys, a transaction's own
+writes, patterns and their order, and ranges, whose block runs once for each number in turn. They share
+the function that takes a key apart, which is proved to undo a key's spelling.
 
-**Proved about single steps.** That these add up to the rule over a whole run is only tested.
-- The table gives a reader the nearest earlier version, and a rerun's writes replace all its old ones.
-- A transaction that's found wrong has only warnings left, and a reader that meets one pauses. A pattern
-  pauses just if it meets one on a key that fits it and that its transaction hasn't written.
+These proofs begin once the batch has been parsed and the store has been loaded, and end where a commit
+is handed to the store. Parsing, loading, what the store's file then holds, and what the report, `show`
+and `status` say are only tested. Nothing is proved about time or memory, or that a run gets to its end
+without a panic.
+
+**Proved about single steps.** That the engine takes each step when it should, so that they add up to
+the rule over a whole run, is only tested.
+- The table of versions gives a reader the nearest earlier one. Writes that are published to it replace
+  all of that transaction's old ones.
+- A transaction that's found wrong leaves no value for others to read. That each of its writes stays as
+  a warning is proved of the table, and only tested of the engine.
+- A reader pauses if, and only if, it meets a warning. For a pattern, that's a warning on any key that
+  fits it and that its own transaction hasn't written.
 - Starting a rerun records its cause, which is a read that it made and a different value. A pattern's
-  cause is a key that fits it and that its transaction hadn't written. No commit is made until the
-  lines printed so far have been written.
+  cause is a key that fits it and that its transaction hadn't written.
+- No commit is made until the lines printed so far have been written.
 - A commit is synced before it's reported, and opening or reading a store syncs its folder or saves it
   anew. That these calls are enough to survive a crash is only tested.
 
