@@ -66,3 +66,63 @@ NOTES.md or README.md names each of these, and I saw each happen.
   with four workers.
 - **A script hangs if it calls `status` while it reads a long report from a pipe,** since `status` waits
   for the run.
+
+## 2027-01-07, a second look at the same code (7c15d56)
+I found no wrong result and no false report, and three more bugs of time or memory. The three above are
+still open. I tried what that review didn't:
+- The report. For 64,000 random batches, under random schedules, stops and resumes, I rebuilt the table of
+  versions from `--trace`. Its reads by key, 70,000 pauses, 200,000 causes of reruns and totals all agreed
+  with that table, and so did the stored records.
+- 2,100 mixes of large workloads, some run backward by a schedule, timed against one worker.
+- Odd numbers, messages, line ends, names, paths and options, and closed or full outputs.
+- Twelve `show`s at once after a kill, kills during `status`, a limit on the file's size, a private store's
+  permissions, and a store's folder that's swapped during a run.
+
+### Bugs
+**4. A loop that takes both the `sum` and the `count` of one family takes gigabytes,** though it never
+changes that family.
+
+    batch m
+    txn open { for id in 1..10000 { set balance[id] = id } }
+    txn gaps { for id in balance[*] { set gap[id] = balance[id] - sum(balance[*]) / count(balance[*]) } }
+
+This should take seconds and a few megabytes. With `sum` in place of `count` it reads just as much, and
+takes 9 s and 14 MB. README.md warns of that time, but not of any memory. I killed this at **17 GB**,
+after 29 s. With 2,000 accounts it took 0.6 GB and with 4,000 it took 2.3 GB, even with one worker.
+
+**5. A transaction with nested pattern loops slows down the short ones before it.**
+
+    awk 'BEGIN {
+      print "batch m txn open { set n = 0  for i in 1..1000 { set team[i] = 1 } }"
+      print "txn scan { set rate = 7  for i in 1..3000000 { if exists waiver[i] { set rate = 0 } } }"
+      for (i = 1; i <= 200000; i++) printf "txn t%d { set n = n + 1  set log[n] = exists rate }\n", i
+      print "txn audit { for a in team[*] { for b in team[*] { if exists game[a, b] { set k = 1 } } } }"
+    }' > audit.batch
+    tmp/main run tmp/db5 audit.batch
+
+This should take seconds, as README.md has the workers finish "with an effort in proportion to the batch".
+It takes 2 s with `--workers 1`, 4 s without `audit`, and 4.5 s with `1..1000` for each `team[*]`, which
+reads the same games. With the default options it took **3 minutes**, with no more reruns or pauses than
+in the last two of those.
+
+**6. Once a schedule has had one transaction deferred, its later steps get slower and slower.**
+
+    awk 'BEGIN {
+      print "batch d txn open { for i in 1..1100 { set a[i] = 0 } }"
+      for (i = 1; i <= 1000; i++) printf "txn t%d { for i in 1..1100 { set a[i] = a[i] + 1 } }\n", i
+      print "txn last { for i in 1..3000000 { set z = i } }"
+    }' > days.batch
+    { echo "w1 run last"; echo "w1 run open"; seq -f "w1 run t%g" 1000; } > days.schedule
+    tmp/main run tmp/db6 days.batch --schedule days.schedule
+
+This should take about 2 s, as it does without the schedule's first line, since `last` shares no record
+with the others. It took **158 s**, with no rerun or pause.
+
+### For the owner to decide
+- **A comment that ends in a lone CR hides the transactions after it, and the batch still succeeds.**
+  NOTES.md names this. `printf 'batch pay # January\rtxn a { set x = 1 }\r'` makes a batch that prints
+  `committed 0 of 0` and exits with 0. With its line ends mended, it's refused, as its name is taken. One
+  such comment in an ordinary file skips the next line without a word.
+- **Memory grows with the writes between commits, and not only with the batch and the records,** which are
+  all that README.md mentions. 100 days of interest on 100,000 accounts, a transaction each, took 1.1 GB,
+  against 0.2 GB with `--commit-every 1`. Those 100 are by default one commit, so a crash loses all the work.
