@@ -962,3 +962,47 @@ test "a schedule's step defers a range that a wrong guess made endless" with sce
     }
   })
 }
+
+test "a batch whose comment hides code behind a lone CR is refused, and can be mended"
+    with scenarios {
+  with_tool(() => {
+    write_file("pay", "batch pay # January\rtxn a \{ set x = 1 }")
+    expect run_command("run db pay")
+      == refused(2, "pay:1:20: a lone CR doesn't end a line, so this comment hides what follows")
+
+    write_file(
+      "open.batch",
+      """
+        batch open
+        txn open \{
+          set rate = 5  # per cent\r  for id in 1..40000 \{ set account[id] = 1 }
+        }
+        """,
+    )
+    ran = run_command("run db open.batch")
+    expect ran.exit_code == 2 and ran.stdout == "" and ran.stderr.contains("open.batch:3:")
+    expect run_command("show db") == refused(3, "db/: no such file or folder")
+
+    write_file(
+      "open.batch",
+      """
+        batch open  # mended\r\r
+        txn open \{\r
+          set rate = 5  # per cent\r
+          for id in 1..40000 \{ set account[id] = 1 }\r}  # the end\r
+        """,
+    )
+    expect run_command("run db open.batch") == CommandResult {
+      stdout: "committed 1 of 1\nbatch open: 1 applied, 0 aborted, 0 reruns, 0 pauses\n",
+    }
+  })
+}
+
+test "a schedule whose comment hides a step behind a lone CR is refused" with scenarios {
+  with_tool(() => {
+    write_file("steps", "w1 run open\ncommit  # for now\rstop\n")
+    expect run_command("run db payday --schedule steps")
+      == refused(2, "steps:2: a lone CR doesn't end a line, so this comment hides what follows")
+    expect run_command("show db") == refused(3, "db/: no such file or folder")
+  })
+}
