@@ -372,3 +372,46 @@ test "any transaction ends as the model says" (recipe: Recipe) {
   var author = Author.new(recipe)
   for _ in 0..30 { check_against_model(author.transaction(), worlds) }
 }
+
+table Piece | text: Str {
+  statement | " set n = n + 1 "
+  message   | " if 0 \{ abort \"# no comment\" } "
+  comment   | "# note"
+  quoting   | "# a \" b"
+  space     | " \t"
+  cr        | "\r"
+  lf        | "\n"
+}
+
+test "a batch is refused just where a lone CR would hide something, and otherwise loses nothing" (
+  pieces: List<Piece>,
+) {
+  // Where a CR ends a comment, an editor may show what follows as a line of its own.
+  var line = 1, is_in_comment = false, looks_like_comment = false, shown = 0, hidden_on: Int? = none
+  for piece in pieces {
+    match piece {
+      :lf => {
+        line += 1
+        is_in_comment = false
+        looks_like_comment = false
+      }
+      :cr => looks_like_comment = false
+      :space => {}
+      :statement | :message | :comment | :quoting => {
+        if is_in_comment and not looks_like_comment { hidden_on = hidden_on else line }
+        if piece is :statement and not looks_like_comment { shown += 1 }
+        if piece is :comment | :quoting {
+          is_in_comment = true
+          looks_like_comment = true
+        }
+      }
+    }
+  }
+
+  statements = "set n = 0 {pieces.map(piece => piece.text).join("")}\n"
+  if hidden_on is some(first) {
+    expect refusal("batch b txn t \{ {statements} }").starts_with("{first}:")
+  } else {
+    expect outcome_of(statements) == sets("n", shown)
+  }
+}

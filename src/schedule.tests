@@ -44,3 +44,24 @@ test "a step is one read, and a finish is all the rest" {
   for work in [Work.start(0), Work.finish] { perform(edit other, 1, work) }
   expect other.stages == [:executed, :fresh]
 }
+
+type Letter = hash | cr | space | word
+
+test "a line is refused just if its comment has something after a CR" (letters: List<Letter>) {
+  // Only white space comes before the comment, or else the line would have another mistake.
+  rest = letters[(letters.find_where(letter => letter is :hash) else letters.size)..]
+  line = (letters[..letters.size - rest.size].filter(letter => letter is not :word) + rest)
+    .map(letter => match letter {
+      :hash => "#"
+      :cr => "\r"
+      :space => " "
+      :word => "stop"
+    })
+    .join("")
+  text = "w1 step\r\ncommit{line}\nstop"
+  if rest.find(:cr) is some(at) and rest[at..].any(letter => letter is :hash | :word) {
+    expect parse(text, batches.parse(source), 1) fails Mistake { line: 2, .. }
+  } else {
+    expect parse(text, batches.parse(source), 1).map(step => step.line) == [1, 2, 3]
+  }
+}
