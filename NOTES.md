@@ -43,7 +43,9 @@
   That goes for a loop's locals too, which begin at its block, after the pattern or the range's ends have
   been worked out.
 - A range isn't a read, so counting takes no step of a schedule. It has no limit on its length.
-- A line, and so a comment, ends only at LF or CR LF. A batch can't begin with a byte-order mark.
+- A comment that hides something behind a CR is reported before any other mistake in a batch. That goes
+  for its committed transactions too, so an unfinished batch with such a comment in one of them has to be
+  abandoned. A batch can't begin with a byte-order mark.
 - `/` and `%` round toward zero. Comparisons don't chain. A message has no escapes and is one line.
 - Blocks nest at most 256 levels deep, and so do expressions.
 - `--commit-every` is a minimum, and only applies once the schedule has run out.

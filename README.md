@@ -63,6 +63,10 @@ A record is a 64-bit whole number. Its key is a name with any number of computed
 comparisons, `+ -`, and `* / %`. Zero is false. Reading a missing record, dividing by zero and
 overflow are errors, like `fail`.
 
+In a batch or a schedule, a comment runs from `#` to the end of its line, and a line ends only at LF or
+CR LF. If a comment has a CR with anything but white space after it on its line, the file is refused with
+that line's number, and nothing is stored. Any other CR outside a message is white space.
+
 ## Patterns
     txn month_end {
       for id in balance[*] { set balance[id] = balance[id] + balance[id] / 10 }

@@ -31,9 +31,36 @@ type Parser {
 }
 
 pub fn parse(text: Str) -> Batch fails scan.ParseError {
+  check_comments(text)
   input = scan.new(text, scan.Comments { line: "#" })
   var parser = Parser { input, lines: scan.LineIndex.new(text) }
   parser.batch() catch TooDeep { .. } { fail parser.input.error("this is nested too deeply") }
+}
+
+pub const hidden_by_cr: Text = "a lone CR doesn't end a line, so this comment hides what follows"
+
+// An editor may show the rest of a comment after a CR as a line of its own, which would never run.
+pub fn find_hiding_cr(comment: Str) -> Size? {
+  at = try comment.find('\r')
+  if comment[at..].is_blank() { none } else { at }
+}
+
+const comment_or_message = ascii_set("#\"")
+const message_end = ascii_set("\"\n")
+
+// This comes before parsing, since what a comment hides can cause other errors on later lines.
+fn check_comments(text: Str) fails scan.ParseError {
+  var input = scan.new(text)
+  while not input.is_at_end() {
+    _ = input.eat_until_one_of(comment_or_message)
+    start = input.offset()
+    if input.eat("\"") {
+      _ = input.eat_until_one_of(message_end)
+      _ = input.next()
+    } else if find_hiding_cr(input.eat_until('\n')) is some(at) {
+      fail input.error_at(start + at, hidden_by_cr)
+    }
+  }
 }
 
 fn Parser.batch(edit self) -> Batch {

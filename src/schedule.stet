@@ -1,5 +1,5 @@
 // A schedule says what the workers do, a step on each line. README.md lists the steps.
-import ./batch { Batch }
+import ./batch { Batch, find_hiding_cr, hidden_by_cr }
 import ./engine { Engine, Refusal, usual_patience }
 import ./events { Worker }
 import ./prefix { same_commit }
@@ -15,9 +15,11 @@ pub data Mistake { line: Int, message: Text }
 pub fn parse(text: Str, batch: Batch, workers: Worker) -> List<Step> fails Mistake {
   var steps = List<Step>()
   for index, content in text.lines() {
-    words = content.cut('#').0.words().list()
-    if words.is_empty() { continue }
     line = index + 1
+    (code, comment) = content.cut('#')
+    if find_hiding_cr(comment else "") is not none { fail Mistake { line, message: hidden_by_cr } }
+    words = code.words().list()
+    if words.is_empty() { continue }
     order = parse_order(words, batch, workers) catch wrong {
       fail Mistake { line, message: wrong.message }
     }
