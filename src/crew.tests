@@ -357,6 +357,58 @@ test "ranges that only a wrong guess made endless don't hold up the batch" {
     == size
 }
 
+type Over = stored | own | range
+
+// Forty loops of these kinds in turn, which either nest, or follow one another and each double what
+// the next goes over. They'd all but never end.
+fn endless_loops(kinds: [Over], is_nested: Bool) -> Text {
+  loops = repeated(40, at => {
+    over = match kinds[at % kinds.size] {
+      :stored => "b[*]"
+      :own => "x[*]"
+      :range => "1..count(x[*])"
+    }
+
+    doubling = "set b[2 * i{at} + 1] = 1  set x[2 * i{at}] = 1  set x[2 * i{at} + 1] = 1"
+    "for i{at} in {over} \{ {if is_nested { "" } else { "{doubling}  set b[2 * i{at}] = 1 }" }}"
+  })
+
+  "set x[1] = 1  set x[2] = 1  {loops} {if is_nested { "}".repeat(40) } else { "" }}"
+}
+
+test "loops of any kind that only a wrong guess runs cost little, whatever the workers do" (
+  first: Over,
+  others: List<Over>,
+  is_nested: Bool,
+  size: CrewSize,
+  seed: u8,
+  steps: u8,
+) {
+  set_time_limit(120s)
+  loops = endless_loops([first] + others, is_nested)
+  transactions = batch.parse("""
+    batch b txn shut \{ set closed = 1 }
+    {repeated(size, at => "txn t{at} \{ if not exists closed \{ {loops} } }")}
+    """).transactions
+  initial: Map<Text, Int> = Map.of_pairs([("b[1]", 1), ("b[2]", 1)])
+  var engine = Engine.new(transactions, 0, initial), dice = random.new(seed)
+  for worker in 1..=size { engine.start(worker, worker) }
+  var crew = Crew.new(size, if seed % 2 == 0 { some(seed) } else { none }), turn = 0
+  while not engine.prefix.is_finished() {
+    turn += 1
+    if turn <= steps {
+      act_at_random(edit engine, edit dice, size)
+    } else {
+      crew.play_round(edit engine)
+    }
+
+    expect engine.work() < 100_000 * size and turn < 100_000
+  }
+
+  expect engine.prefix.records == Map.of_pairs([("b[1]", 1), ("b[2]", 1), ("closed", 1)])
+  check_story(engine.take_events(), transactions.size, initial)
+}
+
 test "an endless range after a real error doesn't keep the batch from stopping" {
   transactions = batch.parse("""
     batch b txn broken \{ set x = {repeated(50, at => "exists c[{at}] +")} missing }
