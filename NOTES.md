@@ -1,9 +1,7 @@
 # Notes
 
 ## Open questions about the spec
-- **Should a schedule's step see a range through, however long it is?** A wrong guess can make one
-  last for centuries, which rule 7 forbids. So here a step defers a transaction that counts for very long
-  ahead of its turn (see below). The result is the same, but the schedule has to start it again.
+None.
 
 ## Rules that must always hold
 1. What's stored is exactly what running the batch in its given order gives, whatever the workers do.
@@ -16,7 +14,7 @@
 6. Every rerun is reported, with the read that caused it. For a pattern, that's a key that really
    differed.
 7. A reader that meets a warning pauses until its writer has rerun, and the batch still always ends.
-   A range that the given order doesn't run can't keep it from ending.
+   A loop that the given order doesn't run can't keep it from ending.
 8. A loop over a range stores just what its block would, if it were written out once for each number in
    turn.
 
@@ -53,14 +51,15 @@
   time in proportion to its length. The records that its patterns match, and each time round a loop,
   add to that.
 - After the schedule, a transaction that keeps reading patterns is validated now and then as it runs.
-  So it may be rerun before it has published anything. A schedule's own steps never do that, so a
-  `run` or `finish` there sees a transaction through, however long a wrong guess makes its pattern
-  loops.
-- A transaction that has counted through ranges for long only goes on once its guesses are known to be
-  right. If all those before it have run and their reads hold, it's validated, and goes on or has to
-  rerun. Otherwise it's *deferred*: it keeps its progress, frees its worker, and can resume once those
-  before it are final. That isn't counted as a pause, and only a trace shows it. So a schedule's step
-  may end with no read, and may find this transaction or an earlier one wrong.
+  So it may be rerun before it has published anything.
+- A transaction whose loops have run for long, over ranges or patterns, only goes on with them once its
+  guesses are known to be right. If all those before it have run and their reads hold, it's validated, and
+  goes on or has to rerun. Otherwise it's *deferred*: it keeps its progress, frees its worker, and can resume
+  once those before it are final. That isn't counted as a pause, and only a trace shows it. So a schedule's
+  step may end with no read, and may find this transaction or an earlier one wrong.
+- That's decided before each turn of a range, and before reading a pattern that begins a loop or is inside
+  one. A pattern loop counts in full as it begins. So a single one with neither inside it is seen
+  through, unless it alone is longer than a schedule's step allows.
 - "Long" is about a thousand short turns for the workers. For a schedule's step it's about two million,
   unless another transaction is already deferred. Longer blocks and large patterns count for more.
 - The rest of a schedule is ignored once the batch is complete or has failed.

@@ -97,9 +97,10 @@ pattern is one step, and a rerun that it causes names its first wrong key:
 not at all if FIRST is greater. The ends are any expressions, and are worked out once, in that order,
 before the loop begins. Ranges and pattern loops nest in each other. `..` is refused anywhere else.
 
-A range isn't a read, but a wrong guess at its end could make it all but endless. So a transaction that
-counts for long, while those before it still have to run, is *deferred*: it frees its worker, and goes
-on or reruns once they're final. NOTES.md says how long that is. With `--trace` it looks like this:
+A range isn't a read, but a wrong guess could make it all but endless, as it could nested pattern loops.
+So a transaction that loops for long, while those before it still have to run, is *deferred*, even by a
+schedule's step: it frees its worker, and goes on or reruns once they're final. NOTES.md says how long
+that is. With `--trace` it looks like this:
 
     defer #3 plan on w1: it has counted for long ahead of its turn
 

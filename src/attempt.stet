@@ -111,6 +111,8 @@ pub fn Attempt.supply_matches(edit self, take scan: Scan, cost: Int) {
   @reads.push(:family(Frozen.of(scan)))
 }
 
+pub fn Attempt.work(self) -> Int { @range_work + @pattern_work }
+
 // Takes the turns of ranges that come before its next read, or its end. It stops short of one that
 // would take all of its work past the limit.
 pub fn Attempt.count_on(edit self, limit: Int?) {

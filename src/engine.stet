@@ -121,8 +121,11 @@ pub fn Engine.start(edit self, worker: Worker, position: Size) fails Refusal {
 // About a thousand short turns of a range, in instructions.
 pub const usual_patience = 6000
 
+// Some seconds of work.
+pub const long_patience = 2000 * usual_patience
+
 // A busy worker makes its transaction's next read, or publishes its writes if there's none left.
-// `patience` is how much work the run may have cost, and still count on through a range on a guess.
+// `patience` is how much work the run may have cost, and still go on with its loops on a guess.
 pub fn Engine.step(edit self, worker: Worker, patience: Int = usual_patience) fails Refusal {
   // A reader pauses if, and only if, the nearest earlier version is a warning.
   claim if (old @jobs).get(worker) is some(reader)
@@ -137,7 +140,8 @@ pub fn Engine.step(edit self, worker: Worker, patience: Int = usual_patience) fa
 
   // So does a pattern's, if that's so of any key that fits it and that it hasn't written.
   claim if (old @jobs).get(worker) is some(reader)
-      and (old @attempts)[reader].machine.status is :scans(query) {
+      and (old @attempts)[reader].machine.status is :scans(query)
+      and not (old self).must_confirm(reader, query, patience) {
     if any key: Text {
       query.asks_for(key) and meets_warning(old @versions, key, reader)
     } {
@@ -156,6 +160,10 @@ pub fn Engine.step(edit self, worker: Worker, patience: Int = usual_patience) fa
         @note(position, :fetched(worker, Read { key, found }))
       }
       :warning(writer) => @pause(worker, position, key, writer)
+    }
+    :scans(query) if @must_confirm(position, query, patience) => {
+      @confirm_or_leave(worker, position)
+      if @jobs.has(worker) { @step(worker, patience) }
     }
     :scans(query) => {
       cost = @cost_of(query)
@@ -190,7 +198,16 @@ fn Engine.count_on(edit self, position: Size, limit: Int?) {
   @range_work += attempt.range_work - work_before
 }
 
-// One wrong guess can make a range last for centuries, and validation can't tell until the earlier
+// Whether a run's loops are too long for it to read this pattern on a guess. Loops only multiply by
+// way of such reads, so the first may be as long as its records make it, up to a point.
+fn Engine.must_confirm(self, position: Size, query: Query, patience: Int) -> Bool {
+  attempt = @attempts[position]
+  @confirmed != position
+    and (query.purpose is :visit(_) or attempt.machine.is_in_loop())
+    and (attempt.work() > patience or attempt.work() + @cost_of(query) > long_patience)
+}
+
+// One wrong guess can make loops last for centuries, and validation can't tell until the earlier
 // transactions have run, for which they may need this very worker. So a long run only keeps its
 // worker if it's the one that the given order makes.
 fn Engine.confirm_or_leave(edit self, worker: Worker, position: Size) {
@@ -240,14 +257,13 @@ pub fn Engine.validate(edit self, worker: Worker, position: Size) fails Refusal 
 
 const scans_before_first_check = 16
 
-// Nested loops could turn a wrong guess into years of work. So a worker that has just read a
-// pattern validates its own run each time that its count of those has doubled, and gives the run up
-// if a read is wrong.
+// A worker that has just read a pattern validates its own run each time that its count of those has
+// doubled, and gives the run up if a read is wrong.
 pub fn Engine.check_running(edit self, worker: Worker) {
   position = @jobs.get(worker) else return
   count = @attempts[position].scan_count
   if count < scans_before_first_check or (count & (count - 1)) != 0 { return }
-  if @attempts[position].machine.status is :ended(_) { return }
+  if @attempts[position].machine.status is :ended(_) or @confirmed == position { return }
   if @check_reads(position) is none { _ = @jobs.swap_remove(worker) }
 }
 

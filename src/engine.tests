@@ -188,3 +188,20 @@ test "a long range isn't deferred if all before it have run, unless one of those
 
   expect engine.stages == expected
 }
+
+// Its work passes the usual patience in the first loop, or the long patience if that has a long
+// block.
+test "a run is deferred before a pattern that would prolong its loops, and for no other" {
+  (statements, stage) = each(
+    ("for i in b[*] \{ set c[i] = b[i] }  set n = sum(b[*])", Stage.executed),
+    ("set n = count(b[*]) + sum(b[*]) + count(b[*])", Stage.executed),
+    ("for i in b[*] \{ set c[i] = count(d[*]) }", Stage.deferred),
+    ("for i in b[*] \{}  for i in d[*] \{}", Stage.deferred),
+    ("for i in b[*] \{ {"set n = 1 ".repeat(4000)} }", Stage.deferred),
+  )
+
+  transactions = batch.parse("batch b txn first \{} txn t \{ {statements} }").transactions
+  var engine = Engine.new(transactions, 0, records(List.filled_by(2000, at => ("b[{at}]", 1))))
+  engine.run(1)
+  expect engine.stages[1] == stage
+}

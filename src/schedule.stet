@@ -1,6 +1,6 @@
 // A schedule says what the workers do, a step on each line. README.md lists the steps.
 import ./batch { Batch, find_hiding_cr, hidden_by_cr }
-import ./engine { Engine, Refusal, usual_patience }
+import ./engine { Engine, Refusal, long_patience, usual_patience }
 import ./events { Worker }
 import ./prefix { same_commit }
 
@@ -60,13 +60,11 @@ fn position_of(name: Str, batch: Batch) -> Size {
   batch.positions.get(name) else fail Wrong { message: "the batch has no transaction {name}" }
 }
 
-// A step should do as it's told if it can, so it counts for some seconds before it defers a run.
-const long_patience = 2000 * usual_patience
-
 pub fn perform(edit engine: Engine, worker: Worker, work: Work) fails Refusal {
   claim same_commit(engine.prefix, old engine.prefix)
 
-  // A deferred run keeps all that it has written, and several long ones would fill the memory.
+  // A step should do as it's told if it can. But a deferred run keeps all that it has written, and
+  // several long ones would fill the memory.
   patience = if engine.deferred_count == 0 { long_patience } else { usual_patience }
   match work {
     :start(position) | :run(position) => engine.start(worker, position)

@@ -141,6 +141,8 @@ pub spec fn Machine.has_advanced(self, earlier: Machine, code: [Instruction]) ->
   @status is :ended(_) or (@at < code.size and (earlier.at < @at or earlier.memory.loops.size > 0))
 }
 
+pub fn Machine.is_in_loop(self) -> Bool { not @memory.loops.is_empty() }
+
 // Runs a transaction up to its first stop, or to its end.
 pub fn start(transaction: Transaction) -> Machine {
   claim every records: SpecMap<Text, Int> { result.follows(transaction, records) }
