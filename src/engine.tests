@@ -205,3 +205,17 @@ test "a run is deferred before a pattern that would prolong its loops, and for n
   engine.run(1)
   expect engine.stages[1] == stage
 }
+
+// Nothing is settled, as under a schedule with no `commit`. One transaction may be left out.
+test "long runs don't each validate all those before them again" {
+  loops = List.filled_by(40, at => "txn t{at} \{ for i in b[*] \{}  for i in b[*] \{} }")
+  transactions = batch.parse("batch b {loops.join(" ")}").transactions
+  var engine = Engine.new(transactions, 0, records(List.filled_by(1500, at => ("b[{at}]", 1))))
+  engine.run(0)
+  (work_of_one, left_out) = (engine.work(), each(1, 20, 40))
+  for position in 1..40 {
+    if position != left_out { engine.run(position) }
+  }
+
+  expect engine.work() <= 2 * 40 * work_of_one
+}
