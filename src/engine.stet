@@ -47,6 +47,7 @@ pub type Engine {
   pub readonly pattern_work: Int = 0,  // what the workers' patterns have cost, in instructions
   range_work: Int = 0,  // and their ranges
   confirmed: Size? = none,  // the latest whose run is known to be that of the given order
+  sound_end: Size = 0,  // Those before here have ended with such a run, and none stops the batch.
   pub readonly deferred_count: Int = 0,
   pub readonly events: List<Event> = [],
 }
@@ -224,12 +225,14 @@ fn Engine.confirm_or_leave(edit self, worker: Worker, position: Size) {
 
 // Whether all the earlier transactions could be final just as they are, and none stops the batch.
 fn Engine.check_all_before(edit self, position: Size) -> Bool {
-  for earlier in @prefix.end..position {
+  for earlier in max(@prefix.end, @sound_end)..position {
     if @stages[earlier] is not :executed
         or @attempts[earlier].machine.status is :ended(:failed(_))
         or @check_reads(earlier) != :holds {
       return false
     }
+
+    @sound_end = earlier + 1
   }
 
   true
