@@ -219,3 +219,31 @@ test "long runs don't each validate all those before them again" {
 
   expect engine.work() <= 2 * 40 * work_of_one
 }
+
+// How many keys the runs that aren't final have kept from their patterns.
+fn Engine.keys_kept(self) -> Int {
+  @attempts.values().flat_map(attempt => copy attempt.reads).sum(guess => match guess {
+    :record(_) => 0
+    :family(scan) => scan.query.own.size + scan.values.size + scan.writers.size
+  })
+}
+
+fn balances(count: Size) -> Map<Text, Int> {
+  records(List.filled_by(count, at => ("balance[{at + 1}]", at)))
+}
+
+test "a loop that reads a pattern at each turn doesn't keep its records each time" {
+  statement = each(
+    `for day in 1..900 { set window[day] = day  delete window[day - 7]  set week[day] = sum(window[*]) }`,
+    `for id in balance[*] { set gap[id] = balance[id] - sum(balance[*]) / count(balance[*]) }`,
+    `for i in 1..100 { set balance[count(balance[*]) + 1] = 0 }`,
+    `for i in 1..500 { set invoice[count(invoice[*]) + 1] = 0 }`,
+  )
+
+  transactions = batch.parse("batch b txn t \{ {statement} }").transactions
+  var engine = Engine.new(transactions, 0, balances(300))
+  engine.run(0)
+  expect engine.keys_kept() < 5000
+  engine.settle()
+  expect engine.prefix.end == 1
+}

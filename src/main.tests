@@ -1072,3 +1072,26 @@ test "a long run that's known to be right doesn't vouch for a later one" with sc
     }
   })
 }
+
+test "a wrong reading is caught in a loop that reads its pattern again and again" with scenarios {
+  source = `
+    batch books
+    txn open { set invoice[1] = 10  set invoice[2] = 20  set balance[1] = 10  set balance[2] = 30 }
+    txn late { set invoice[3] = 30  set balance[2] = 50 }
+    txn number { for i in 1..3 { set invoice[count(invoice[*]) + 1] = i } }
+    txn shares { for id in 1..2 { set share[id] = count(balance[*]) * 600 / sum(balance[*]) * count(balance[*]) } }
+    txn check { if count(invoice[*]) != 6 or sum(invoice[*]) != 66 or share[1] != 40 or share[2] != 40 { fail "wrong" } }
+    `
+  with_tool(() => {
+    steps = "w1 run open, w1 run number, w1 run shares, w1 run late"
+    expect run_scheduled(source, steps, "--workers 1") == CommandResult {
+      stdout: """
+        rerun #3 number on w1: in invoice[*] it read no invoice[3] from the store, but validation found invoice[3] = 30 from #2 late
+        rerun #4 shares on w1: in balance[*] it read balance[2] = 30 from #1 open, but validation found balance[2] = 50 from #2 late
+        committed 5 of 5
+        batch books: 5 applied, 0 aborted, 2 reruns, 0 pauses
+
+        """,
+    }
+  })
+}
