@@ -247,3 +247,54 @@ test "a loop that reads a pattern at each turn doesn't keep its records each tim
   engine.settle()
   expect engine.prefix.end == 1
 }
+
+table Use | text: Str {
+  count   | "set n = n * 3 % 1000003 + count(balance[*])"
+  sum     | "set n = n * 3 % 1000003 + sum(balance[*])"
+  visit   | "for id in balance[*] \{ set n = n * 3 % 1000003 + id }"
+  add     | "set balance[1000 + i] = i"
+  change  | "set balance[i] = n"
+  remove  | "delete balance[i + 30]"
+}
+
+// What an earlier transaction does to one of a few records, which the loop may write too.
+data Upset { record: Few, value: Few?, steps_before: Few }
+type Few = Int where 0 <= it <= 3
+
+fn Upset.text(self) -> Text {
+  key = "balance[{@record * 35}]"
+  if @value is some(value) { "set {key} = {value}" } else { "delete {key}" }
+}
+
+// The earlier transactions publish while the loop is under way, and may undo what one another did.
+test "however a loop uses a pattern, it keeps few readings, and a wrong one is caught" (
+  uses_in_turn: [Use; 4],
+  upsets: List<Upset>,
+  steps_before: u8,
+) {
+  set_time_limit(120s)
+  earlier = List.filled_by(upsets.size, at => "txn t{at} \{ {upsets[at].text()} }").join(" ")
+  block = uses_in_turn.map(one => one.text).join(" ")
+  transactions = batch.parse(
+    "batch b {earlier} txn loop \{ set n = 0  for i in 1..60 \{ {block} } }"
+  ).transactions
+  var engine = Engine.new(transactions, 0, balances(100)), in_order = copy engine
+  engine.start(2, upsets.size)
+  for at, upset in upsets {
+    for _ in 0..upset.steps_before + if at == 0 { Int(steps_before) } else { 0 } {
+      if engine.jobs.has(2) { engine.step(2, long_patience) }
+    }
+
+    engine.run(at)
+  }
+
+  while engine.jobs.has(2) { engine.step(2, long_patience) }
+  expect engine.keys_kept() < 3000
+
+  engine.settle()
+  if not engine.prefix.is_finished() { engine.run(upsets.size) }
+  engine.settle()
+  for position in 0..transactions.size { in_order.run(position) }
+  in_order.settle()
+  expect engine.prefix.end == transactions.size and engine.prefix.records == in_order.prefix.records
+}
