@@ -17,6 +17,8 @@ None.
    A loop that the given order doesn't run can't keep it from ending.
 8. A loop over a range stores just what its block would, if it were written out once for each number in
    turn.
+9. Reading a pattern again and again doesn't take memory for its records each time, and a wrong reading
+   is still caught.
 
 ## Other rules that a user would notice
 - An error that the given order also meets stops the batch at that transaction, and those before it
@@ -29,6 +31,8 @@ None.
   Keys that the transaction had already written play no part in either rule.
 - Validation that meets a warning leaves that read undecided, and causes no rerun. A pattern is one
   read, so a warning leaves all of it undecided, even if another of its keys is wrong.
+- Once a run has kept about 2,000 keys from its patterns, a reading that an earlier one implies is only
+  judged along with that one. So a warning that leaves the earlier one undecided does the same for it.
 - A rerun is printed as it begins, and a commit is only made once the lines before it are written. So
   reruns and aborts after the last commit may be printed again by the run that resumes the batch.
 - The report isn't stored. Its last line counts only this run's work.

@@ -10,12 +10,14 @@ pub data Found { value: Int?, writer: Size? }
 pub data Read { key: Text, found: Found }
 
 // What a read of a pattern found. The keys that aren't in `writers` were as the prefix left them.
-pub data Scan {
-  query: Frozen<Query>,
+pub data Matches {
   values: Map<Text, Int>,
   writers: Map<Text, Size>,  // of the provisional versions that it met, including deletions
   prefix_end: Size,
 }
+
+// `own` has the keys that fit the pattern, and that the transaction had written by then.
+pub data Scan { query: Frozen<Query>, own: Set<Text>, found: Matches }
 
 pub type Guess = record(Read) | family(Frozen<Scan>)
 
@@ -33,7 +35,7 @@ pub fn Wrong.key(self) -> Str {
 pub fn Wrong.value(self) -> Int? {
   match self {
     :record(guess) => guess.found.value
-    :member(scan, key) => scan.values.get(key)
+    :member(scan, key) => scan.found.values.get(key)
   }
 }
 
@@ -44,6 +46,8 @@ pub type Attempt {
   pub readonly scan_count: Int = 0,  // how often it has read a pattern
   pub readonly range_work: Int = 0,  // what the turns of its ranges have cost, in instructions
   pattern_work: Int = 0,  // and what its patterns have
+  kept: Int = 0,  // how many scans `reads` has, and keys in them
+  is_torn: Bool = false,  // whether two of those contradict each other
   last_scans: Map<Pattern, Size> = Map(),  // where each pattern last is in `reads`
 }
   // It has seen nothing but what `reads` lists. So wherever those are right, it's on its way to the
@@ -53,23 +57,34 @@ pub type Attempt {
   }
 
   // A pattern has only been given records that it asked for.
-  claim every guess in @reads { guess is not :family(scan) or scan.is_in_scope() }
+  claim every guess in @reads {
+    guess is not :family(scan) or scan.found.is_in_scope(scan.query, scan.own)
+  }
 
-pub spec fn Scan.is_in_scope(self) -> Bool {
-  every key: Text { not @values.has(key) or @query.asks_for(key) }
+  claim every guess in @reads {
+    guess is not :family(scan) or @machine.keeps_writes(scan.own)
+  }
+
+  // One that's torn will be found wrong, whatever the records are.
+  claim every records: SpecMap<Text, Int> {
+    not @is_torn or any guess in @reads { not guess.is_right(records) }
+  }
+
+pub spec fn Matches.is_in_scope(self, query: Query, own: Set<Text>) -> Bool {
+  every key: Text { not @values.has(key) or query.asks_for(own, key) }
 }
 
 spec fn Guess.is_right(self, records: SpecMap<Text, Int>) -> Bool {
   match self {
     :record(guess) => records.get(guess.key) == guess.found.value
-    :family(scan) => scan.query.is_answered_by(scan.values, records)
+    :family(scan) => scan.query.is_answered_by(scan.own, scan.found.values, records)
   }
 }
 
 pub spec fn Attempt.has_made(self, wrong: Wrong) -> Bool {
   match wrong {
     :record(guess) => @reads.has(:record(guess))
-    :member(scan, key) => scan.query.asks_for(key)
+    :member(scan, key) => scan.query.asks_for(scan.own, key)
       and any guess in @reads { guess is :family(made) and identical(made, scan) }
   }
 }
@@ -90,25 +105,72 @@ pub fn Attempt.supply(edit self, found: Found) {
 }
 
 // The same for the records that match a pattern, which cost this many instructions.
-pub fn Attempt.supply_matches(edit self, take scan: Scan, cost: Int) {
-  proved require @machine.status is :scans(query) and identical(query, scan.query)
-  proved require scan.is_in_scope()
+pub fn Attempt.supply_matches(edit self, take found: Matches, cost: Int) {
+  proved require @machine.status is :scans(query) and found.is_in_scope(query, @machine.written())
   claim @source == old @source
 
-  @machine = transaction.resume_scan(@source, @machine, scan.values)
+  :scans(query) = copy @machine.status else panic("an attempt that needs no matches was given some")
+  @remember(query, found)
+  @machine = transaction.resume_scan(@source, @machine, take found.values)
   @scan_count += 1
   @pattern_work += cost
+}
 
-  // A loop may read one pattern at each turn, and a copy for each would soon fill the memory.
-  if @last_scans.get(scan.query.pattern) is some(at)
-      and @reads[at] is :family(earlier)
-      and earlier.query == scan.query
-      and earlier.values == scan.values {
-    return
+// Until an attempt has kept this many keys, it keeps each scan that isn't just a repeat. So each
+// can be judged by itself, while a warning leaves another undecided.
+const room_for_keys = 2000
+
+// A loop may read one pattern at each turn, and a scan for each would soon fill the memory. Once
+// it's short of room, an attempt keeps at most a count and a sum of each, and one contradiction.
+fn Attempt.remember(edit self, query: Frozen<Query>, found: Matches) {
+  proved require @machine.status is :scans(_) and found.is_in_scope(query, @machine.written())
+  claim @source == old @source and identical(@machine, old @machine)
+  claim @scan_count == old @scan_count
+
+  // What it has kept vouches for this reading, even if that isn't kept.
+  claim every records: SpecMap<Text, Int> {
+    if every guess in @reads { guess.is_right(records) } {
+      query.is_answered_by(@machine.written(), found.values, records)
+    }
   }
 
-  @last_scans[scan.query.pattern] = @reads.size
-  @reads.push(:family(Frozen.of(scan)))
+  own_count = @machine.count_set(query.pattern) + @machine.count_deleted(query.pattern)
+  size = 1 + own_count + found.values.size + found.writers.size
+  has_room = @kept + size <= room_for_keys
+  if @is_torn and not has_room { return }
+
+  var contradicts = false
+  if @last_scans.get(query.pattern) is some(at)
+      and @reads[at] is :family(earlier)
+      and earlier.query.pattern == query.pattern {
+    is_same = earlier.found.values == found.values
+    contradicts = not is_same and not earlier.agrees_with(query, @machine.written(), found.values)
+    is_implied = not contradicts and (earlier.query.needs_values() or not query.needs_values())
+    is_repeat = is_same and earlier.query == query and earlier.own.size == own_count
+    if is_implied and (is_repeat or not has_room) { return }
+  }
+
+  @last_scans[query.pattern] = @reads.size
+  @reads.push(:family(Frozen.of(Scan { query, own: @machine.own_keys(query.pattern), found })))
+  @kept += size
+  if contradicts { @is_torn = true }
+}
+
+// Whether a later reading of the same pattern can be right if this one is.
+fn Scan.agrees_with(self, query: Query, own: Set<Text>, values: Map<Text, Int>) -> Bool {
+  claim result == (every key: Text {
+    (not values.has(key) or @found.values.has(key))
+      and (not @found.values.has(key) or values.has(key) or own.has(key))
+      and (@query.purpose is not :sum
+        or query.purpose is not :sum
+        or not values.has(key)
+        or values.get(key) == @found.values.get(key))
+  })
+
+  by_value = @query.needs_values() and query.needs_values()
+  values.all(
+    (key, value) => @found.values.get(key) is some(then) and (not by_value or then == value)
+  ) and @found.values.all((key, _) => values.has(key) or own.has(key))
 }
 
 pub fn Attempt.work(self) -> Int { @range_work + @pattern_work }
@@ -150,7 +212,8 @@ pub fn Attempt.wrong_read(self, records: Map<Text, Int>, index: Index) -> Wrong?
 
     match guess {
       :record(seen) => if records.get(seen.key) != seen.found.value { return :record(seen) }
-      :family(scan) => if scan.wrong_key(matches_in(records, index, scan.query)) is some(key) {
+      :family(scan) => if scan.wrong_key(matches_in(records, index, scan.query, scan.own))
+          is some(key) {
         return :member(scan, key)
       }
     }
@@ -160,10 +223,15 @@ pub fn Attempt.wrong_read(self, records: Map<Text, Int>, index: Index) -> Wrong?
 }
 
 // The records that a query asks for.
-pub fn matches_in(records: Map<Text, Int>, index: Index, query: Query) -> Map<Text, Int> {
+pub fn matches_in(
+  records: Map<Text, Int>,
+  index: Index,
+  query: Query,
+  own: Set<Text>,
+) -> Map<Text, Int> {
   proved require index.is_of(records)
   claim every key: Text {
-    result.get(key) == if query.asks_for(key) { records.get(key) } else { none }
+    result.get(key) == if query.asks_for(own, key) { records.get(key) } else { none }
   }
 
   var values = Map<Text, Int>()
@@ -171,21 +239,18 @@ pub fn matches_in(records: Map<Text, Int>, index: Index, query: Query) -> Map<Te
   for at, key in keys {
     invariant every other: Text {
       values.get(other)
-        == if keys[..at].has(other) and not query.own.has(other) {
-          records.get(other)
-        } else {
-          none
-        }
+        == if keys[..at].has(other) and not own.has(other) { records.get(other) } else { none }
     }
 
-    if not query.own.has(key) { values[key] = records[key] }
+    if not own.has(key) { values[key] = records[key] }
   }
 
   values
 }
 
 pub spec fn Scan.is_wrong_at(self, key: Text, now: Map<Text, Int>) -> Bool {
-  @values.has(key) != now.has(key) or (@query.purpose is :sum and @values.get(key) != now.get(key))
+  @found.values.has(key) != now.has(key)
+    or (@query.purpose is :sum and @found.values.get(key) != now.get(key))
 }
 
 // The first key, in the pattern's order, that's wrong if the same read now finds these records.
@@ -197,9 +262,10 @@ pub fn Scan.wrong_key(self, now: Map<Text, Int>) -> Text? {
   }
 
   var keys = List<Text>()
-  for key, value in @values {
+  for key, value in @found.values {
     invariant every other: Text {
-      keys.has(other) == (@values.has(other) and not _rest.has(other) and @is_wrong_at(other, now))
+      keys.has(other)
+        == (@found.values.has(other) and not _rest.has(other) and @is_wrong_at(other, now))
     }
 
     if not now.has(key) or (@query.needs_values() and now[key] != value) { keys.push(key) }
@@ -207,10 +273,11 @@ pub fn Scan.wrong_key(self, now: Map<Text, Int>) -> Text? {
 
   for key, _ in now {
     invariant every other: Text {
-      keys.has(other) == ((@values.has(other) or not _rest.has(other)) and @is_wrong_at(other, now))
+      keys.has(other)
+        == ((@found.values.has(other) or not _rest.has(other)) and @is_wrong_at(other, now))
     }
 
-    if not @values.has(key) { keys.push(key) }
+    if not @found.values.has(key) { keys.push(key) }
   }
 
   try keys.min_by(key => patterns.subscripts_of(key))

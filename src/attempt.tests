@@ -5,9 +5,8 @@ test "a pattern that's read again is only kept again if it found something else"
     batch.parse(`batch b txn t { set n = sum(x[*]) + sum(x[*]) + sum(x[*]) }`).transactions
   var attempt = Attempt.new(transactions[0])
   for value in [1, 1, 2] {
-    :scans(query) = copy attempt.machine.status else panic("the attempt needs no matches")
     values: Map<Text, Int> = Map.of_pairs([("x[1]", value)])
-    attempt.supply_matches(Scan { query, values, writers: Map(), prefix_end: 0 }, cost: 1)
+    attempt.supply_matches(Matches { values, writers: Map(), prefix_end: 0 }, cost: 1)
   }
 
   expect attempt.reads.size == 2

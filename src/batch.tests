@@ -15,7 +15,7 @@ fn run_alone(compiled: Transaction, records: Records) -> Outcome {
       :needs(key) => machine = transaction.resume(compiled, machine, records.get(key))
       :yields(_) => machine = transaction.resume_turn(compiled, machine)
       :scans(query) => {
-        found = matches_in(records, Index.of(compiled.shapes(), records), query)
+        found = matches_in(records, Index.of(compiled.shapes(), records), query, machine.written())
         machine = transaction.resume_scan(compiled, machine, found)
       }
     }

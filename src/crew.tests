@@ -46,7 +46,7 @@ fn check_run(plan: Plan, first: Size, size: Worker, seed: Int, steps: Int) -> Li
   expect engine.prefix.records == history[engine.prefix.end]
   expect (engine.prefix.fault is not none) == plan.has_error()
   story = engine.take_events()
-  check_story(story, transactions.size, history[first], first)
+  check_story(story, transactions, history[first], first)
   story
 }
 
@@ -145,27 +145,36 @@ data Watched {
 }
 
 // A read of a pattern, as if each key that it asks for had been read by itself.
-data Scanned { query: Query, seen: Map<Text, Found> }
+data Scanned { query: Query, own: Set<Text>, seen: Map<Text, Found> }
 
 // This is none if one of those keys has a warning.
-fn scan_after(earlier: [Watched], query: Query, initial: Map<Text, Int>) -> Scanned? {
+fn scan_after(
+  earlier: [Watched],
+  query: Query,
+  own: Set<Text>,
+  initial: Map<Text, Int>,
+) -> Scanned? {
   var seen = Map<Text, Found>()
-  for key in asked_for(query, initial.keys() + earlier.flat_map(watched => watched.writes.keys())) {
+  for key in asked_for(
+    query,
+    own,
+    initial.keys() + earlier.flat_map(watched => watched.writes.keys()),
+  ) {
     seen[key] = try visible(earlier, key, initial)
   }
 
-  Scanned { query, seen }
+  Scanned { query, own, seen }
 }
 
-fn asked_for(query: Query, keys: [Text]) -> List<Text> {
+fn asked_for(query: Query, own: Set<Text>, keys: [Text]) -> List<Text> {
   language.matching(keys, query.pattern.name, query.pattern.subscripts)
     .map(((_, key)) => key)
-    .filter(key => not query.own.has(key))
+    .filter(key => not own.has(key))
 }
 
 // What it read for the first key that's wrong now.
 fn Scanned.first_wrong(self, now: Scanned) -> Read? {
-  for key in asked_for(@query, @seen.keys() + now.seen.keys()) {
+  for key in asked_for(@query, @own, @seen.keys() + now.seen.keys()) {
     found = @seen.get(key) else Found { value: none, writer: none }
     value = now.seen.get(key)?.value
     if (found.value is none) != (value is none)
@@ -180,22 +189,39 @@ fn Scanned.first_wrong(self, now: Scanned) -> Read? {
 // Each read sees the nearest earlier write, or pauses until its rerun if that's a warning. Each
 // rerun follows a read that its transaction made, and says what that read would now find.
 // A run is only deferred ahead of its turn, and resumes in its turn.
-fn check_story(story: [Event], count: Size, initial: Map<Text, Int>, first: Size = 0) {
-  var all = List.filled_by(count, at => Watched { is_final: at < first })
+fn check_story(
+  story: [Event],
+  transactions: [Transaction],
+  initial: Map<Text, Int>,
+  first: Size = 0,
+) {
+  var all = List.filled_by(transactions.size, at => Watched { is_final: at < first })
+
+  // Each run is replayed, since no event says what it had written when it read a pattern.
+  var replays = transactions.map(source => transaction.start(source))
   for event in story {
     at = event.position
     expect all[at].waits_for is none
     expect not all[at].is_deferred or event.change is :resumed(_)
     expect (all[at].cause is not none) == (event.change is :reran(_, _))
+    while event.change is :fetched(_, _) | :scanned(_, _) and replays[at].status is :yields(_) {
+      replays[at] = transaction.resume_turn(transactions[at], replays[at])
+    }
+
     match event.change {
       :fetched(_, seen) => {
         expect seen.found == visible(all[..at], seen.key, initial)
         expect not all[at].reads.any(earlier => earlier.key == seen.key)
         all[at].reads.push(seen)
+        replays[at] = transaction.resume(transactions[at], replays[at], seen.found.value)
       }
       :scanned(_, query) => {
-        scanned =
-          scan_after(all[..at], query, initial) else panic("a pattern was read past a warning")
+        scanned = scan_after(all[..at], query, replays[at].written(), initial)
+          else panic("a pattern was read past a warning")
+        values = Map.of_pairs(
+          scanned.seen.filter_map((key, found) => found.value.map(value => (key, value)))
+        )
+        replays[at] = transaction.resume_scan(transactions[at], replays[at], values)
         all[at].scans.push(scanned)
       }
       :paused(_, key, writer) => {
@@ -214,7 +240,7 @@ fn check_story(story: [Event], count: Size, initial: Map<Text, Int>, first: Size
         if cause.pattern is some(pattern) {
           expect all[at].scans.any(
             then => then.query.pattern == pattern.value
-              and scan_after(all[..at], then.query, initial) is some(now)
+              and scan_after(all[..at], then.query, then.own, initial) is some(now)
               and then.first_wrong(now) == cause.guess
           )
         } else {
@@ -232,6 +258,7 @@ fn check_story(story: [Event], count: Size, initial: Map<Text, Int>, first: Size
         all[at].reads.clear()
         all[at].scans.clear()
         all[at].fault = none
+        replays[at] = transaction.start(transactions[at])
       }
       :validated(_, verdict) => {
         var expected = Verdict.holds
@@ -244,7 +271,7 @@ fn check_story(story: [Event], count: Size, initial: Map<Text, Int>, first: Size
         }
 
         for then in all[at].scans {
-          if scan_after(all[..at], then.query, initial) is some(now) {
+          if scan_after(all[..at], then.query, then.own, initial) is some(now) {
             expect then.first_wrong(now) is none
           } else {
             expected = :undecided
@@ -304,7 +331,7 @@ test "a crew that fights over one record reruns and pauses, and still counts rig
   expect engine.prefix.records["n"] == 40
 
   story = engine.take_events()
-  check_story(story, 40, initial)
+  check_story(story, transactions, initial)
   expect story.any(event => event.change is :reran(_, _))
   expect story.any(event => event.change is :paused(_, _, _))
 }
@@ -326,7 +353,7 @@ test "loops that only a wrong guess began are given up, and don't hold up the ba
   expect engine.prefix.records["done"] == 0
 
   story = engine.take_events()
-  check_story(story, transactions.size, initial)
+  check_story(story, transactions, initial)
   expect story.any(event => event.change is :reran(_, _))
 }
 
@@ -352,7 +379,7 @@ test "ranges that only a wrong guess made endless don't hold up the batch" {
   expect engine.prefix.fault is none and engine.prefix.records == alone.prefix.records
 
   story = engine.take_events()
-  check_story(story, transactions.size, initial)
+  check_story(story, transactions, initial)
   expect story.count(event => event.change is :reran(_, cause) and cause.guess.key == "term")
     == size
 }
@@ -406,7 +433,7 @@ test "loops of any kind that only a wrong guess runs cost little, whatever the w
   }
 
   expect engine.prefix.records == Map.of_pairs([("b[1]", 1), ("b[2]", 1), ("closed", 1)])
-  check_story(engine.take_events(), transactions.size, initial)
+  check_story(engine.take_events(), transactions, initial)
 }
 
 test "an endless range after a real error doesn't keep the batch from stopping" {

@@ -1,6 +1,6 @@
 // Runs a batch speculatively. The engine chooses nothing: its caller says which worker does what.
 import sorted { SortedSet }
-import ./attempt { Attempt, Found, Read, Scan, Wrong, matches_in }
+import ./attempt { Attempt, Found, Matches, Read, Wrong, matches_in }
 import ./events { Cause, Change, Event, Verdict, Worker }
 import ./patterns
 import ./prefix { Prefix, same_commit }
@@ -144,7 +144,8 @@ pub fn Engine.step(edit self, worker: Worker, patience: Int = usual_patience) fa
       and (old @attempts)[reader].machine.status is :scans(query)
       and not (old self).must_confirm(reader, query, patience) {
     if any key: Text {
-      query.asks_for(key) and meets_warning(old @versions, key, reader)
+      query.asks_for((old @attempts)[reader].machine.written(), key)
+        and meets_warning(old @versions, key, reader)
     } {
       @stages[reader] is :paused and identical(@attempts, old @attempts)
     } else {
@@ -167,11 +168,11 @@ pub fn Engine.step(edit self, worker: Worker, patience: Int = usual_patience) fa
       if @jobs.has(worker) { @step(worker, patience) }
     }
     :scans(query) => {
-      cost = @cost_of(query)
+      cost = @cost_of_next(query, position)
       @pattern_work += cost
-      match @survey(query, position) {
-        :found(scan) => {
-          @attempts[position].supply_matches(scan, cost)
+      match @survey(query, @attempts[position].machine.written(), position) {
+        :found(found) => {
+          @attempts[position].supply_matches(found, cost)
           @note(position, :scanned(worker, query))
         }
         :warning(key, writer) => @pause(worker, position, key, writer)
@@ -205,7 +206,8 @@ fn Engine.must_confirm(self, position: Size, query: Query, patience: Int) -> Boo
   attempt = @attempts[position]
   @confirmed != position
     and (query.purpose is :visit(_) or attempt.machine.is_in_loop())
-    and (attempt.work() > patience or attempt.work() + @cost_of(query) > long_patience)
+    and (attempt.work() > patience
+      or attempt.work() + @cost_of_next(query, position) > long_patience)
 }
 
 // One wrong guess can make loops last for centuries, and validation can't tell until the earlier
@@ -283,8 +285,8 @@ fn Engine.check_reads(edit self, position: Size) -> Verdict? {
         :warning(_) => verdict = :undecided
       }
       :family(scan) => {
-        @pattern_work += @cost_of(scan.query)
-        match @survey(scan.query, position) {
+        @pattern_work += @cost_of(scan.query, scan.own.size)
+        match @survey(scan.query, scan.own, position) {
           :found(now) => if scan.wrong_key(now.values) is some(key) {
             @invalidate(position, :member(scan, key), @found_in(now, key))
             return none
@@ -341,7 +343,7 @@ fn Engine.invalidate(edit self, position: Size, wrong: Wrong, found: Found) {
   cause = match wrong {
     :record(guess) => Cause { guess, found, dropped }
     :member(scan, key) => {
-      guess = Read { key, found: @found_in(scan, key) }
+      guess = Read { key, found: @found_in(scan.found, key) }
       Cause { guess, found, dropped, pattern: Frozen.of(scan.query.pattern) }
     }
   }
@@ -355,7 +357,7 @@ spec fn blames(cause: Cause, wrong: Wrong) -> Bool {
   match wrong {
     :record(guess) => cause.guess == guess and cause.pattern is none
     :member(scan, key) => cause.guess.key == key
-      and cause.guess.found.value == scan.values.get(key)
+      and cause.guess.found.value == scan.found.values.get(key)
       and cause.pattern == scan.query.pattern
   }
 }
@@ -374,33 +376,32 @@ spec fn meets_warning(versions: Versions, key: Text, reader: Size) -> Bool {
   versions.latest_before(key, reader)?.version == :warning
 }
 
-type Survey = found(Scan) | warning(key: Text, writer: Size)
+type Survey = found(Matches) | warning(key: Text, writer: Size)
 
 // Lays the versions that a reader sees over the prefix's matches, or finds the first warning.
-fn Engine.survey(self, query: Frozen<Query>, reader: Size) -> Survey {
-  claim if result is :found(scan) { identical(scan.query, query) and scan.is_in_scope() }
+fn Engine.survey(self, query: Query, own: Set<Text>, reader: Size) -> Survey {
+  claim if result is :found(found) { found.is_in_scope(query, own) }
   claim match result {
     :found(_) => every key: Text {
-      not query.asks_for(key) or not meets_warning(@versions, key, reader)
+      not query.asks_for(own, key) or not meets_warning(@versions, key, reader)
     }
-    :warning(key, _) => query.asks_for(key) and meets_warning(@versions, key, reader)
+    :warning(key, _) => query.asks_for(own, key) and meets_warning(@versions, key, reader)
   }
 
-  var values = matches_in(@prefix.records, @prefix.index, query)
+  var values = matches_in(@prefix.records, @prefix.index, query, own)
   var writers = Map<Text, Size>(), warnings = List<(Text, Size)>()
   keys = @versions.index.keys_matching(query.pattern)
   for at, key in keys {
     invariant every (warned, _) in warnings {
-      query.asks_for(warned) and meets_warning(@versions, warned, reader)
+      query.asks_for(own, warned) and meets_warning(@versions, warned, reader)
     }
 
-    invariant not warnings.is_empty() or every done in keys[..at] {
-      query.own.has(done) or not meets_warning(@versions, done, reader)
-    }
+    invariant not warnings.is_empty()
+      or every done in keys[..at] { own.has(done) or not meets_warning(@versions, done, reader) }
 
-    invariant every other: Text { not values.has(other) or query.asks_for(other) }
+    invariant every other: Text { not values.has(other) or query.asks_for(own, other) }
 
-    if query.own.has(key) { continue }
+    if own.has(key) { continue }
     tagged = @versions.latest_before(key, reader) else continue
     writers[key] = tagged.writer
     match tagged.version {
@@ -414,23 +415,34 @@ fn Engine.survey(self, query: Frozen<Query>, reader: Size) -> Survey {
     return :warning(key, writer)
   }
 
-  :found(Scan { query, values, writers, prefix_end: @prefix.end })
+  :found(Matches { values, writers, prefix_end: @prefix.end })
 }
 
 // A match costs about as much as a key that's spelled out, and a loop's block is repeated for each.
 const instructions_per_match = 4
 
-fn Engine.cost_of(self, query: Query) -> Int {
-  matches =
-    @prefix.index.count(query.pattern) + @versions.index.count(query.pattern) + query.own.size
+// A pattern that no more keys fit is charged for them all, even those that it needn't look at. That
+// costs next to nothing, and the workers' timing, and so a small batch's trace, depends on it.
+const few_keys = 100
+
+// The reader has written `own` matches, and deleted `deleted` more, which it doesn't look at.
+fn Engine.cost_of(self, query: Query, own: Int, deleted: Int = 0) -> Int {
+  looked_at = @prefix.index.count(query.pattern) + @versions.index.count(query.pattern) + own
+  matches = if looked_at + deleted <= few_keys { looked_at + deleted } else { looked_at }
   1 + matches * (instructions_per_match + if query.purpose is :visit(length) { length } else { 0 })
+}
+
+// The same for the pattern that a run has stopped at.
+fn Engine.cost_of_next(self, query: Query, reader: Size) -> Int {
+  machine = @attempts[reader].machine
+  @cost_of(query, machine.count_set(query.pattern), machine.count_deleted(query.pattern))
 }
 
 // What a read of this one key would have found at the time. A scan doesn't list the prefix's
 // deletions, which could far outnumber its records, so their writers are looked up afterward.
-fn Engine.found_in(self, scan: Scan, key: Str) -> Found {
-  final_writer = @all_writers.get(key)?.last_where(writer => writer < scan.prefix_end)
-  Found { value: scan.values.get(key), writer: scan.writers.get(key) else final_writer }
+fn Engine.found_in(self, found: Matches, key: Str) -> Found {
+  final_writer = @all_writers.get(key)?.last_where(writer => writer < found.prefix_end)
+  Found { value: found.values.get(key), writer: found.writers.get(key) else final_writer }
 }
 
 fn Engine.final_value(self, key: Str) -> Found {

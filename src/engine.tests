@@ -224,7 +224,7 @@ test "long runs don't each validate all those before them again" {
 fn Engine.keys_kept(self) -> Int {
   @attempts.values().flat_map(attempt => copy attempt.reads).sum(guess => match guess {
     :record(_) => 0
-    :family(scan) => scan.query.own.size + scan.values.size + scan.writers.size
+    :family(scan) => scan.own.size + scan.found.values.size + scan.found.writers.size
   })
 }
 
@@ -253,7 +253,7 @@ table Use | text: Str {
   sum     | "set n = n * 3 % 1000003 + sum(balance[*])"
   visit   | "for id in balance[*] \{ set n = n * 3 % 1000003 + id }"
   add     | "set balance[1000 + i] = i"
-  change  | "set balance[i] = n"
+  change  | "set balance[i] = n % 1000"
   remove  | "delete balance[i + 30]"
 }
 

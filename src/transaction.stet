@@ -82,29 +82,34 @@ pub fn Outcome.writes(self) -> [Write] {
   }
 }
 
-// Asks for the records that match a pattern, apart from `own`, which the transaction has written.
-pub data Query { pattern: Pattern, own: Set<Text>, purpose: Purpose }
+// Asks for the records that match a pattern, apart from those that the transaction has written.
+// Wherever it's answered, `own` has their keys, and may have others that don't match.
+pub data Query { pattern: Pattern, purpose: Purpose }
 
 // A count or a loop only depends on which records there are.
 pub fn Query.needs_values(self) -> Bool { @purpose is :sum }
 
 // Whether `found` is the right answer on these records.
-pub spec fn Query.is_answered_by(self, found: Map<Text, Int>, records: SpecMap<Text, Int>) -> Bool {
+pub spec fn Query.is_answered_by(
+  self,
+  own: Set<Text>,
+  found: Map<Text, Int>,
+  records: SpecMap<Text, Int>,
+) -> Bool {
   every key: Text {
-    found.has(key) == (@asks_for(key) and records.has(key))
+    found.has(key) == (@asks_for(own, key) and records.has(key))
       and (@purpose is not :sum or not found.has(key) or found.get(key) == records.get(key))
   }
 }
 
-pub spec fn Query.asks_for(self, key: Text) -> Bool {
-  matches(@pattern.name, @pattern.subscripts, key) and not @own.has(key)
+pub spec fn Query.asks_for(self, own: Set<Text>, key: Text) -> Bool {
+  matches(@pattern.name, @pattern.subscripts, key) and not own.has(key)
 }
 
 pub type Status = needs(Text) | scans(Frozen<Query>) | yields(cost: Size) | ended(Outcome)
 
 pub type Machine { pub readonly status: Status, pub readonly at: Size, memory: Memory }
   claim if @status is :needs(key) { not @memory.changes.has(key) }
-  claim if @status is :scans(query) { @memory.is_own(query) }
 
 // `known` has each record that the transaction has read or written, as it now sees it. `changes`
 // is the written part of that, in the form that meaning.stet uses.
@@ -113,7 +118,8 @@ type Memory {
   loops: List<Loop> = [],  // The innermost is last.
   known: Map<Text, Int?> = Map(),
   written: Set<Text> = Set(),
-  written_by_pattern: Index = Index.new([]),
+  set_keys: Index = Index.new([]),      // the written ones that have a value
+  deleted_keys: Index = Index.new([]),  // and the rest, which no pattern has to look at
   changes: ProofOnly<SpecMap<Text, Int?>> = proof_only(SpecMap<Text, Int?>()),
 }
   claim @written.keys() == @changes.keys()
@@ -121,7 +127,10 @@ type Memory {
     if @changes.has(key) { @known.get(key) == @changes.get(key) }
   }
 
-  claim every key: Text { @written_by_pattern.has(key) == @changes.has(key) }
+  claim every key: Text {
+    @set_keys.has(key) == (@changes.get(key) is some(some(_)))
+      and @deleted_keys.has(key) == (@changes.get(key) is some(none))
+  }
 
 // A loop that's under way.
 data Loop { block: Size, length: Size, turns: Turns }
@@ -141,18 +150,41 @@ pub spec fn Machine.has_advanced(self, earlier: Machine, code: [Instruction]) ->
   @status is :ended(_) or (@at < code.size and (earlier.at < @at or earlier.memory.loops.size > 0))
 }
 
+// A machine that hasn't ended forgets no write.
+pub spec fn Machine.keeps_writes(self, earlier: Set<Text>) -> Bool {
+  @status is :ended(_) or every key: Text { not earlier.has(key) or @memory.written.has(key) }
+}
+
 pub fn Machine.is_in_loop(self) -> Bool { not @memory.loops.is_empty() }
+
+// The keys that it has set or deleted so far.
+pub fn Machine.written(self) -> read Set<Text> { @memory.written }
+
+// Those of them that fit a pattern.
+pub fn Machine.own_keys(self, pattern: Pattern) -> Set<Text> {
+  claim every key: Text {
+    result.has(key) == (@written().has(key) and matches(pattern.name, pattern.subscripts, key))
+  }
+
+  Set.of(@memory.set_keys.keys_matching(pattern) + @memory.deleted_keys.keys_matching(pattern))
+}
+
+pub fn Machine.count_set(self, pattern: Pattern) -> Int { @memory.set_keys.count(pattern) }
+
+pub fn Machine.count_deleted(self, pattern: Pattern) -> Int { @memory.deleted_keys.count(pattern) }
 
 // Runs a transaction up to its first stop, or to its end.
 pub fn start(transaction: Transaction) -> Machine {
   claim every records: SpecMap<Text, Int> { result.follows(transaction, records) }
 
-  run_from(transaction.code, 0, Memory { written_by_pattern: Index.new(transaction.shapes()) })
+  empty = Index.new(transaction.shapes())
+  run_from(transaction.code, 0, Memory { set_keys: empty, deleted_keys: empty })
 }
 
 // Supplies the record that the machine needs, and runs up to the next stop, or to the end.
 pub fn resume(transaction: Transaction, take machine: Machine, value: Int?) -> Machine {
   claim result.has_advanced(old machine, transaction.code)
+  claim result.keeps_writes((old machine).written())
   claim every records: SpecMap<Text, Int> {
     if (old machine).follows(transaction, records)
         and (old machine).status is :needs(key)
@@ -177,13 +209,14 @@ pub fn resume(transaction: Transaction, take machine: Machine, value: Int?) -> M
 pub fn resume_scan(
   transaction: Transaction,
   take machine: Machine,
-  found: Map<Text, Int>,
+  take found: Map<Text, Int>,
 ) -> Machine {
   claim result.has_advanced(old machine, transaction.code)
+  claim result.keeps_writes((old machine).written())
   claim every records: SpecMap<Text, Int> {
     if (old machine).follows(transaction, records)
         and (old machine).status is :scans(query)
-        and query.is_answered_by(found, records) {
+        and query.is_answered_by((old machine).written(), old found, records) {
       result.follows(transaction, records)
     }
   }
@@ -192,9 +225,11 @@ pub fn resume_scan(
   at = machine.at
   instruction = transaction.code[at]
   var memory = take machine.memory
-  visible = memory.with_own(found, query.own)
+  visible = memory.with_own(found, query.pattern)
   prove every records: SpecMap<Text, Int> {
-    if query.is_answered_by(found, records) { memory.has_found(visible, records, query) }
+    if query.is_answered_by(memory.written, old found, records) {
+      memory.has_found(visible, records, query)
+    }
   } by {
     members_in_any_order(
       visible, records, memory.changes, query.pattern.name, query.pattern.subscripts,
@@ -221,6 +256,7 @@ pub fn resume_scan(
 // The same for a machine that has stopped before a turn of a range, and needs nothing.
 pub fn resume_turn(transaction: Transaction, take machine: Machine) -> Machine {
   claim result.has_advanced(old machine, transaction.code)
+  claim result.keeps_writes((old machine).written())
   claim every records: SpecMap<Text, Int> {
     if (old machine).follows(transaction, records) { result.follows(transaction, records) }
   }
@@ -235,6 +271,7 @@ fn run_from(code: [Instruction], first: Size, take memory: Memory) -> Machine {
   spec is_behind = every outer in began.loops { first <= outer.block }
   claim result.status is :ended(_)
     or (result.at < code.size and (first <= result.at or not is_behind))
+  claim result.keeps_writes(began.written)
   claim every records: SpecMap<Text, Int> {
     if began.agrees(records) {
       result.leads_to(records, code, began.effect(records, code, first))
@@ -250,6 +287,7 @@ fn run_from(code: [Instruction], first: Size, take memory: Memory) -> Machine {
       }
     }
 
+    invariant every key: Text { not began.written.has(key) or memory.written.has(key) }
     invariant not is_behind
       or (first <= at and every outer in memory.loops { first <= outer.block })
 
@@ -291,7 +329,7 @@ type Flow =
 
 fn Memory.perform(edit self, action: Action) -> Flow {
   claim if result is :wait_for(key) { not @changes.has(key) }
-  claim if result is :wait_for_matches(query) { @is_own(query) }
+  claim every key: Text { not (old @written).has(key) or @written.has(key) }
   claim identical(@loops, old @loops)
   claim every records: SpecMap<Text, Int> {
     if (old self).agrees(records) {
@@ -368,28 +406,37 @@ fn Memory.pop_query(edit self, shape: Shape, purpose: Purpose) -> Query {
     and @stack == (old @stack)[..rest]
   claim result.pattern.name == shape.name
     and result.pattern.subscripts == given(shape, (old @stack)[rest..])
-  claim result.purpose == purpose and @is_own(result)
+  claim result.purpose == purpose
 
   pattern = shape.pattern_for(@stack[@stack.size - shape.is_star.size..])
   @drop(shape.is_star.size)
-  own = Set.of(@written_by_pattern.keys_matching(pattern))
-  Query { pattern, own, purpose }
+  Query { pattern, purpose }
 }
 
-// These records, and those that the transaction has left under these keys of its own.
-fn Memory.with_own(self, take records: Map<Text, Int>, own: Set<Text>) -> Map<Text, Int> {
-  proved require every key in own { @changes.has(key) }
+// These records, and those that the transaction has set and that match the pattern.
+fn Memory.with_own(self, take records: Map<Text, Int>, pattern: Pattern) -> Map<Text, Int> {
   claim every key: Text {
     result.get(key)
-      == if own.has(key) and @changes.get(key) is some(some(value)) {
-        some(value)
-      } else {
-        (old records).get(key)
-      }
+      == if matches(pattern.name, pattern.subscripts, key)
+          and @changes.get(key) is some(some(value)) {
+            some(value)
+          } else {
+            (old records).get(key)
+          }
   }
 
-  for key in own {
-    if @known[key] is some(value) { records[key] = value }
+  keys = @set_keys.keys_matching(pattern)
+  for at, key in keys {
+    invariant every other: Text {
+      records.get(other)
+        == if keys[..at].has(other) and @changes.get(other) is some(some(value)) {
+          some(value)
+        } else {
+          (old records).get(other)
+        }
+    }
+
+    records[key] = @known[key] else panic("a key that was set has no value")
   }
 
   records
@@ -438,8 +485,14 @@ fn total(records: Map<Text, Int>) -> Int? {
 
 fn Memory.write(edit self, form: KeyForm, value: Int?) {
   key = @pop_key(form)
-  @written.add(key)
-  @written_by_pattern.add(key)
+  is_new = @written.add(key)
+  if is_new or (@known[key] is none) != (value is none) {
+    if value is none { @deleted_keys.add(key) } else { @set_keys.add(key) }
+    if not is_new {
+      if value is none { @set_keys.remove(key) } else { @deleted_keys.remove(key) }
+    }
+  }
+
   @known[key] = value
   @changes = proof_only(@changes.with_entry(key, value))
 }

@@ -8,14 +8,6 @@ spec fn Memory.agrees(self, records: SpecMap<Text, Int>) -> Bool {
   }
 }
 
-// Whether the query lists just the matching keys that have been written.
-spec fn Memory.is_own(self, query: Query) -> Bool {
-  every key: Text {
-    query.own.has(key)
-      == (@changes.has(key) and matches(query.pattern.name, query.pattern.subscripts, key))
-  }
-}
-
 // Whether `visible` serves the query's purpose as the pattern's members on these records would.
 spec fn Memory.has_found(
   self,
