@@ -548,3 +548,24 @@ test "a large pattern or range isn't gone through again for each of the fees bef
   run_all_but_first(edit engine)
   check_effort(edit engine, transactions)
 }
+
+// They're all either done or deferred long before `slow` is.
+test "transactions that each read a large pattern don't pile up behind a slow one" {
+  set_time_limit(120s)
+  statement = each("set total = sum(b[*])", "for i in b[*] \{ set total = count(c[*]) }")
+  transactions = batch.parse("""
+    batch b txn slow \{ for i in 1..4000 \{ set n = count(b[*, *]) {"+ 1 ".repeat(1500)} } }
+    {repeated(150, at => "txn t{at} \{ {statement} }")}
+    """).transactions
+  var engine = Engine.new(transactions, 0, Map.of_pairs(List.filled_by(5000, at => ("b[{at}]", 1))))
+  var crew = Crew.new(4, none), readers = Set<Size>()
+  while engine.prefix.end == 0 {
+    crew.play_round(edit engine)
+    for event in engine.take_events() {
+      if event.change is :scanned(_, _) { readers.add(event.position) }
+    }
+  }
+
+  expect 4 < readers.size < 110
+  finish(edit engine, 4, none, rounds: 2_000_000)
+}

@@ -1095,3 +1095,11 @@ test "a wrong reading is caught in a loop that reads its pattern again and again
     }
   })
 }
+
+test "a schedule's step sees a long loop through, and traces each of its reads" with scenarios {
+  source = `batch b txn a {} txn t { for i in 1..2500 { set n = count(x[*]) } }`
+  with_tool(() => {
+    expect run_scheduled(source, "w1 run t, stop", "--trace").stdout
+      == "begin #2 t on w1\n{"read #2 t on w1: x[*]\n".repeat(2500)}publish #2 t on w1: n = 0\n"
+  })
+}

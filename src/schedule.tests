@@ -65,3 +65,10 @@ test "a line is refused just if its comment has something after a CR" (letters: 
     expect parse(text, batches.parse(source), 1).map(step => step.line) == [1, 2, 3]
   }
 }
+
+test "a step doesn't hold the events of a long loop until its end" {
+  given = batches.parse(`batch b txn a { for i in 1..5000 { set n = count(x[*]) } }`)
+  var engine = Engine.new(given.transactions, 0, Map())
+  perform(edit engine, 1, :run(0))
+  expect engine.events.size < 2000
+}
