@@ -54,6 +54,8 @@ None.
 - After the schedule, running or validating a long transaction keeps a worker from other tasks for a
   time in proportion to its length. The records that its patterns match, and each time round a loop,
   add to that.
+- After the schedule, while the runs that aren't final hold more than half a million keys from their
+  patterns, free workers only take the earliest transaction that isn't final.
 - After the schedule, a transaction that keeps reading patterns is validated now and then as it runs.
   So it may be rerun before it has published anything.
 - A transaction whose loops have run for long, over ranges or patterns, only goes on with them once its

@@ -46,7 +46,7 @@ pub type Attempt {
   pub readonly scan_count: Int = 0,  // how often it has read a pattern
   pub readonly range_work: Int = 0,  // what the turns of its ranges have cost, in instructions
   pattern_work: Int = 0,  // and what its patterns have
-  kept: Int = 0,  // how many scans `reads` has, and keys in them
+  pub readonly kept: Int = 0,  // how many scans `reads` has, and keys in them
   is_torn: Bool = false,  // whether two of those contradict each other
   last_scans: Map<Pattern, Size> = Map(),  // where each pattern last is in `reads`
 }

@@ -46,6 +46,7 @@ pub type Engine {
   unchecked_from: Size = 0,  // Those from here on may have missed a new version.
   pub readonly pattern_work: Int = 0,  // what the workers' patterns have cost, in instructions
   range_work: Int = 0,  // and their ranges
+  kept: Int = 0,  // the total of the attempts' `kept`
   confirmed: Size? = none,  // the latest whose run is known to be that of the given order
   sound_end: Size = 0,  // Those before here have ended with such a run, and none stops the batch.
   pub readonly deferred_count: Int = 0,
@@ -73,8 +74,18 @@ pub fn Engine.new(batch: [Transaction], first: Size, take records: Map<Text, Int
   Engine { prefix, stages, versions: Versions.new(shapes), startable }
 }
 
-// The earliest work that's waiting for a worker. Later work is likelier to be wasted.
+// Some tens of megabytes of keys.
+const room_for_scans = 500_000
+
+// The earliest work that's waiting for a worker. Later work is likelier to be wasted. While the
+// runs that aren't final hold much from their patterns, only the prefix's next transaction is
+// offered.
 pub fn Engine.next_task(self) -> Task? {
+  task = try @earliest_task()
+  if @kept > room_for_scans and task.position() > @prefix.end { none } else { task }
+}
+
+fn Engine.earliest_task(self) -> Task? {
   to_start = @startable.first()
   if @next_unchecked() is some(position) and not (to_start is some(other) and other < position) {
     return :validate(position)
@@ -172,7 +183,9 @@ pub fn Engine.step(edit self, worker: Worker, patience: Int = usual_patience) fa
       @pattern_work += cost
       match @survey(query, @attempts[position].machine.written(), position) {
         :found(found) => {
+          @kept -= @attempts[position].kept
           @attempts[position].supply_matches(found, cost)
+          @kept += @attempts[position].kept
           @note(position, :scanned(worker, query))
         }
         :warning(key, writer) => @pause(worker, position, key, writer)
@@ -323,6 +336,7 @@ fn Engine.retire(edit self, position: Size) {
 
   attempt = @attempts.swap_remove(position) else panic("an executed transaction has no attempt")
   :ended(outcome) = attempt.machine.status else panic("an executed transaction hasn't ended")
+  @kept -= attempt.kept
   for write in outcome.writes() {
     @final_writers[write.key] = position
     if @prefix.index.has_shapes() { @all_writers.get_or_insert(write.key, []).push(position) }
@@ -339,6 +353,7 @@ fn Engine.invalidate(edit self, position: Size, wrong: Wrong, found: Found) {
   claim every key: Text { @versions.get(key, position) is none | some(:warning) }
 
   attempt = @attempts.swap_remove(position) else panic("a wrong transaction has no attempt")
+  @kept -= attempt.kept
   dropped = if attempt.machine.status is :ended(:failed(fault)) { some(fault) } else { none }
   cause = match wrong {
     :record(guess) => Cause { guess, found, dropped }

@@ -297,4 +297,5 @@ test "however a loop uses a pattern, it keeps few readings, and a wrong one is c
   for position in 0..transactions.size { in_order.run(position) }
   in_order.settle()
   expect engine.prefix.end == transactions.size and engine.prefix.records == in_order.prefix.records
+  expect engine.kept == 0
 }
