@@ -5,10 +5,10 @@ import ./engine { Engine }
 import ./events { Worker }
 import ./in_order { records_after, with_writes }
 import ./meaning { effect_on }
-import ./prefix { Prefix, same_run }
+import ./prefix { Prefix, same_commit, same_run }
 import ./progress
 import ./report { Report }
-import ./schedule { Step }
+import ./schedule { Step, Work }
 import ./store { Commit, Contents, Store }
 import ./transaction { Fault }
 
@@ -100,7 +100,7 @@ pub fn run_batch(edit store: Store, batch: Batch, steps: [Step], settings: Setti
 
     if engine.prefix.is_finished() { break }
     match step.order {
-      :work(worker, work) => schedule.perform(edit engine, worker, work) catch refusal {
+      :work(worker, work) => perform(edit engine, edit report, worker, work) catch refusal {
         Console.print("skip line {step.line}: {schedule.explain(refusal, worker)}")
       }
       :commit => engine.settle()
@@ -126,6 +126,16 @@ pub fn run_batch(edit store: Store, batch: Batch, steps: [Step], settings: Setti
   commit(edit store, edit engine, batch)
   Console.print("batch {batch.name}: {report.totals()}")
   if engine.prefix.fault is some(fault) { :failed(engine.prefix.end, fault) } else { :complete }
+}
+
+fn perform(edit engine: Engine, edit report: Report, worker: Worker, work: Work) {
+  claim same_commit(engine.prefix, old engine.prefix)
+
+  var next = work
+  while schedule.perform(edit engine, worker, next) is some(rest) {
+    print_events(edit engine, edit report)
+    next = rest
+  }
 }
 
 fn print_events(edit engine: Engine, edit report: Report) {

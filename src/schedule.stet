@@ -60,7 +60,10 @@ fn position_of(name: Str, batch: Batch) -> Size {
   batch.positions.get(name) else fail Wrong { message: "the batch has no transaction {name}" }
 }
 
-pub fn perform(edit engine: Engine, worker: Worker, work: Work) fails Refusal {
+const events_at_once = 1000
+
+// A long `run` or `finish` breaks off to have its events printed, and returns the work that's left.
+pub fn perform(edit engine: Engine, worker: Worker, work: Work) -> Work? fails Refusal {
   claim same_commit(engine.prefix, old engine.prefix)
 
   // A step should do as it's told if it can. But a deferred run keeps all that it has written, and
@@ -73,8 +76,13 @@ pub fn perform(edit engine: Engine, worker: Worker, work: Work) fails Refusal {
   }
 
   if work is :run(_) | :finish {
-    while engine.jobs.has(worker) { engine.step(worker, patience) }
+    while engine.jobs.has(worker) {
+      if engine.events.size >= events_at_once { return :finish }
+      engine.step(worker, patience)
+    }
   }
+
+  none
 }
 
 pub fn explain(refusal: Refusal, worker: Worker) -> Text {

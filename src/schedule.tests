@@ -32,16 +32,16 @@ test "a mistake is refused, with its line" {
 test "a step is one read, and a finish is all the rest" {
   given = batches.parse(source)
   var engine = Engine.new(given.transactions, 0, Map())
-  for work in [Work.start(0), Work.step, Work.step] { perform(edit engine, 1, work) }
-  perform(edit engine, 2, :run(1))
+  for work in [Work.start(0), Work.step, Work.step] { _ = perform(edit engine, 1, work) }
+  expect perform(edit engine, 2, :run(1)) is none
   expect engine.stages == [:running, :executed]
 
-  perform(edit engine, 1, :finish)
+  expect perform(edit engine, 1, :finish) is none
   expect engine.stages == [:executed, :executed]
   expect perform(edit engine, 1, :finish) fails Refusal.idle
 
   var other = Engine.new(given.transactions, 0, Map())
-  for work in [Work.start(0), Work.finish] { perform(edit other, 1, work) }
+  for work in [Work.start(0), Work.finish] { _ = perform(edit other, 1, work) }
   expect other.stages == [:executed, :fresh]
 }
 
@@ -69,6 +69,6 @@ test "a line is refused just if its comment has something after a CR" (letters: 
 test "a step doesn't hold the events of a long loop until its end" {
   given = batches.parse(`batch b txn a { for i in 1..5000 { set n = count(x[*]) } }`)
   var engine = Engine.new(given.transactions, 0, Map())
-  perform(edit engine, 1, :run(0))
+  expect perform(edit engine, 1, :run(0)) == :finish
   expect engine.events.size < 2000
 }
