@@ -19,3 +19,27 @@ echo 'batch weekly
 run 5 weekly --workers 1
 test "$(cat report)" = 'committed 2 of 2
 batch weekly: 2 applied, 0 aborted, 0 reruns, 0 pauses'
+
+# Each takes under a second, and minutes if the charge looks at the fees that come after it.
+echo 'A charge on 40,000 accounts, for which a later transaction then levies fees.'
+echo 'batch open txn open { set rate = 5  for id in 1..40000 { set account[id] = 1 } }' > open
+run 20 open
+echo 'batch month
+  txn charge {
+    for id in account[*] { set balance[id] = 100 - sum(fee[*]) }
+    if sum(balance[*]) != 4000000 { fail "wrong" }
+  }
+  txn levy { for id in account[*] { set fee[id] = 1 } }' > month
+run 20 month
+test "$(cat report)" = 'committed 2 of 2
+batch month: 2 applied, 0 aborted, 0 reruns, 0 pauses'
+rm -r db
+
+echo 'The same, with a transaction for each fee.'
+awk 'BEGIN {
+  print "batch fees txn charge { for id in 1..40000 { set balance[id] = 100 - sum(fee[*]) }"
+  print "  if sum(balance[*]) != 4000000 { fail \"wrong\" } }"
+  for (i = 1; i <= 40000; i++) printf "txn f%d { set fee[%d] = 1 }\n", i, i
+}' > fees
+run 20 fees
+rm -r db
