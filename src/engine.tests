@@ -299,3 +299,33 @@ test "however a loop uses a pattern, it keeps few readings, and a wrong one is c
   expect engine.prefix.end == transactions.size and engine.prefix.records == in_order.prefix.records
   expect engine.kept == 0
 }
+
+type Later = adds | deletes | guesses_wrong
+
+// What it costs to run and validate a reader, once these later transactions have run.
+fn work_of_reader(reader: Use, later: [Later]) -> Int {
+  writers = List.filled_by(later.size, at => {
+    statement = if later[at] is :deletes { "delete balance[i]" } else { "set balance[i] = 1" }
+    guard = if later[at] is :guesses_wrong { "not exists n" } else { "1" }
+    "txn t{at} \{ if {guard} \{ for i in {at * 100}..{at * 100 + 299} \{ {statement} } } }"
+  })
+
+  transactions = batch.parse("""
+    batch b txn first \{ set n = 0  set balance[1] = 2  set balance[250] = 2 }
+    txn reader \{ let i = 1 {reader.text} } {writers.join(" ")}
+    """).transactions
+  var engine = Engine.new(transactions, 0, balances(120))
+  for position in 2..transactions.size { engine.run(position) }
+  engine.run(0)
+  for position in 2..transactions.size { engine.validate(1, position) }
+
+  work_before = engine.work()
+  engine.run(1)
+  engine.validate(1, 1)
+  engine.work() - work_before
+}
+
+test "what later transactions have written adds nothing to a pattern's cost" (later: [Later; 3]) {
+  reader = each(Use.count, Use.sum, Use.visit)
+  expect work_of_reader(reader, later) == work_of_reader(reader, [])
+}
