@@ -298,7 +298,7 @@ fn Engine.check_reads(edit self, position: Size) -> Verdict? {
         :warning(_) => verdict = :undecided
       }
       :family(scan) => {
-        @pattern_work += @cost_of(scan.query, scan.own.size)
+        @pattern_work += @cost_of(scan.query, position, scan.own.size)
         match @survey(scan.query, scan.own, position) {
           :found(now) => if scan.wrong_key(now.values) is some(key) {
             @invalidate(position, :member(scan, key), @found_in(now, key))
@@ -405,7 +405,7 @@ fn Engine.survey(self, query: Query, own: Set<Text>, reader: Size) -> Survey {
 
   var values = matches_in(@prefix.records, @prefix.index, query, own)
   var writers = Map<Text, Size>(), warnings = List<(Text, Size)>()
-  keys = @versions.index.keys_matching(query.pattern)
+  keys = @versions.keys_before(query.pattern, reader)
   for at, key in keys {
     invariant every (warned, _) in warnings {
       query.asks_for(own, warned) and meets_warning(@versions, warned, reader)
@@ -441,16 +441,22 @@ const instructions_per_match = 4
 const few_keys = 100
 
 // The reader has written `own` matches, and deleted `deleted` more, which it doesn't look at.
-fn Engine.cost_of(self, query: Query, own: Int, deleted: Int = 0) -> Int {
-  looked_at = @prefix.index.count(query.pattern) + @versions.index.count(query.pattern) + own
-  matches = if looked_at + deleted <= few_keys { looked_at + deleted } else { looked_at }
+fn Engine.cost_of(self, query: Query, reader: Size, own: Int, deleted: Int = 0) -> Int {
+  base = @prefix.index.count(query.pattern) + own
+  fitting = base + @versions.index.count(query.pattern) + deleted
+  matches = if fitting <= few_keys {
+    fitting
+  } else {
+    base + @versions.index.count_below(query.pattern, reader)
+  }
+
   1 + matches * (instructions_per_match + if query.purpose is :visit(length) { length } else { 0 })
 }
 
 // The same for the pattern that a run has stopped at.
 fn Engine.cost_of_next(self, query: Query, reader: Size) -> Int {
   machine = @attempts[reader].machine
-  @cost_of(query, machine.count_set(query.pattern), machine.count_deleted(query.pattern))
+  @cost_of(query, reader, machine.count_set(query.pattern), machine.count_deleted(query.pattern))
 }
 
 // What a read of this one key would have found at the time. A scan doesn't list the prefix's

@@ -2,6 +2,7 @@
 //
 // An index is told beforehand which shapes of pattern it will be asked about, and lists a key once
 // for each that the key fits. So one with no shapes, as a batch without patterns has, does no work.
+import sorted { SortedMap }
 import ./meaning { matches }
 import ./patterns { Pattern, Shape, parts_of }
 
@@ -36,9 +37,7 @@ pub spec fn Index.is_of(self, records: Map<Text, Int>) -> Bool {
 pub fn Index.new(shapes: [Shape]) -> Index {
   claim every key: Text { not result.has(key) }
 
-  var by_name = Map<Text, List<Shape>>()
-  for shape in shapes { _ = by_name.get_or_insert(shape.name, []).push_unique(shape) }
-  Index { shapes: by_name }
+  Index { shapes: by_name(shapes) }
 }
 
 // An index of these records' keys.
@@ -55,7 +54,7 @@ pub fn Index.has_shapes(self) -> Bool { not @shapes.is_empty() }
 pub fn Index.add(edit self, key: Str) {
   claim every other: Text { @has(other) == (other == key or (old self).has(other)) }
 
-  wanted = @patterns_matching(key)
+  wanted = patterns_matching(@shapes, key)
   for at, pattern in wanted {
     invariant every some_pattern: Pattern {
       every other: Text {
@@ -74,7 +73,7 @@ pub fn Index.add(edit self, key: Str) {
 pub fn Index.remove(edit self, key: Str) {
   claim every other: Text { @has(other) == (other != key and (old self).has(other)) }
 
-  wanted = @patterns_matching(key)
+  wanted = patterns_matching(@shapes, key)
   for at, pattern in wanted {
     invariant every some_pattern: Pattern {
       every other: Text {
@@ -98,22 +97,144 @@ pub fn Index.keys_matching(self, pattern: Pattern) -> List<Text> {
     result.has(key) == (@has(key) and matches(pattern.name, pattern.subscripts, key))
   }
 
-  if not (@shapes.get(pattern.name) is some(shapes) and shapes.has(pattern.shape())) {
-    panic("an index was asked about a shape that it doesn't keep")
-  }
-
+  check_kept(@shapes, pattern)
   if @families.get(pattern) is some(family) { family.keys() } else { [] }
 }
 
 pub fn Index.count(self, pattern: Pattern) -> Int { @families.get(pattern)?.size else 0 }
 
-inline fn Index.patterns_matching(self, key: Str) -> List<Pattern> {
-  claim every pattern: Pattern { result.has(pattern) == is_listed_for(@shapes, pattern, key) }
+// An index in which each key has a rank, and which can find the matches below a rank without
+// looking at the rest. It's slower to change than a plain one.
+pub type RankedIndex {
+  shapes: Map<Text, List<Shape>>,
+  families: Map<Pattern, RankedFamily> = Map(),
+  ranks: ProofOnly<SpecMap<Text, Size>> = proof_only(SpecMap<Text, Size>()),
+}
+  claim every _, family in @families { family.is_valid() }
+  claim every pattern: Pattern {
+    every entry: (Size, Text) {
+      lists_ranked(@families, pattern, entry)
+        == (@ranks.get(entry.1) == entry.0 and is_listed_for(@shapes, pattern, entry.1))
+    }
+  }
 
-  if not @has_shapes() { return [] }
+type RankedFamily = SortedMap<(Size, Text), ()>
+
+spec fn lists_ranked(
+  families: Map<Pattern, RankedFamily>,
+  pattern: Pattern,
+  entry: (Size, Text),
+) -> Bool {
+  families.get(pattern) is some(family) and family.has(entry)
+}
+
+pub spec fn RankedIndex.rank(self, key: Text) -> Size? { @ranks.get(key) }
+
+pub fn RankedIndex.new(shapes: [Shape]) -> RankedIndex {
+  claim every key: Text { result.rank(key) is none }
+
+  RankedIndex { shapes: by_name(shapes) }
+}
+
+pub fn RankedIndex.has_shapes(self) -> Bool { not @shapes.is_empty() }
+
+// A rank of none means that the key isn't in the index.
+pub fn RankedIndex.move(edit self, key: Str, was: Size?, now: Size?) {
+  proved require @rank(key) == was
+  claim @has_shapes() == (old self).has_shapes()
+  claim every other: Text {
+    @rank(other) == if other == key { now } else { (old self).rank(other) }
+  }
+
+  wanted = patterns_matching(@shapes, key)
+  for at, pattern in wanted {
+    invariant every _, family in @families { family.is_valid() }
+    invariant every some_pattern: Pattern {
+      every entry: (Size, Text) {
+        lists_ranked(@families, some_pattern, entry)
+          == if entry.1 == key and wanted[..at].has(some_pattern) {
+            now == entry.0
+          } else {
+            lists_ranked(old @families, some_pattern, entry)
+          }
+      }
+    }
+
+    edit family = @families.get_or_insert(pattern, SortedMap.new())
+    if was is some(rank) { _ = family.remove((rank, key)) }
+    if now is some(rank) { _ = family.put((rank, key), ()) }
+    if family.is_empty() { _ = @families.swap_remove(pattern) }
+  }
+
+  @ranks =
+    proof_only(if now is some(rank) { @ranks.with_entry(key, rank) } else { @ranks.without(key) })
+}
+
+pub fn RankedIndex.keys_below(self, pattern: Pattern, limit: Size) -> List<Text> {
+  claim @has_shapes()
+  claim every key: Text {
+    result.has(key)
+      == (@rank(key) is some(rank)
+        and rank < limit
+        and matches(pattern.name, pattern.subscripts, key))
+  }
+
+  check_kept(@shapes, pattern)
+  prove every key: Text {
+    if @rank(key) is some(rank) {
+      lists_ranked(@families, pattern, (rank, key))
+        == matches(pattern.name, pattern.subscripts, key)
+    }
+  }
+
+  family = @families.get(pattern) else return []
+  below = family.iter().less_than((limit, ""))
+  spec all = below.entries()
+  var keys = List<Text>()
+  for entry in below {
+    invariant _rest.is_valid() and not _rest.is_reversed()
+    invariant keys.size + _rest.entries().size == all.size and _rest.entries() == all[keys.size..]
+    invariant every at, key in keys { key == all[at].key.1 }
+
+    keys.push(entry.key.1)
+  }
+
+  prove every entry in all { family.has(entry.key) and entry.key.0 < limit }
+  prove every key: Text {
+    if @rank(key) is some(rank) and rank < limit and family.has((rank, key)) {
+      any entry in all { entry.key == (rank, key) }
+    }
+  }
+
+  keys
+}
+
+pub fn RankedIndex.count(self, pattern: Pattern) -> Int { @families.get(pattern)?.size else 0 }
+
+pub fn RankedIndex.count_below(self, pattern: Pattern, limit: Size) -> Int {
+  family = @families.get(pattern) else return 0
+  family.iter().less_than((limit, "")).count()
+}
+
+fn by_name(shapes: [Shape]) -> Map<Text, List<Shape>> {
+  var named = Map<Text, List<Shape>>()
+  for shape in shapes { _ = named.get_or_insert(shape.name, []).push_unique(shape) }
+  named
+}
+
+fn check_kept(shapes: Map<Text, List<Shape>>, pattern: Pattern) {
+  if not (shapes.get(pattern.name) is some(kept) and kept.has(pattern.shape())) {
+    panic("an index was asked about a shape that it doesn't keep")
+  }
+}
+
+inline fn patterns_matching(shapes: Map<Text, List<Shape>>, key: Str) -> List<Pattern> {
+  claim every pattern: Pattern { result.has(pattern) == is_listed_for(shapes, pattern, key) }
+
+  if shapes.is_empty() { return [] }
   parts = parts_of(key) else return []
-  shapes = @shapes.get(parts.name) else return []
-  shapes
+  kept = shapes.get(parts.name) else return []
+  kept
     .filter(shape => shape.name == parts.name and shape.is_star.size == parts.subscripts.size)
     .map(shape => shape.pattern_for(parts.subscripts))
 }

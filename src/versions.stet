@@ -1,7 +1,8 @@
 // The table of provisional versions: what each transaction that isn't final yet last wrote.
 import sorted
-import ./index { Index }
-import ./patterns { Shape }
+import ./index { RankedIndex }
+import ./meaning { matches }
+import ./patterns { Pattern, Shape }
 import ./transaction { Write }
 
 // A value of none is a deletion. A warning stands for a write of a transaction that has to rerun.
@@ -12,7 +13,7 @@ pub data Tagged { writer: Size, version: Version }
 pub type Versions {
   by_key: sorted.SortedMap<(Text, Size), Version>,
   keys_by_writer: Map<Size, List<Text>>,
-  pub readonly index: Index,  // of the keys that have any version
+  pub readonly index: RankedIndex,  // of the keys that have any version, by their first writers
 }
   claim @by_key.is_valid()
 
@@ -23,10 +24,22 @@ pub type Versions {
     }
   }
 
-  // No version is hidden from a pattern.
-  claim every key: Text {
-    every writer: Size { not @by_key.has((key, writer)) or @index.has(key) }
+  claim is_indexed(@by_key, @index)
+
+// Whether each key is ranked by its first writer. Without patterns, nothing needs to be.
+spec fn is_indexed(by_key: sorted.SortedMap<(Text, Size), Version>, index: RankedIndex) -> Bool {
+  not index.has_shapes() or every key: Text { is_first_writer(by_key, key, index.rank(key)) }
+}
+
+spec fn is_first_writer(
+  by_key: sorted.SortedMap<(Text, Size), Version>,
+  key: Text,
+  first: Size?,
+) -> Bool {
+  (first is not some(writer) or by_key.has((key, writer))) and every other: Size {
+    not by_key.has((key, other)) or (first is some(writer) and writer <= other)
   }
+}
 
 pub spec fn Versions.get(self, key: Text, writer: Size) -> Version? { @by_key.get((key, writer)) }
 
@@ -38,7 +51,7 @@ spec fn same_but(a: Versions, b: Versions, writer: Size) -> Bool {
 }
 
 pub fn Versions.new(shapes: [Shape]) -> Versions {
-  Versions { by_key: sorted.SortedMap.new(), keys_by_writer: Map(), index: Index.new(shapes) }
+  Versions { by_key: sorted.SortedMap.new(), keys_by_writer: Map(), index: RankedIndex.new(shapes) }
 }
 
 // The version that a reader at this position sees, or none if it has to look in the records.
@@ -57,6 +70,18 @@ pub fn Versions.latest_before(self, key: Str, reader: Size) -> Tagged? {
   entry = try earlier.next()
   if entry.key.0 != key { return none }
   Tagged { writer: entry.key.1, version: entry.value }
+}
+
+// The keys that fit a pattern, and that have a version for this reader to see.
+pub fn Versions.keys_before(self, pattern: Pattern, reader: Size) -> List<Text> {
+  // No earlier version is hidden from a pattern, and no later one gives it a key to look at.
+  claim every key: Text {
+    result.has(key)
+      == (matches(pattern.name, pattern.subscripts, key)
+        and any writer: Size { writer < reader and @get(key, writer) is not none })
+  }
+
+  @index.keys_below(pattern, reader)
 }
 
 // Replaces all of a writer's versions, so that none is left from a run that it abandoned.
@@ -80,12 +105,14 @@ pub fn Versions.publish(edit self, writer: Size, writes: [Write]) {
       }
     }
 
-    invariant every key: Text {
-      every other: Size { @get(key, other) is none or @index.has(key) }
+    invariant is_indexed(@by_key, @index)
+
+    if @index.has_shapes() {
+      first = first_writer(@by_key, write.key)
+      if first is not some(other) or writer < other { @index.move(write.key, first, writer) }
     }
 
     _ = @by_key.put((write.key, writer), :provisional(write.value))
-    @index.add(write.key)
   }
 
   @keys_by_writer[writer] = writes.map(write => write.key)
@@ -123,19 +150,20 @@ pub fn Versions.withdraw(edit self, writer: Size) {
       if @get(other, writer) is not none { listed[at..].has(other) }
     }
 
-    invariant every held: Text {
-      every other: Size { @get(held, other) is none or @index.has(held) }
-    }
+    invariant is_indexed(@by_key, @index)
 
-    _ = @by_key.remove((key, writer))
-    if @index.has_shapes() and not has_version(@by_key, key) { @index.remove(key) }
+    if @by_key.remove((key, writer)) is not none and @index.has_shapes() {
+      first = first_writer(@by_key, key)
+      if first is not some(other) or writer < other { @index.move(key, writer, first) }
+    }
   }
 }
 
-fn has_version(by_key: sorted.SortedMap<(Text, Size), Version>, key: Str) -> Bool {
+fn first_writer(by_key: sorted.SortedMap<(Text, Size), Version>, key: Str) -> Size? {
   proved require by_key.is_valid()
-  claim every writer: Size { result or not by_key.has((key, writer)) }
+  claim is_first_writer(by_key, key, result)
 
   var from_key = by_key.iter().at_least((key, 0))
-  from_key.next() is some(entry) and entry.key.0 == key
+  entry = try from_key.next()
+  if entry.key.0 == key { entry.key.1 } else { none }
 }

@@ -44,7 +44,24 @@ test "a key is listed for its pattern until its last version goes" {
 
   first = each(0, 1)
   versions.withdraw(first)
-  expect versions.index.keys_matching(shape.pattern_for([0])) == ["x[1]"]
+  expect versions.keys_before(shape.pattern_for([0]), 2) == ["x[1]"]
   versions.publish(1 - first, [])
-  expect versions.index.keys_matching(shape.pattern_for([0])).is_empty()
+  expect versions.index.count(shape.pattern_for([0])) == 0
+}
+
+test "a pattern looks at just the keys that earlier writers have" (
+  steps: List<(Position, Set<Position>)>,
+) {
+  shape = Shape { name: "x", is_star: [true] }
+  pattern = shape.pattern_for([0])
+  var versions = Versions.new([shape]), model = List.filled(4, List<Text>())
+  for (writer, subscripts) in steps {
+    model[writer] = subscripts.map(number => "x[{number}]")
+    versions.publish(writer, model[writer].map(key => Write { key, value: 1 }))
+    for reader in 0..=4 {
+      expected = Set.of(model[..reader].flat_map(keys => copy keys)).keys().sorted()
+      expect versions.keys_before(pattern, reader).sorted() == expected
+      expect versions.index.count_below(pattern, reader) == expected.size
+    }
+  }
 }
