@@ -43,3 +43,25 @@ awk 'BEGIN {
 }' > fees
 run 20 fees
 rm -r db
+
+# Each takes about 5 seconds, and minutes if the audit is validated after every few of the others.
+audit() {
+  awk -v teams="$1" 'BEGIN {
+    print "batch audit txn open { set n = 0  for i in 1.." teams " { set team[i] = 1 } }"
+    print "txn scan { set rate = 7  for i in 1..3000000 { if exists waiver[i] { set rate = 0 } } }"
+    for (i = 1; i <= 200000; i++) printf "txn t%d { set n = n + 1  set log[n] = exists rate }\n", i
+    print "txn audit { for a in team[*] { for b in team[*] { if exists game[a, b] { set k = 1 } } } }"
+  }' > audit
+  shift
+  run 60 audit "$@"
+  test "$("$PROGRAM" show db n 'log[200000]')" = 'n = 200000
+log[200000] = 1'
+  rm -r db
+}
+
+echo '200,000 short transactions before an audit with nested loops.'
+audit 1000
+
+echo 'The same, where a schedule has run the audit ahead of them.'
+printf 'w1 run open\nw1 run audit\n' > ahead
+audit 700 --schedule ahead
