@@ -1,5 +1,6 @@
 import ./attempt { Found, Read }
 import ./batch
+import ./engine { long_patience, usual_patience }
 import ./events { Cause, Event, Verdict }
 import ./language
 import ./model { Plan, Recipe }
@@ -513,10 +514,10 @@ fn Part.source(self, name: Str) -> Text {
 }
 
 // Everything else runs before the first transaction, and so with the old rate.
-fn run_all_but_first(edit engine: Engine) {
+fn run_all_but_first(edit engine: Engine, patience: Int = usual_patience) {
   for position in 1..engine.stages.size {
     engine.start(1, position)
-    while engine.jobs.has(1) { engine.step(1) }
+    while engine.jobs.has(1) { engine.step(1, patience) }
   }
 }
 
@@ -568,4 +569,44 @@ test "transactions that each read a large pattern don't pile up behind a slow on
 
   expect 4 < readers.size < 110
   finish(edit engine, 4, none, rounds: 2_000_000)
+}
+
+// An audit whose loops have these kinds, and whose innermost block reads a new record each time.
+fn nested_audit(kinds: [Over], turns: Int) -> Text {
+  loops = repeated(kinds.size, at => match kinds[at] {
+    :stored => "for i{at} in b[*] \{"
+    :own => "for i{at} in x[*] \{"
+    :range => "for i{at} in 1..{turns} \{"
+  })
+
+  key = "game[{List.filled_by(kinds.size, at => "i{at}").join(", ")}]"
+  "for i in 1..{turns} \{ set x[i] = 1 } {loops} set seen = exists {key} {"}".repeat(kinds.size)}"
+}
+
+test "validating loops of any kind takes up a worker for as long as their reads do" (
+  kinds: [Over; 3],
+  is_deep: Bool,
+  is_long: Bool,
+) {
+  set_time_limit(120s)
+  (depth, turns) = if is_deep { (3, 7) } else { (2, 18) }
+  size = if is_long { 2 * turns } else { turns }
+  audit = nested_audit(kinds[..depth], size)
+  transactions = batch.parse("""
+    batch b txn reprice \{ set rate = 2 } {Part.chain.source("fee")} txn audit \{ {audit} }
+    """).transactions
+  var records = opening_records()
+  for at in 0..size { records["b[{at}]"] = 1 }
+  var engine = Engine.new(transactions, 0, records)
+  run_all_but_first(edit engine, long_patience)
+
+  var crew = Crew.new(4, none), validations = 0
+  while not engine.prefix.is_finished() {
+    crew.play_round(edit engine)
+    validations += engine.take_events()
+      .count(event => event.position == transactions.size - 1 and event.change is :validated(_, _))
+  }
+
+  // A round is worth 32 instructions to each worker, and a read takes at least 4 of them here.
+  expect 0 < validations and (validations - 4) * size.pow(depth) <= 4 * 8 * crew.round
 }
