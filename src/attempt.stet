@@ -46,6 +46,7 @@ pub type Attempt {
   pub readonly scan_count: Int = 0,  // how often it has read a pattern
   pub readonly range_work: Int = 0,  // what the turns of its ranges have cost, in instructions
   pattern_work: Int = 0,  // and what its patterns have
+  pub readonly unlisted_work: Int = 0,  // the part of that in loops whose scans `reads` leaves out
   pub readonly kept: Int = 0,  // how many scans `reads` has, and keys in them
   is_torn: Bool = false,  // whether two of those contradict each other
   last_scans: Map<Pattern, Size> = Map(),  // where each pattern last is in `reads`
@@ -110,7 +111,9 @@ pub fn Attempt.supply_matches(edit self, take found: Matches, cost: Int) {
   claim @source == old @source
 
   :scans(query) = copy @machine.status else panic("an attempt that needs no matches was given some")
+  listed_before = @reads.size
   @remember(query, found)
+  if query.purpose is :visit(_) and @reads.size == listed_before { @unlisted_work += cost }
   @machine = transaction.resume_scan(@source, @machine, take found.values)
   @scan_count += 1
   @pattern_work += cost

@@ -583,20 +583,14 @@ fn nested_audit(kinds: [Over], turns: Int) -> Text {
   "for i in 1..{turns} \{ set x[i] = 1 } {loops} set seen = exists {key} {"}".repeat(kinds.size)}"
 }
 
-test "validating loops of any kind takes up a worker for as long as their reads do" (
-  kinds: [Over; 3],
-  is_deep: Bool,
-  is_long: Bool,
-) {
-  set_time_limit(120s)
-  (depth, turns) = if is_deep { (3, 7) } else { (2, 18) }
-  size = if is_long { 2 * turns } else { turns }
-  audit = nested_audit(kinds[..depth], size)
+// How often that audit is validated while 500 fees before it rerun, and how many rounds they take.
+fn validations_and_rounds(kinds: [Over], turns: Int) -> (Int, Int) {
+  audit = nested_audit(kinds, turns)
   transactions = batch.parse("""
     batch b txn reprice \{ set rate = 2 } {Part.chain.source("fee")} txn audit \{ {audit} }
     """).transactions
   var records = opening_records()
-  for at in 0..size { records["b[{at}]"] = 1 }
+  for at in 0..turns { records["b[{at}]"] = 1 }
   var engine = Engine.new(transactions, 0, records)
   run_all_but_first(edit engine, long_patience)
 
@@ -607,6 +601,23 @@ test "validating loops of any kind takes up a worker for as long as their reads 
       .count(event => event.position == transactions.size - 1 and event.change is :validated(_, _))
   }
 
+  (validations, crew.round)
+}
+
+test "validating long loops of any kind takes up a worker for as long as their reads do" (
+  kinds: [Over; 3],
+  is_deep: Bool,
+) {
+  set_time_limit(120s)
+  (depth, turns) = if is_deep { (3, 14) } else { (2, 36) }
+  (validations, rounds) = validations_and_rounds(kinds[..depth], turns)
+
   // A round is worth 32 instructions to each worker, and a read takes at least 4 of them here.
-  expect 0 < validations and (validations - 4) * size.pow(depth) <= 4 * 8 * crew.round
+  expect 0 < validations and (validations - 4) * turns.pow(depth) <= 4 * 8 * rounds
+}
+
+// The numbers are those of the build before long loops were charged in full.
+test "short nested loops keep their traces" {
+  expect validations_and_rounds([:range, :own, :stored], 7) == (117, 1003)
+  expect validations_and_rounds([:stored, :stored], 18) == (96, 1003)
 }

@@ -269,7 +269,11 @@ pub fn Engine.validate(edit self, worker: Worker, position: Size) fails Refusal 
   if @stages[position] is not :executed { fail Refusal.wrong_stage(@stages[position]) }
   if @next_unchecked() == position { @unchecked_from = position + 1 }
 
-  @range_work += @attempts[position].range_work
+  // Any turn of a loop may have made reads, and a scan that was kept only pays for its own loop's.
+  // The rest come to little in a short run, whose trace would change if they were charged.
+  attempt = @attempts[position]
+  @range_work += attempt.range_work
+  if attempt.work() > usual_patience { @pattern_work += attempt.unlisted_work }
   if @check_reads(position) is some(verdict) { @note(position, :validated(worker, verdict)) }
 }
 
