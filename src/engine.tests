@@ -248,6 +248,24 @@ test "a loop that reads a pattern at each turn doesn't keep its records each tim
   expect engine.prefix.end == 1
 }
 
+// Each is deferred at its inner loop, if not before, and keeps what it has read by then.
+test "many wrong loops over a large pattern don't each keep its records" {
+  set_time_limit(120s)
+  loops = `if not exists closed { for a in balance[*] { for b in balance[*] { set n = 1 } } }`
+  guessers = List.filled_by(150, at => "txn t{at} \{ {loops} }").join(" ")
+  transactions = batch.parse("batch b txn shut \{ set closed = 1 } {guessers}").transactions
+  var engine = Engine.new(transactions, 0, balances(5000))
+  for position in 1..=150 { engine.run(position) }
+  expect engine.keys_kept() < 510_000
+
+  while not engine.prefix.is_finished() {
+    engine.run(engine.prefix.end)
+    engine.settle()
+  }
+
+  expect engine.prefix.end == 151 and not engine.prefix.records.has("n")
+}
+
 table Use | text: Str {
   count   | "set n = n * 3 % 1000003 + count(balance[*])"
   sum     | "set n = n * 3 % 1000003 + sum(balance[*])"
