@@ -65,7 +65,8 @@ None.
   step may end with no read, and may find this transaction or an earlier one wrong.
 - That's decided before each turn of a range, and before reading a pattern that begins a loop or is inside
   one. A pattern loop counts in full as it begins. So a single one with neither inside it is seen
-  through, unless it alone is longer than a schedule's step allows.
+  through, unless it alone is longer than a schedule's step allows, or it's long and the runs that aren't
+  final already hold half a million keys.
 - "Long" is about a thousand short turns for the workers. For a schedule's step it's about two million,
   unless another transaction is already deferred. Longer blocks and large patterns count for more.
 - The rest of a schedule is ignored once the batch is complete or has failed.

@@ -214,13 +214,14 @@ fn Engine.count_on(edit self, position: Size, limit: Int?) {
 }
 
 // Whether a run's loops are too long for it to read this pattern on a guess. Loops only multiply by
-// way of such reads, so the first may be as long as its records make it, up to a point.
+// way of such reads, so the first may be as long as its records make it, up to a point. It then
+// holds them while it's deferred, so that's only allowed while there's room.
 fn Engine.must_confirm(self, position: Size, query: Query, patience: Int) -> Bool {
   attempt = @attempts[position]
+  limit = if @kept > room_for_scans { patience } else { long_patience }
   @confirmed != position
     and (query.purpose is :visit(_) or attempt.machine.is_in_loop())
-    and (attempt.work() > patience
-      or attempt.work() + @cost_of_next(query, position) > long_patience)
+    and (attempt.work() > patience or attempt.work() + @cost_of_next(query, position) > limit)
 }
 
 // One wrong guess can make loops last for centuries, and validation can't tell until the earlier
