@@ -64,6 +64,8 @@ pub proof fn only_one_order(in_order: [[Int]], rows: [[Int]]) {
   claim identical(in_order, ascending(rows))
 
   ascending_sorts(rows)
+
+  // Two sorted lists of the same rows are the same list.
   permutation_sorted(ascending(rows), in_order, (a, b) => a < b)
 }
 
