@@ -144,11 +144,13 @@ without a panic.
 **Proved about single steps.** That the engine takes each step when it should, so that they add up to
 the rule over a whole run, is only tested.
 - The table of versions gives a reader the nearest earlier one. Writes that are published to it replace
-  all of that transaction's old ones.
+  all of that transaction's old ones. It gives a pattern just the keys that earlier transactions wrote.
 - A transaction that's found wrong leaves no value for others to read. That each of its writes stays as
   a warning is proved of the table, and only tested of the engine.
 - A reader pauses if, and only if, it meets a warning. For a pattern, that's a warning on any key that
-  fits it and that its own transaction hasn't written.
+  fits it and that its own transaction hasn't written. This leaves out a step at which long loops have to
+  be validated or deferred first.
+- However few readings of a pattern a run keeps, one of those is wrong if any that it made is.
 - Starting a rerun records its cause, which is a read that it made and a different value. A pattern's
   cause is a key that fits it and that its transaction hadn't written.
 - No commit is made until the lines printed so far have been written.
@@ -159,6 +161,7 @@ the rule over a whole run, is only tested.
 - The parser, against a separate model of the whole language (src/language.tests): every pair of
   operators, extreme values, and generated transactions. The model writes a range's block out for each
   number.
+- That a comment which hides something behind a CR is refused, in generated batches and schedules.
 - Generated batches against that model, under generated schedules. They stop, resume under other
   schedules, and start from the records of earlier batches.
 - That the digest notices any edit to a committed transaction, by trying every one-character edit of one.
@@ -166,8 +169,10 @@ the rule over a whole run, is only tested.
   workers finish, with an effort in proportion to the batch.
 - That a pattern's pause or rerun names the first such key in its order, and the right writers, and that
   another value alone doesn't rerun a `count` or a loop.
-- That counting never overflows, and that a range which the given order doesn't run is deferred or
-  rerun, so that the batch ends.
+- That counting never overflows, and that loops which the given order doesn't run, over ranges or
+  patterns, are deferred or rerun, so that the batch ends.
+- That a run keeps few readings of a pattern, that later transactions' records add nothing to a large
+  one's cost, and that long loops aren't validated again for each short transaction before them.
 - The disk: what `run`, `status` or `show` has reported survives simulated kills, power cuts and disk
   failures, an earlier build's file is still read, and commands that overlap take turns. Damage is
   refused, unless it looks just like a crash (see NOTES.md).
@@ -178,9 +183,14 @@ The batch and the records are held in memory, and a run that commits ends by rew
 file. A million transfers over 100,000 accounts took about 13 seconds and 1.4 GB. If every transaction
 fights over one record, expect up to about one rerun of each for every worker.
 
-Reading a pattern takes time for each record that it matches, and none for the others. Paying interest
-on 100,000 accounts after 100,000 transfers took about 3 seconds. A pattern is read afresh each time, so
-put a `sum` that a loop doesn't change in a `let` before it.
+Reading a pattern takes time for each record that it matches, and none for those that later transactions
+add. A deleted record still takes time until the transaction that deleted it is final, unless the reader
+itself both added and deleted it. Paying interest on 100,000 accounts after 100,000 transfers took about
+3 seconds.
+
+A pattern is read afresh each time, which takes time but no more memory. Taking the sum and the count of
+10,000 accounts once for each of them took about 10 seconds and 16 MB. So put a `sum` that a loop doesn't
+change in a `let` before it.
 
 Opening a million accounts with one range took about 2 seconds and 400 MB. A range has no limit, so one
 that really is endless runs until it's killed or the memory runs out.
