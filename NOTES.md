@@ -17,68 +17,70 @@ None.
    A loop that the given order doesn't run can't keep it from ending.
 8. A loop over a range stores just what its block would, if it were written out once for each number in
    turn.
-9. Reading a pattern again and again doesn't take memory for its records each time, and a wrong reading
+9. Scanning a pattern again and again doesn't take memory for its records each time, and a wrong scan
    is still caught.
 
 ## Other rules that a user would notice
-- An error that the given order also meets stops the batch at that transaction, and those before it
-  stay stored. No other batch runs until an unfinished one is finished or abandoned.
-- A read is only wrong when its value is, and not because another writer now supplies the same value.
+
+### The language
+- Names of batches and transactions have letters, digits, `_`, `-` and `.`, and a batch's transactions
+  all have different ones.
+- A local can't be reassigned or hide another, but it hides records of its name. A loop's locals begin at
+  its block, after the pattern or the range's ends have been worked out.
+- `/` and `%` round toward zero. Comparisons don't chain. A message has no escapes and is one line.
+- Blocks nest at most 256 levels deep, and so do expressions.
+- A batch can't begin with a byte-order mark.
+- A comment that hides something behind a CR is reported before any other mistake in a batch. An
+  unfinished batch with such a comment inside a committed transaction has to be abandoned.
+
+### Reads and validation
 - A transaction reads each record once by its key. Later reads by that key see that value, or its own
-  write. A pattern is read afresh each time that it's used, as a step of its own.
-- A pattern pauses at a warning on any key that fits it, even one with no record, and names the first
-  in its order. It's wrong when a match has appeared or vanished, or, for `sum`, has another value.
-  Keys that the transaction had already written play no part in either rule.
-- Validation that meets a warning leaves that read undecided, and causes no rerun. A pattern is one
-  read, so a warning leaves all of it undecided, even if another of its keys is wrong.
-- Once a run has kept about 2,000 keys from its patterns, a reading that an earlier one implies is only
-  judged along with that one. So a warning that leaves the earlier one undecided does the same for it.
+  write.
+- A read is only wrong when its value is, and not because another writer now supplies the same value. A
+  scan is wrong when a match has appeared or vanished, or, for `sum`, has another value.
+- A scan pauses at a warning on any key that fits its pattern, even one with no record, and names the
+  first in the pattern's order. Keys that the transaction had already written neither pause a scan nor
+  make it wrong.
+- Validation that meets a warning leaves that read undecided, and causes no rerun. A warning leaves all of
+  a scan undecided, even if another of its keys is wrong. Once a run has kept about 2,000 keys from its
+  scans, a scan that an earlier one implies is only judged along with that one.
+
+### The workers' timing
+- The rest of a schedule is ignored once the batch is complete or has failed. A range takes no step of it.
+- After the schedule, running or validating a transaction keeps a worker from other tasks for a time in
+  proportion to its length, the records that its patterns match and the turns of its loops. A transaction
+  that keeps scanning is validated now and then as it runs, so it may be rerun before it has published.
+- A run's loops are *long* after about a thousand short turns. For a schedule's step it's about two
+  million, unless another transaction is already deferred. Longer blocks and large patterns count for more.
+  That's judged before each turn of a range, and before a scan that begins a loop or is inside one. A
+  pattern loop counts in full once it has begun, or beforehand if it would take the run past two million.
+- A long run isn't deferred if all those before it have run, their reads hold and none has failed. It's
+  validated instead, and goes on or has to rerun. So a schedule's step may end with no read, and may find
+  this transaction or an earlier one wrong. A deferral isn't counted as a pause, and only a trace shows it.
+- While the runs that aren't final hold more than half a million keys from their scans, a scan that begins
+  a loop or is inside one always counts beforehand. After the schedule, free workers then only take the
+  earliest transaction that isn't final.
+
+### Commits and the report
+- `--commit-every` is a minimum, and only applies once the schedule has run out.
 - A rerun is printed as it begins, and a commit is only made once the lines before it are written. So
   reruns and aborts after the last commit may be printed again by the run that resumes the batch.
 - The report isn't stored. Its last line counts only this run's work.
 - A batch that has committed nothing isn't recorded, and holds up no other.
 - Committed transactions have to keep their exact text, from `txn` to the closing brace. If an
   unfinished batch is cut down to just those, running it completes it.
-- A complete or abandoned batch's name can't be used for a different batch in that store.
-- Names of batches and transactions have letters, digits, `_`, `-` and `.`, and a batch's transactions
-  all have different ones. A local can't be reassigned or hide another, but it hides records of its name.
-  That goes for a loop's locals too, which begin at its block, after the pattern or the range's ends have
-  been worked out.
-- A range isn't a read, so counting takes no step of a schedule. It has no limit on its length.
-- A comment that hides something behind a CR is reported before any other mistake in a batch. That goes
-  for its committed transactions too, so an unfinished batch with such a comment in one of them has to be
-  abandoned. A batch can't begin with a byte-order mark.
-- `/` and `%` round toward zero. Comparisons don't chain. A message has no escapes and is one line.
-- Blocks nest at most 256 levels deep, and so do expressions.
-- `--commit-every` is a minimum, and only applies once the schedule has run out.
-- After the schedule, running or validating a long transaction keeps a worker from other tasks for a
-  time in proportion to its length. The records that its patterns match, and each time round a loop,
-  add to that.
-- After the schedule, while the runs that aren't final hold more than half a million keys from their
-  patterns, free workers only take the earliest transaction that isn't final.
-- After the schedule, a transaction that keeps reading patterns is validated now and then as it runs.
-  So it may be rerun before it has published anything.
-- A transaction whose loops have run for long, over ranges or patterns, only goes on with them once its
-  guesses are known to be right. If all those before it have run and their reads hold, it's validated, and
-  goes on or has to rerun. Otherwise it's *deferred*: it keeps its progress, frees its worker, and can resume
-  once those before it are final. That isn't counted as a pause, and only a trace shows it. So a schedule's
-  step may end with no read, and may find this transaction or an earlier one wrong.
-- That's decided before each turn of a range, and before reading a pattern that begins a loop or is inside
-  one. A pattern loop counts in full as it begins. So a single one with neither inside it is seen
-  through, unless it alone is longer than a schedule's step allows, or it's long and the runs that aren't
-  final already hold half a million keys.
-- "Long" is about a thousand short turns for the workers. For a schedule's step it's about two million,
-  unless another transaction is already deferred. Longer blocks and large patterns count for more.
-- The rest of a schedule is ignored once the batch is complete or has failed.
+- A complete or abandoned batch's name can't be used for a different batch in that store. A batch file
+  doesn't mark its end, so one that's cut short between transactions completes, and the whole file is
+  then refused under that name.
 - `show` with no keys sorts them by their bytes. It spells them with no spaces, as in `stock[2,7]`. A
   pattern that's spelled any other way, as `stock[2, *]` and `stock[02,*]` are, is a key that's missing.
+
+### The store's file
 - Every command waits while a run has the store. So a script that reads a long report from a pipe, and
   calls `status` or `show` meanwhile, hangs.
 - What `status` or `show` prints counts as reported, so after a crash they save the store's file anew
   before they answer. If the store is full or they may not write it, they only sync it and still
   answer. A commit whose own sync had failed could then be shown, and later lost.
-- A batch file doesn't mark its end. One that's cut short between transactions completes, and the whole
-  file is then refused under that name.
 - A run only notices that its file was replaced by a change of size, before a commit. A backup of the
   same size that's copied in during a run is overwritten.
 - A run that can't rewrite the store at its end exits with 3 and reports only that, even if a
