@@ -1,12 +1,6 @@
-// These tests run the real main on a simulated machine.
-import random
-import server/scenarios {
-  CommandResult, check_all_or_nothing, check_concurrent, power_loss, read_file_bytes, run_command,
-  write_file,
-}
+// These tests run the real main on a simulated machine, and so do those in end_to_end/.
+import server/scenarios { CommandResult, run_command, write_file }
 import ./framing
-import ./language { Records }
-import ./model { Plan, Recipe }
 
 const payday = `
   batch payday
@@ -18,29 +12,12 @@ const payday = `
 
 const after_payday = "balance[1] = 70\nbalance[2] = 30\npayee = 2\n"
 
-fn with_tool(scene: fn()) {
+pub fn with_tool(scene: fn()) {
   scenarios.run(main, autostart: false, files: [("payday", payday)], scene)
 }
 
-fn refused(exit_code: Int, message: Str) -> CommandResult {
+pub fn refused(exit_code: Int, message: Str) -> CommandResult {
   CommandResult { exit_code, stderr: "speculate: {message}\n" }
-}
-
-fn listing(records: Map<Text, Int>) -> Text {
-  records.keys().sorted().map(key => "{key} = {records[key]}\n").join("")
-}
-
-type Few = Int where 1 <= it <= 5
-
-test "what's stored is the model's result" (recipe: Recipe, workers: Few, group: Few, seed: u8)
-    with scenarios {
-  plan = recipe.plan()
-  with_tool(() => {
-    write_file("generated", plan.source())
-    ran = run_command("run db generated --workers {workers} --commit-every {group} --seed {seed}")
-    expect ran.exit_code == if plan.has_error() { 1 } else { 0 }
-    expect run_command("show db") == CommandResult { stdout: listing(plan.result()) }
-  })
 }
 
 test "a run reports its reruns, aborts and commits" with scenarios {
@@ -232,258 +209,6 @@ test "a mistake in the schedule is found before the store is touched" with scena
   })
 }
 
-// A schedule of every kind of step but `stop`, for three workers.
-fn random_schedule(seed: Int, transactions: Int, steps: Size = 60) -> Text {
-  var dice = random.new(seed)
-  List
-    .filled_by(steps, _ => {
-      worker = "w{1 + dice.below(3)}"
-      name = "t{dice.below(transactions)}"
-      match dice.below(9) {
-        0 => "commit"
-        1 => "{worker} start {name}"
-        2 | 3 => "{worker} step"
-        4 => "{worker} finish"
-        5 | 6 => "{worker} run {name}"
-        else => "{worker} validate {name}"
-      }
-    })
-    .join("\n")
-}
-
-test "any schedule stores the model's result, and reports each rerun" (recipe: Recipe, seed: u16)
-    with scenarios {
-  plan = recipe.plan()
-  with_tool(() => {
-    write_file("generated", plan.source())
-    write_file("schedule", random_schedule(seed, plan.blocks.size))
-    ran = run_command("run db generated --schedule schedule")
-    expect ran.exit_code == if plan.has_error() { 1 } else { 0 }
-    expect run_command("show db").stdout == listing(plan.result())
-
-    // A trace of the same run shows how often each transaction really ran to its end.
-    traced = run_command("run again generated --schedule schedule --trace").stdout.lines()
-    reruns = ran.stdout.lines().filter(line => line.starts_with("rerun "))
-    expect traced.filter(line => line.starts_with("rerun ")) == reruns
-    for at in 1..=plan.blocks.size {
-      runs = traced.count(line => line.starts_with("publish #{at} "))
-      expect runs <= 1 + reruns.count(line => line.starts_with("rerun #{at} "))
-    }
-  })
-}
-
-// The number that follows these words on the last line that begins with them.
-fn last_count(output: Str, words: Str) -> Int? {
-  line = try output.lines().last_where(line => line.starts_with(words))
-  line.trim_prefix(words).cut(' ').0.to_int()
-}
-
-// Runs what's left of a batch under a new schedule and new options, and checks what that leaves.
-// Returns how many transactions are then committed.
-fn run_part(name: Str, plan: Plan, first: Int, may_stop: Bool, edit dice: random.Rng) -> Int {
-  steps = random_schedule(dice.below(1 << 30), plan.blocks.size, dice.below(60))
-  write_file("schedule", if may_stop { "{steps}\nstop" } else { steps })
-  options =
-    "--workers {3 + dice.below(3)} --commit-every {1 + dice.below(3)} --seed {dice.below(99)}"
-  ran = run_command("run db {name} --schedule schedule {options}")
-  if dice.below(2) == 0 { power_loss() }
-
-  expect (last_count(ran.stdout, "already committed ") else 0) == first
-  end = last_count(ran.stdout, "committed ") else first
-  expect first <= end < plan.history.size
-  expect run_command("show db") == CommandResult { stdout: listing(plan.history[end]) }
-  if may_stop and ran.exit_code == 4 { return end }
-
-  expect end == plan.history.size - 1
-  if plan.endings.last() is some(:failed(_, message)) {
-    expect ran.exit_code == 1 and ran.stderr.ends_with(": {message}\n")
-    expect ran.stderr.starts_with("speculate: #{end + 1} t{end} failed: ")
-  } else {
-    expect ran.exit_code == 0
-  }
-
-  // Each of this run's aborts is reported, and none that only a wrong guess led to.
-  var aborts = List<Text>()
-  for at in first..end {
-    if plan.endings[at] is :aborted(reason) { aborts.push("abort #{at + 1} t{at}: {reason}") }
-  }
-
-  expect ran.stdout.lines().filter(line => line.starts_with("abort ")).map(line => Text(line))
-    == aborts
-  end
-}
-
-// Runs each batch on what the last one left, and stops it several times on the way. One that has a
-// real error is abandoned. Returns how many runs went on from the middle of a batch.
-fn run_in_parts(recipes: [Recipe]) -> Int {
-  var records = Records(), status = "", resumed = 0
-  for at, recipe in recipes {
-    name = "b{at}"
-    plan = recipe.plan(records)
-    write_file(name, plan.source(name))
-    var dice = random.new(recipe.seed), committed = 0
-    for may_stop in [true, true, true, false] {
-      if 0 < committed < plan.history.size - 1 { resumed += 1 }
-      committed = run_part(name, plan, committed, may_stop, edit dice)
-    }
-
-    if plan.has_error() { expect run_command("abandon db {name}").exit_code == 0 }
-    standing = if plan.has_error() { "abandoned" } else { "complete" }
-    status += "{name}: {standing}, committed {committed} of {plan.blocks.size}\n"
-    records = plan.result()
-  }
-
-  // No earlier batch is applied again, now that later ones have changed its records.
-  for at, line in status.lines() {
-    expect run_command("run db b{at}").exit_code == if line.contains("abandoned") { 2 } else { 0 }
-  }
-
-  expect run_command("status db") == CommandResult { stdout: status }
-  expect run_command("show db") == CommandResult { stdout: listing(records) }
-  resumed
-}
-
-test "batches that stop and go on under other schedules store the model's result" (
-  recipes: [Recipe; 3],
-) with scenarios {
-  set_time_limit(120s)
-  with_tool(() => { _ = run_in_parts(recipes) })
-}
-
-test "long batches are resumed from their middle, after one that was abandoned" with scenarios {
-  set_time_limit(120s)
-  recipes = List.filled_by(4, seed => Recipe { seed, size: 9, fails_at: u8(7 + seed) })
-  with_tool(() => { expect run_in_parts(recipes) >= 6 })
-}
-
-// Each transaction appends its own digit to n, so n shows exactly which ran, and in what order.
-const digits = `
-  batch digits
-  txn one { set n = 1 + 10 * exists n  set last = 1 }
-  txn two { set n = n * 10 + 2  set last = 2 }
-  txn three { set n = n * 10 + 3  set last = 3 }
-  `
-
-const digit_prefixes = ["", "last = 1\nn = 1\n", "last = 2\nn = 12\n", "last = 3\nn = 123\n"]
-
-// How many of those transactions the store holds. It fails the test if that isn't a whole prefix.
-fn stored_digits() -> Int {
-  shown = run_command("show db")
-  expect shown.exit_code == 0 or shown.stderr.ends_with("no such file or folder\n")
-  count = digit_prefixes.find_where(prefix => prefix == shown.stdout)
-    else panic("the store holds {shown.stdout}")
-  expect run_command("status db").stdout.ends_with("committed {count} of 3\n") == (count > 0)
-  count
-}
-
-fn reported_digits(ran: CommandResult) -> Int {
-  [1, 2, 3].filter(count => ran.stdout.contains("committed {count} of 3\n")).max() else 0
-}
-
-test "whatever fails, what was reported stays, and the batch can be finished" with scenarios {
-  set_time_limit(120s)
-  with_tool(() => {
-    write_file("digits", digits)
-    reported = simulate(() => {
-      first = reported_digits(run_command("run db digits --commit-every 1"))
-      max(first, reported_digits(run_command("run db digits --commit-every 1")))
-    })
-
-    if each(true, false) { power_loss() }
-    expect stored_digits() >= reported
-
-    expect run_command("run db digits").exit_code == 0
-    power_loss()
-    expect stored_digits() == 3
-  })
-}
-
-test "what `status` and `show` print after a crash survives a power cut" with scenarios {
-  set_time_limit(120s)
-  with_tool(() => {
-    write_file("digits", digits)
-    _ = simulate(() => run_command("run db digits --commit-every 1"))
-    seen = stored_digits()
-    power_loss()
-    expect stored_digits() == seen
-  })
-}
-
-test "a commit that's shown survives, though its sync failed and it couldn't be cut off"
-    with scenarios {
-  faults = "error(Disk.sync_yielding, 5, failed(other)), error(Disk.size, 1, failed(other))"
-    + ", late_power_loss(after_failed_sync, 1)"
-  with_tool(() => {
-    write_file("digits", digits)
-    _ = simulate(replay: faults, () => run_command("run db digits --commit-every 1"))
-    expect stored_digits() == 1
-    power_loss()
-    expect stored_digits() == 1
-  })
-}
-
-test "whatever fails, one commit is stored whole or not at all" with scenarios {
-  set_time_limit(120s)
-  command = each("run db digits", "abandon db digits")
-  with_tool(() => {
-    write_file("digits", digits)
-    write_file("halfway", "w1 run one\ncommit\nstop")
-    expect run_command("run db digits --schedule halfway").exit_code == 4
-    check_all_or_nothing(command, reads: ["show db", "status db"])
-  })
-}
-
-table Concurrent | arguments: Str {
-  digits         | "run db digits --commit-every 1"
-  double         | "run db double"
-  abandon        | "abandon db digits"
-  show           | "show db"
-}
-
-test "two commands at once act as if one ran after the other" with scenarios {
-  set_time_limit(120s)
-  first = each(Concurrent.all)
-  second = each(Concurrent.all)
-  with_tool(() => {
-    write_file("digits", digits)
-    write_file("double", `batch double txn double { if exists n { set n = n * 2 } }`)
-    expect run_command("run db payday").exit_code == 0
-    check_concurrent(first.arguments, second.arguments, reads: ["show db", "status db"])
-  })
-}
-
-// Only a crash may excuse a bad last commit. Otherwise a reported one would vanish without a word.
-test "damage to the end of a store is refused, however its last command ended" with scenarios {
-  last =
-    each("run db digits", "run db digits --schedule further", "run db broken", "abandon db digits")
-  with_tool(() => {
-    write_file("digits", digits)
-    write_file("broken", digits.replace("set last = 3", `fail "oops"`))
-    write_file("halfway", "w1 run one\ncommit\nstop")
-    write_file("further", "w1 run two\ncommit\nstop")
-    expect run_command("run db digits --schedule halfway").exit_code == 4
-    expect run_command(last).stdout
-      .lines()
-      .any(line => not line.starts_with("already") and line.contains("committed"))
-
-    var file = read_file_bytes("db/store") else panic("there's no store")
-    file[file.size - 1] ^= 1
-    write_file("db/store", file)
-    for command in ["show db", "status db", "run db digits", "abandon db digits"] {
-      expect run_command(command) == refused(3, "the store is damaged at byte 18")
-    }
-
-    expect read_file_bytes("db/store") == file
-  })
-}
-
-test "two runs that both create the store apply their batch once" with scenarios {
-  with_tool(() => {
-    write_file("digits", digits)
-    check_concurrent("run db digits", "run db digits", reads: ["show db", "status db"])
-  })
-}
-
 test "an empty batch is complete at once" with scenarios {
   with_tool(() => {
     write_file("empty", "batch empty")
@@ -498,23 +223,6 @@ test "a batch whose first transaction fails leaves no trace" with scenarios {
     expect run_command("run db huge").stderr
       == "speculate: #1 a failed: line 1: a result doesn't fit in 64 bits\n"
     expect run_command("status db") == CommandResult {}
-  })
-}
-
-// The built program left this when it was killed. It has a snapshot, and two commits after that.
-// A change to the layout could take those for a torn end, and drop them without a word.
-const interrupted_store: [u8] = embed "golden/interrupted.store"
-
-test "a store that an earlier build left is read whole, and its batch goes on" with scenarios {
-  with_tool(() => {
-    write_file("db/store", interrupted_store)
-    expect run_command("status db").stdout
-      == "first: complete, committed 1 of 1\nsecond: unfinished, committed 2 of 3\n"
-
-    committed = `txn one { set n = 1  delete gone } txn two { set n = n * 10 + 2 }`
-    write_file("second", "batch second {committed} txn three \{ set n = n * 10 + 3 }")
-    expect run_command("run db second").exit_code == 0
-    expect run_command("show db").stdout == "kept[2,-7] = -5\nn = 123\n"
   })
 }
 
