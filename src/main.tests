@@ -128,3 +128,57 @@ test "an abandoned batch keeps its prefix, and lets others run" with scenarios {
     expect run_command("abandon db x") == refused(2, "batch x has committed nothing here")
   })
 }
+
+test "a batch holds others up from its stop, through its error, until it's abandoned"
+    with scenarios {
+  shop = `
+    batch shop
+    txn open { set stock = 5 }
+    txn sell { set stock = stock - 2 }
+    txn share { set each = 12 / (stock - 3) }
+    txn close { set closed = 1 }
+    `
+  items = `
+    batch items
+    txn open {
+      if stock != 3 or exists closed { fail "wrong" }
+      set term = 9223372036854775807
+      for i in 1..5000 { set item[i] = 1 }
+    }
+    `
+  steps = "w1 step, w1 start open, w1 start sell, w2 validate sell, w1 finish, commit, "
+    + "w2 run sell, stop"
+  with_tool(() => {
+    expect run_scheduled(shop, steps) == CommandResult {
+      ..refused(4, "stopped by line 8 of the schedule"),
+      stdout: """
+        skip line 1: w1 has no transaction
+        skip line 3: w1 is busy
+        skip line 4: the transaction hasn't begun
+        committed 1 of 4
+
+        """,
+    }
+
+    write_file("items", items)
+    expect run_command("run db items")
+      == refused(2, "batch items can't run: batch shop has to be finished or abandoned first")
+
+    write_file("shop", shop)
+    expect run_command("run db shop --workers 1") == CommandResult {
+      ..refused(1, "#3 share failed: line 4: division by zero"),
+      stdout: """
+        already committed 1 of 4
+        committed 2 of 4
+        batch shop: 1 applied, 0 aborted, 0 reruns, 0 pauses
+
+        """,
+    }
+
+    expect run_command("abandon db shop")
+      == CommandResult { stdout: "shop: abandoned, committed 2 of 4\n" }
+    expect run_command("run db items") == CommandResult {
+      stdout: "committed 1 of 1\nbatch items: 1 applied, 0 aborted, 0 reruns, 0 pauses\n",
+    }
+  })
+}

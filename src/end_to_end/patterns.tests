@@ -215,6 +215,48 @@ test "a pattern's cause names who had deleted a record, whether or not that was 
   })
 }
 
+test "a key that a transaction deletes after a scan can still make that scan wrong" with scenarios {
+  source = `
+    batch own
+    txn first { set flag = 1 }
+    txn guess { if not exists flag { set x[1] = 5  set x[2] = 7 } }
+    txn flip { set x[1] = 1  delete x[1]  set a = sum(x[*])  set x[1] = 3  delete x[2]  set b = sum(x[*]) }
+    `
+  steps = "w1 run guess, w1 run flip, w1 run first, w1 validate guess, w1 validate flip, "
+    + "w1 run guess, w1 validate flip, w1 run flip, commit"
+  with_tool(() => {
+    expect run_scheduled(source, steps, "--trace") == CommandResult {
+      stdout: """
+        begin #2 guess on w1
+        read #2 guess on w1: no flag from the store
+        publish #2 guess on w1: x[1] = 5, x[2] = 7
+        begin #3 flip on w1
+        read #3 flip on w1: x[*]
+        read #3 flip on w1: x[*]
+        publish #3 flip on w1: x[1] = 3, a = 7, no x[2], b = 3
+        begin #1 first on w1
+        publish #1 first on w1: flag = 1
+        invalidate #2 guess: it read no flag from the store, but validation found flag = 1 from #1 first
+        validate #3 flip on w1: a warning leaves it open
+        rerun #2 guess on w1: it read no flag from the store, but validation found flag = 1 from #1 first
+        read #2 guess on w1: flag = 1 from #1 first
+        publish #2 guess on w1: no writes
+        invalidate #3 flip: in x[*] it read x[2] = 7 from #2 guess, but validation found no x[2] from the store
+        rerun #3 flip on w1: in x[*] it read x[2] = 7 from #2 guess, but validation found no x[2] from the store
+        read #3 flip on w1: x[*]
+        read #3 flip on w1: x[*]
+        publish #3 flip on w1: x[1] = 3, a = 0, no x[2], b = 3
+        apply #1 first
+        apply #2 guess
+        apply #3 flip
+        committed 3 of 3
+        batch own: 3 applied, 0 aborted, 2 reruns, 0 pauses
+
+        """,
+    }
+  })
+}
+
 test "a wrong reading is caught in a loop that reads its pattern again and again" with scenarios {
   source = `
     batch books
