@@ -1,34 +1,10 @@
 import ./batch
 import ./engine { long_patience, usual_patience }
-import ./events { Event }
+import ./events { Change, Event }
+import ./helpers { CrewSize, act_at_random, family, finish, repeated, run }
 import ./model { Plan, Recipe }
 import ./story { check_story }
 import ./transaction { Transaction }
-
-type CrewSize = Int where 1 <= it <= 5
-
-// Lets a crew finish the batch, and fails the test if that takes too long.
-fn finish(edit engine: Engine, size: Worker, seed: Int?, rounds: Int = 2000) {
-  var crew = Crew.new(size, seed)
-  for _ in 0..rounds {
-    if not engine.prefix.is_finished() { crew.play_round(edit engine) }
-  }
-
-  expect engine.prefix.is_finished()
-}
-
-// One worker action, chosen blindly, and often refused.
-fn act_at_random(edit engine: Engine, edit dice: random.Rng, size: Worker) {
-  worker = 1 + dice.below(size)
-  position = dice.below(engine.stages.size)
-  match dice.below(10) {
-    0..=2 => engine.start(worker, position)
-    3..=5 => engine.step(worker)
-    6 | 7 => engine.step(worker, patience: 20)
-    8 => engine.validate(worker, position)
-    else => engine.settle()
-  } catch _ {}
-}
 
 // Takes blind steps from position `first`, lets a crew finish, and checks and returns what
 // happened.
@@ -64,40 +40,31 @@ test "any schedule ends in the model's result" (
   _ = check_run(plan, first, size, seed, steps)
 }
 
-// Generated inputs lean toward short runs, in which little goes wrong.
-test "long runs meet many warnings and wrong errors, and end in the model's result" {
-  changes = List
-    .filled_by(
-      300,
-      seed => check_run(Recipe { seed, size: 9, fails_at: u8(seed % 40) }.plan(), 0, 3, seed, 400),
-    )
-    .flat_map(story => story.map(event => event.change))
+// All that happens in 300 runs of ten transactions, each with 400 blind steps. Generated inputs
+// lean toward short runs, in which little goes wrong.
+fn changes_in_many_runs(has_patterns: fn(Int) -> Bool, has_ranges: Bool) -> List<Change> {
+  var changes = List<Change>()
+  for seed in 0..300 {
+    fails_at = u8(seed % 40)
+    plan = Recipe { seed, size: 9, fails_at, has_patterns: has_patterns(seed), has_ranges }.plan()
+    changes.append(check_run(plan, 0, 3, seed, 400).map(event => event.change))
+  }
 
+  changes
+}
+
+test "busy runs meet many warnings and wrong errors, and end in the model's result" {
+  changes = changes_in_many_runs(_ => false, has_ranges: false)
   expect changes.count(change => change is :paused(_, _, _)) > 50
   expect changes.count(change => change is :validated(_, :undecided)) > 10
   expect changes.count(change => change is :reran(_, cause) and cause.dropped is not none) > 50
 }
 
-test "long runs with patterns meet each kind of wrong key, and end in the model's result" {
+test "busy runs with patterns meet each kind of wrong key, and end in the model's result" {
   set_time_limit(120s)
-  causes = List
-    .filled_by(
-      300,
-      seed => check_run(
-        Recipe { seed, size: 9, fails_at: u8(seed % 40), has_patterns: true }.plan(),
-        0,
-        3,
-        seed,
-        400,
-      ),
-    )
-    .flat_map(story => story.filter_map(event => {
-      if event.change is :reran(_, cause) and cause.pattern is not none {
-        some(cause)
-      } else {
-        none
-      }
-    }))
+  causes = changes_in_many_runs(_ => true, has_ranges: false)
+    .filter_map(change => if change is :reran(_, cause) { some(cause) } else { none })
+    .filter(cause => cause.pattern is not none)
 
   expect causes.count(cause => cause.guess.found.value is none) > 50
   expect causes.count(
@@ -110,22 +77,9 @@ test "long runs with patterns meet each kind of wrong key, and end in the model'
   expect causes.count(cause => cause.dropped is not none) > 20
 }
 
-fn with_ranges(seed: Int) -> Plan {
-  Recipe {
-    seed,
-    size: 9,
-    fails_at: u8(seed % 40),
-    has_patterns: seed % 3 == 0,
-    has_ranges: true,
-  }.plan()
-}
-
-test "long runs with ranges meet wrong guesses, and end in the model's result" {
+test "busy runs with ranges meet wrong guesses, and end in the model's result" {
   set_time_limit(120s)
-  changes = List
-    .filled_by(300, seed => check_run(with_ranges(seed), 0, 3, seed, 400))
-    .flat_map(story => story.map(event => event.change))
-
+  changes = changes_in_many_runs(seed => seed % 3 == 0, has_ranges: true)
   expect changes.count(change => change is :paused(_, _, _)) > 50
   expect changes.count(change => change is :deferred(_)) > 50
   expect changes.count(change => change is :reran(_, cause) and cause.dropped is not none) > 50
@@ -147,8 +101,8 @@ test "every worker takes work, as long as there's some" {
 }
 
 test "a crew that fights over one record reruns and pauses, and still counts right" {
-  steps = List.filled_by(40, at => "txn t{at} \{ set n = n + 1 }")
-  transactions = batch.parse("batch b {steps.join(" ")}").transactions
+  steps = repeated(40, at => "txn t{at} \{ set n = n + 1 }")
+  transactions = batch.parse("batch b {steps}").transactions
   initial: Map<Text, Int> = Map.of_pairs([("n", 0)])
   var engine = Engine.new(transactions, 0, initial)
   finish(edit engine, each(4, 64, Int.max_value()), each(0..5))
@@ -267,8 +221,7 @@ test "an endless range after a real error doesn't keep the batch from stopping" 
     """).transactions
   var engine = Engine.new(transactions, 0, Map())
   if each(false, true) {
-    engine.start(1, 0)
-    while engine.jobs.has(1) { engine.step(1) }
+    run(edit engine, 0)
     engine.start(1, 1)
     engine.step(1)
   }
@@ -276,8 +229,6 @@ test "an endless range after a real error doesn't keep the batch from stopping" 
   finish(edit engine, 2, none)
   expect engine.prefix.end == 0 and engine.prefix.fault?.problem == :missing("missing")
 }
-
-fn repeated(count: Size, text: fn(Int) -> Text) -> Text { List.filled_by(count, text).join(" ") }
 
 // A transaction with a pattern or a range may repeat its instructions this many times.
 const family_size = 1500
@@ -338,10 +289,7 @@ fn Part.source(self, name: Str) -> Text {
 
 // Everything else runs before the first transaction, and so with the old rate.
 fn run_all_but_first(edit engine: Engine, patience: Int = usual_patience) {
-  for position in 1..engine.stages.size {
-    engine.start(1, position)
-    while engine.jobs.has(1) { engine.step(1, patience) }
-  }
+  for position in 1..engine.stages.size { run(edit engine, position, patience) }
 }
 
 test "effort stays in proportion, however long and short transactions are mixed" {
@@ -381,7 +329,7 @@ test "transactions that each read a large pattern don't pile up behind a slow on
     batch b txn slow \{ for i in 1..4000 \{ set n = count(b[*, *]) {"+ 1 ".repeat(1500)} } }
     {repeated(150, at => "txn t{at} \{ {statement} }")}
     """).transactions
-  var engine = Engine.new(transactions, 0, Map.of_pairs(List.filled_by(5000, at => ("b[{at}]", 1))))
+  var engine = Engine.new(transactions, 0, family("b", 5000))
   var crew = Crew.new(4, none), readers = Set<Size>()
   while engine.prefix.end == 0 {
     crew.play_round(edit engine)

@@ -1,4 +1,5 @@
 import ./batch
+import ./helpers { family, repeated, run }
 import ./transaction { Fault }
 
 // `pay` finds out whom to pay from `choose`, and `audit` reads what it may have paid.
@@ -11,12 +12,6 @@ const payday = `
 
 fn records(pairs: [(Text, Int)]) -> Map<Text, Int> { Map.of_pairs(pairs) }
 
-// Worker 1 runs a transaction until it ends or pauses.
-fn Engine.run(edit self, position: Size) {
-  @start(1, position)
-  while @jobs.has(1) { @step(1) }
-}
-
 fn Engine.rerun_causes(edit self) -> List<Cause> {
   @take_events().filter_map(e => if e.change is :reran(_, cause) { some(cause) } else { none })
 }
@@ -24,10 +19,10 @@ fn Engine.rerun_causes(edit self) -> List<Cause> {
 test "a wrong read turns writes into warnings, which pause a reader until the rerun" {
   transactions = batch.parse(payday).transactions
   var engine = Engine.new(transactions, 0, records([("payee", 1)]))
-  engine.run(1)
-  engine.run(0)
+  run(edit engine, 1)
+  run(edit engine, 0)
   engine.validate(1, 1)
-  engine.run(2)
+  run(edit engine, 2)
   expect engine.stages == [:executed, :invalid, :paused]
   expect engine.start(1, 2) fails Refusal.wrong_stage(:paused)
 
@@ -36,7 +31,7 @@ test "a wrong read turns writes into warnings, which pause a reader until the re
   engine.step(2)
   expect engine.stages[2] == :paused
   engine.step(2)
-  engine.run(2)
+  run(edit engine, 2)
   engine.settle()
 
   expect engine.prefix.records == records([("payee", 2), ("paid[2]", 10), ("first_was_paid", 0)])
@@ -49,7 +44,7 @@ test "a reader of an abandoned write reruns, even if no worker validates anythin
   transactions = batch.parse(payday).transactions
   var engine = Engine.new(transactions, 0, records([("payee", 1)]))
   for position in [1, 2, 0, 1, 2] {
-    engine.run(position)
+    run(edit engine, position)
     engine.settle()
   }
 
@@ -60,7 +55,7 @@ test "a reader of an abandoned write reruns, even if no worker validates anythin
 test "a read that now meets a warning isn't wrong yet" {
   transactions = batch.parse(payday).transactions
   var engine = Engine.new(transactions, 0, records([("payee", 1)]))
-  for position in [1, 2, 0] { engine.run(position) }
+  for position in [1, 2, 0] { run(edit engine, position) }
   engine.validate(1, 1)
   engine.validate(1, 2)
   expect engine.take_events().last() == Event { position: 2, change: :validated(1, :undecided) }
@@ -69,7 +64,7 @@ test "a read that now meets a warning isn't wrong yet" {
 test "a write of the value that was guessed causes no rerun" {
   transactions = batch.parse(payday).transactions
   var engine = Engine.new(transactions, 0, records([("payee", 2)]))
-  for position in [2, 1, 0] { engine.run(position) }
+  for position in [2, 1, 0] { run(edit engine, position) }
   engine.settle()
   expect engine.prefix.end == 3
 }
@@ -78,7 +73,7 @@ test "an error from a wrong guess is dropped" {
   transactions = batch.parse(payday).transactions
   var engine = Engine.new(transactions, 0, Map())
   for position in [1, 0, 1, 2] {
-    engine.run(position)
+    run(edit engine, position)
     engine.settle()
   }
 
@@ -109,7 +104,7 @@ fn after_wrong_guess(reader: Str, scene: fn(edit Engine)) {
     txn reader \{ {reader} }
     """).transactions
   var engine = Engine.new(transactions, 0, Map())
-  engine.run(1)
+  run(edit engine, 1)
   scene(edit engine)
 }
 
@@ -122,9 +117,9 @@ test "a pattern pauses at its first warning, unless it had already written that 
   )
 
   after_wrong_guess(reader, (edit engine) => {
-    engine.run(0)
+    run(edit engine, 0)
     engine.validate(1, 1)
-    engine.run(2)
+    run(edit engine, 2)
     pauses = engine.take_events()
       .filter_map(e => if e.change is :paused(_, at, _) { some(at) } else { none })
     expect pauses.first() == key
@@ -138,7 +133,7 @@ test "a key that had already been written can't make a pattern wrong" {
   )
 
   after_wrong_guess(reader, (edit engine) => {
-    for position in [2, 0] { engine.run(position) }
+    for position in [2, 0] { run(edit engine, position) }
     engine.validate(1, 2)
     expect engine.stages[2] == stage
   })
@@ -146,7 +141,7 @@ test "a key that had already been written can't make a pattern wrong" {
 
 test "a pattern that now meets a warning isn't wrong yet" {
   after_wrong_guess("set n = count(x[*])", (edit engine) => {
-    for position in [2, 0] { engine.run(position) }
+    for position in [2, 0] { run(edit engine, position) }
     engine.validate(1, 1)
     engine.validate(1, 2)
     expect engine.take_events().last() == Event { position: 2, change: :validated(1, :undecided) }
@@ -162,13 +157,13 @@ const loans = `
 test "a long range is deferred ahead of its turn, and then goes on from where it was" {
   transactions = batch.parse(loans).transactions
   var engine = Engine.new(transactions, 0, records([("years", 1), ("term", 12000)]))
-  engine.run(1)
-  engine.run(0)
+  run(edit engine, 1)
+  run(edit engine, 0)
   expect engine.stages == [:executed, :deferred] and engine.deferred_count == 1
   expect engine.start(1, 1) fails Refusal.wrong_stage(:deferred)
 
   engine.settle()
-  engine.run(1)
+  run(edit engine, 1)
   engine.settle()
   expect engine.prefix.records["last"] == 12000 and engine.deferred_count == 0
   expect engine.take_events().count(event => event.change is :fetched(_, _)) == 2
@@ -179,7 +174,7 @@ test "a long range isn't deferred if all before it have run, unless one of those
     batch.parse(loans.replace("txn rate", "txn cut \{ set years = 1 } txn rate")).transactions
   years = each(1, 1 << 40)
   var engine = Engine.new(transactions, 0, records([("years", years)]))
-  for position in [1, 0, 2] { engine.run(position) }
+  for position in [1, 0, 2] { run(edit engine, position) }
   expected: List<Stage> = if years == 1 {
     [:executed, :executed, :executed]
   } else {
@@ -201,20 +196,20 @@ test "a run is deferred before a pattern that would prolong its loops, and for n
   )
 
   transactions = batch.parse("batch b txn first \{} txn t \{ {statements} }").transactions
-  var engine = Engine.new(transactions, 0, records(List.filled_by(2000, at => ("b[{at}]", 1))))
-  engine.run(1)
+  var engine = Engine.new(transactions, 0, family("b", 2000))
+  run(edit engine, 1)
   expect engine.stages[1] == stage
 }
 
 // Nothing is settled, as under a schedule with no `commit`. One transaction may be left out.
 test "long runs don't each validate all those before them again" {
-  loops = List.filled_by(40, at => "txn t{at} \{ for i in b[*] \{}  for i in b[*] \{} }")
-  transactions = batch.parse("batch b {loops.join(" ")}").transactions
-  var engine = Engine.new(transactions, 0, records(List.filled_by(1500, at => ("b[{at}]", 1))))
-  engine.run(0)
+  loops = repeated(40, at => "txn t{at} \{ for i in b[*] \{}  for i in b[*] \{} }")
+  transactions = batch.parse("batch b {loops}").transactions
+  var engine = Engine.new(transactions, 0, family("b", 1500))
+  run(edit engine, 0)
   (work_of_one, left_out) = (engine.work(), each(1, 20, 40))
   for position in 1..40 {
-    if position != left_out { engine.run(position) }
+    if position != left_out { run(edit engine, position) }
   }
 
   expect engine.work() <= 2 * 40 * work_of_one
@@ -242,7 +237,7 @@ test "a loop that reads a pattern at each turn doesn't keep its records each tim
 
   transactions = batch.parse("batch b txn t \{ {statement} }").transactions
   var engine = Engine.new(transactions, 0, balances(300))
-  engine.run(0)
+  run(edit engine, 0)
   expect engine.keys_kept() < 5000
   engine.settle()
   expect engine.prefix.end == 1
@@ -252,14 +247,14 @@ test "a loop that reads a pattern at each turn doesn't keep its records each tim
 test "many wrong loops over a large pattern don't each keep its records" {
   set_time_limit(120s)
   loops = `if not exists closed { for a in balance[*] { for b in balance[*] { set n = 1 } } }`
-  guessers = List.filled_by(150, at => "txn t{at} \{ {loops} }").join(" ")
+  guessers = repeated(150, at => "txn t{at} \{ {loops} }")
   transactions = batch.parse("batch b txn shut \{ set closed = 1 } {guessers}").transactions
   var engine = Engine.new(transactions, 0, balances(5000))
-  for position in 1..=150 { engine.run(position) }
+  for position in 1..=150 { run(edit engine, position) }
   expect engine.keys_kept() < 510_000
 
   while not engine.prefix.is_finished() {
-    engine.run(engine.prefix.end)
+    run(edit engine, engine.prefix.end)
     engine.settle()
   }
 
@@ -291,7 +286,7 @@ test "however a loop uses a pattern, it keeps few readings, and a wrong one is c
   steps_before: u8,
 ) {
   set_time_limit(120s)
-  earlier = List.filled_by(upsets.size, at => "txn t{at} \{ {upsets[at].text()} }").join(" ")
+  earlier = repeated(upsets.size, at => "txn t{at} \{ {upsets[at].text()} }")
   block = uses_in_turn.map(one => one.text).join(" ")
   transactions = batch.parse(
     "batch b {earlier} txn loop \{ set n = 0  for i in 1..60 \{ {block} } }"
@@ -303,16 +298,16 @@ test "however a loop uses a pattern, it keeps few readings, and a wrong one is c
       if engine.jobs.has(2) { engine.step(2, long_patience) }
     }
 
-    engine.run(at)
+    run(edit engine, at)
   }
 
   while engine.jobs.has(2) { engine.step(2, long_patience) }
   expect engine.keys_kept() < 3000
 
   engine.settle()
-  if not engine.prefix.is_finished() { engine.run(upsets.size) }
+  if not engine.prefix.is_finished() { run(edit engine, upsets.size) }
   engine.settle()
-  for position in 0..transactions.size { in_order.run(position) }
+  for position in 0..transactions.size { run(edit in_order, position) }
   in_order.settle()
   expect engine.prefix.end == transactions.size and engine.prefix.records == in_order.prefix.records
   expect engine.kept == 0
@@ -322,7 +317,7 @@ type Later = adds | deletes | guesses_wrong
 
 // What it costs to run and validate a reader, once these later transactions have run.
 fn work_of_reader(reader: Use, later: [Later]) -> Int {
-  writers = List.filled_by(later.size, at => {
+  writers = repeated(later.size, at => {
     statement = if later[at] is :deletes { "delete balance[i]" } else { "set balance[i] = 1" }
     guard = if later[at] is :guesses_wrong { "not exists n" } else { "1" }
     "txn t{at} \{ if {guard} \{ for i in {at * 100}..{at * 100 + 299} \{ {statement} } } }"
@@ -330,15 +325,15 @@ fn work_of_reader(reader: Use, later: [Later]) -> Int {
 
   transactions = batch.parse("""
     batch b txn first \{ set n = 0  set balance[1] = 2  set balance[250] = 2 }
-    txn reader \{ let i = 1 {reader.text} } {writers.join(" ")}
+    txn reader \{ let i = 1 {reader.text} } {writers}
     """).transactions
   var engine = Engine.new(transactions, 0, balances(120))
-  for position in 2..transactions.size { engine.run(position) }
-  engine.run(0)
+  for position in 2..transactions.size { run(edit engine, position) }
+  run(edit engine, 0)
   for position in 2..transactions.size { engine.validate(1, position) }
 
   work_before = engine.work()
-  engine.run(1)
+  run(edit engine, 1)
   engine.validate(1, 1)
   engine.work() - work_before
 }
