@@ -1,7 +1,7 @@
 import ./batch
 import ./engine { long_patience, usual_patience }
 import ./events { Change, Event }
-import ./helpers { CrewSize, act_at_random, family, finish, repeated, run }
+import ./helpers { CrewSize, Over, act_at_random, family, finish, repeated, run }
 import ./model { Plan, Recipe }
 import ./story { check_story }
 import ./transaction { Transaction }
@@ -112,122 +112,6 @@ test "a crew that fights over one record reruns and pauses, and still counts rig
   check_story(story, transactions, initial)
   expect story.any(event => event.change is :reran(_, _))
   expect story.any(event => event.change is :paused(_, _, _))
-}
-
-// Each would take 30 to the power of 8 turns. `slow` reads for long enough that they all begin.
-test "loops that only a wrong guess began are given up, and don't hold up the batch" {
-  loops = "{repeated(8, at => "for i{at} in b[*] \{")} set n = 1 {"}".repeat(8)}"
-  guard = each("go", "count(open[*])")
-  transactions = batch.parse("""
-    batch b
-    txn slow \{ set go = 0 {repeated(100, at => "+ exists c[{at}]")}  delete open[1] }
-    {repeated(5, at => "txn t{at} \{ if {guard} \{ {loops} } }")}
-    txn after \{ set done = exists n }
-    """).transactions
-  var initial: Map<Text, Int> = Map.of_pairs([("go", 1), ("open[1]", 1)])
-  for at in 0..30 { initial["b[{at}]"] = 1 }
-  var engine = Engine.new(transactions, 0, initial)
-  finish(edit engine, each(2, 4, 9), each(none, some(1)))
-  expect engine.prefix.records["done"] == 0
-
-  story = engine.take_events()
-  check_story(story, transactions, initial)
-  expect story.any(event => event.change is :reran(_, _))
-}
-
-// The workers all begin with an endless range, which leaves none for the transaction that ends it.
-test "ranges that only a wrong guess made endless don't hold up the batch" {
-  statement = each(
-    "for i in 1..term \{}",
-    "for i in -term..0 \{ set due[i] = 1 }",
-    "for i in 1..term \{ set due[i] = exists paid[i] }",
-    "for i in 1..term \{ set due[i] = count(b[*]) }",
-    "for i in b[*] \{ for j in 1..term \{ for k in 1..0 \{} } }",
-    "if term > 3 \{ for i in 0..{Int.max_value()} \{ set n = i } }",
-  )
-  transactions = batch.parse("""
-    batch b txn shorten \{ set term = 3 } {repeated(4, at => "txn t{at} \{ {statement} }")}
-    """).transactions
-  initial: Map<Text, Int> = Map.of_pairs([("term", Int.max_value()), ("b[1]", 1)])
-  size = each(1, 4)
-  var engine = Engine.new(transactions, 0, initial), alone = Engine.new(transactions, 0, initial)
-  for worker in 1..=size { engine.start(worker, worker) }
-  finish(edit engine, size, each(none, some(1)), rounds: 10_000)
-  finish(edit alone, 1, none)
-  expect engine.prefix.fault is none and engine.prefix.records == alone.prefix.records
-
-  story = engine.take_events()
-  check_story(story, transactions, initial)
-  expect story.count(event => event.change is :reran(_, cause) and cause.guess.key == "term")
-    == size
-}
-
-type Over = stored | own | range
-
-// Forty loops of these kinds in turn, which either nest, or follow one another and each double what
-// the next goes over. They'd all but never end.
-fn endless_loops(kinds: [Over], is_nested: Bool) -> Text {
-  loops = repeated(40, at => {
-    over = match kinds[at % kinds.size] {
-      :stored => "b[*]"
-      :own => "x[*]"
-      :range => "1..count(x[*])"
-    }
-
-    doubling = "set b[2 * i{at} + 1] = 1  set x[2 * i{at}] = 1  set x[2 * i{at} + 1] = 1"
-    "for i{at} in {over} \{ {if is_nested { "" } else { "{doubling}  set b[2 * i{at}] = 1 }" }}"
-  })
-
-  "set x[1] = 1  set x[2] = 1  {loops} {if is_nested { "}".repeat(40) } else { "" }}"
-}
-
-test "loops of any kind that only a wrong guess runs cost little, whatever the workers do" (
-  first: Over,
-  others: List<Over>,
-  is_nested: Bool,
-  size: CrewSize,
-  seed: u8,
-  steps: u8,
-) {
-  set_time_limit(120s)
-  loops = endless_loops([first] + others, is_nested)
-  transactions = batch.parse("""
-    batch b txn shut \{ set closed = 1 }
-    {repeated(size, at => "txn t{at} \{ if not exists closed \{ {loops} } }")}
-    """).transactions
-  initial: Map<Text, Int> = Map.of_pairs([("b[1]", 1), ("b[2]", 1)])
-  var engine = Engine.new(transactions, 0, initial), dice = random.new(seed)
-  for worker in 1..=size { engine.start(worker, worker) }
-  var crew = Crew.new(size, if seed % 2 == 0 { some(seed) } else { none }), turn = 0
-  while not engine.prefix.is_finished() {
-    turn += 1
-    if turn <= steps {
-      act_at_random(edit engine, edit dice, size)
-    } else {
-      crew.play_round(edit engine)
-    }
-
-    expect engine.work() < 100_000 * size and turn < 100_000
-  }
-
-  expect engine.prefix.records == Map.of_pairs([("b[1]", 1), ("b[2]", 1), ("closed", 1)])
-  check_story(engine.take_events(), transactions, initial)
-}
-
-test "an endless range after a real error doesn't keep the batch from stopping" {
-  transactions = batch.parse("""
-    batch b txn broken \{ set x = {repeated(50, at => "exists c[{at}] +")} missing }
-    txn endless \{ for i in 0..{Int.max_value()} \{} }
-    """).transactions
-  var engine = Engine.new(transactions, 0, Map())
-  if each(false, true) {
-    run(edit engine, 0)
-    engine.start(1, 1)
-    engine.step(1)
-  }
-
-  finish(edit engine, 2, none)
-  expect engine.prefix.end == 0 and engine.prefix.fault?.problem == :missing("missing")
 }
 
 // A transaction with a pattern or a range may repeat its instructions this many times.

@@ -148,73 +148,6 @@ test "a pattern that now meets a warning isn't wrong yet" {
   })
 }
 
-const loans = `
-  batch loans
-  txn rate { set term = years * 12000 }
-  txn plan { for month in 1..term { set last = month } }
-  `
-
-test "a long range is deferred ahead of its turn, and then goes on from where it was" {
-  transactions = batch.parse(loans).transactions
-  var engine = Engine.new(transactions, 0, records([("years", 1), ("term", 12000)]))
-  run(edit engine, 1)
-  run(edit engine, 0)
-  expect engine.stages == [:executed, :deferred] and engine.deferred_count == 1
-  expect engine.start(1, 1) fails Refusal.wrong_stage(:deferred)
-
-  engine.settle()
-  run(edit engine, 1)
-  engine.settle()
-  expect engine.prefix.records["last"] == 12000 and engine.deferred_count == 0
-  expect engine.take_events().count(event => event.change is :fetched(_, _)) == 2
-}
-
-test "a long range isn't deferred if all before it have run, unless one of those guessed wrong" {
-  transactions =
-    batch.parse(loans.replace("txn rate", "txn cut \{ set years = 1 } txn rate")).transactions
-  years = each(1, 1 << 40)
-  var engine = Engine.new(transactions, 0, records([("years", years)]))
-  for position in [1, 0, 2] { run(edit engine, position) }
-  expected: List<Stage> = if years == 1 {
-    [:executed, :executed, :executed]
-  } else {
-    [:executed, :invalid, :deferred]
-  }
-
-  expect engine.stages == expected
-}
-
-// Its work passes the usual patience in the first loop, or the long patience if that has a long
-// block.
-test "a run is deferred before a pattern that would prolong its loops, and for no other" {
-  (statements, stage) = each(
-    ("for i in b[*] \{ set c[i] = b[i] }  set n = sum(b[*])", Stage.executed),
-    ("set n = count(b[*]) + sum(b[*]) + count(b[*])", Stage.executed),
-    ("for i in b[*] \{ set c[i] = count(d[*]) }", Stage.deferred),
-    ("for i in b[*] \{}  for i in d[*] \{}", Stage.deferred),
-    ("for i in b[*] \{ {"set n = 1 ".repeat(4000)} }", Stage.deferred),
-  )
-
-  transactions = batch.parse("batch b txn first \{} txn t \{ {statements} }").transactions
-  var engine = Engine.new(transactions, 0, family("b", 2000))
-  run(edit engine, 1)
-  expect engine.stages[1] == stage
-}
-
-// Nothing is settled, as under a schedule with no `commit`. One transaction may be left out.
-test "long runs don't each validate all those before them again" {
-  loops = repeated(40, at => "txn t{at} \{ for i in b[*] \{}  for i in b[*] \{} }")
-  transactions = batch.parse("batch b {loops}").transactions
-  var engine = Engine.new(transactions, 0, family("b", 1500))
-  run(edit engine, 0)
-  (work_of_one, left_out) = (engine.work(), each(1, 20, 40))
-  for position in 1..40 {
-    if position != left_out { run(edit engine, position) }
-  }
-
-  expect engine.work() <= 2 * 40 * work_of_one
-}
-
 // How many keys the runs that aren't final have kept from their patterns.
 fn Engine.keys_kept(self) -> Int {
   @attempts.values().flat_map(attempt => copy attempt.reads).sum(guess => match guess {

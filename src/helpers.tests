@@ -6,6 +6,9 @@ import ./events { Worker }
 
 pub type CrewSize = Int where 1 <= it <= 5
 
+// What a loop goes over: stored records, its transaction's own, or a range.
+pub type Over = stored | own | range
+
 pub fn repeated(count: Size, text: fn(Int) -> Text) -> Text {
   List.filled_by(count, text).join(" ")
 }
