@@ -35,7 +35,7 @@ pub type Engine {
   pub readonly prefix: Prefix,
   pub readonly stages: List<Stage>,
   pub readonly jobs: Map<Worker, Size> = Map(),  // what each busy worker is running
-  attempts: Map<Size, Attempt> = Map(),
+  pub readonly attempts: Map<Size, Attempt> = Map(),
   versions: Versions,
   final_writers: Map<Text, Size> = Map(),      // who last wrote each record, for the report
   all_writers: Map<Text, List<Size>> = Map(),  // and who ever did, if the batch has patterns
@@ -46,7 +46,7 @@ pub type Engine {
   unchecked_from: Size = 0,  // Those from here on may have missed a new version.
   pub readonly pattern_work: Int = 0,  // what the workers' patterns have cost, in instructions
   range_work: Int = 0,  // and their ranges
-  kept: Int = 0,  // the total of the attempts' `kept`
+  pub readonly kept: Int = 0,  // the total of the attempts' `kept`
   confirmed: Size? = none,  // the latest whose run is known to be that of the given order
   sound_end: Size = 0,  // Those before here have ended with such a run, and none stops the batch.
   pub readonly deferred_count: Int = 0,

@@ -1,5 +1,5 @@
 import ./batch
-import ./helpers { family, repeated, run }
+import ./helpers { run }
 import ./transaction { Fault }
 
 // `pay` finds out whom to pay from `choose`, and `audit` reads what it may have paid.
@@ -146,132 +146,4 @@ test "a pattern that now meets a warning isn't wrong yet" {
     engine.validate(1, 2)
     expect engine.take_events().last() == Event { position: 2, change: :validated(1, :undecided) }
   })
-}
-
-// How many keys the runs that aren't final have kept from their patterns.
-fn Engine.keys_kept(self) -> Int {
-  @attempts.values().flat_map(attempt => copy attempt.reads).sum(guess => match guess {
-    :record(_) => 0
-    :family(scan) => scan.own.size + scan.found.values.size + scan.found.writers.size
-  })
-}
-
-fn balances(count: Size) -> Map<Text, Int> {
-  records(List.filled_by(count, at => ("balance[{at + 1}]", at)))
-}
-
-test "a loop that reads a pattern at each turn doesn't keep its records each time" {
-  statement = each(
-    `for day in 1..900 { set window[day] = day  delete window[day - 7]  set week[day] = sum(window[*]) }`,
-    `for id in balance[*] { set gap[id] = balance[id] - sum(balance[*]) / count(balance[*]) }`,
-    `for i in 1..100 { set balance[count(balance[*]) + 1] = 0 }`,
-    `for i in 1..500 { set invoice[count(invoice[*]) + 1] = 0 }`,
-  )
-
-  transactions = batch.parse("batch b txn t \{ {statement} }").transactions
-  var engine = Engine.new(transactions, 0, balances(300))
-  run(edit engine, 0)
-  expect engine.keys_kept() < 5000
-  engine.settle()
-  expect engine.prefix.end == 1
-}
-
-// Each is deferred at its inner loop, if not before, and keeps what it has read by then.
-test "many wrong loops over a large pattern don't each keep its records" {
-  set_time_limit(120s)
-  loops = `if not exists closed { for a in balance[*] { for b in balance[*] { set n = 1 } } }`
-  guessers = repeated(150, at => "txn t{at} \{ {loops} }")
-  transactions = batch.parse("batch b txn shut \{ set closed = 1 } {guessers}").transactions
-  var engine = Engine.new(transactions, 0, balances(5000))
-  for position in 1..=150 { run(edit engine, position) }
-  expect engine.keys_kept() < 510_000
-
-  while not engine.prefix.is_finished() {
-    run(edit engine, engine.prefix.end)
-    engine.settle()
-  }
-
-  expect engine.prefix.end == 151 and not engine.prefix.records.has("n")
-}
-
-table Use | text: Str {
-  count   | "set n = n * 3 % 1000003 + count(balance[*])"
-  sum     | "set n = n * 3 % 1000003 + sum(balance[*])"
-  visit   | "for id in balance[*] \{ set n = n * 3 % 1000003 + id }"
-  add     | "set balance[1000 + i] = i"
-  change  | "set balance[i] = n % 1000"
-  remove  | "delete balance[i + 30]"
-}
-
-// What an earlier transaction does to one of a few records, which the loop may write too.
-data Upset { record: Few, value: Few?, steps_before: Few }
-type Few = Int where 0 <= it <= 3
-
-fn Upset.text(self) -> Text {
-  key = "balance[{@record * 35}]"
-  if @value is some(value) { "set {key} = {value}" } else { "delete {key}" }
-}
-
-// The earlier transactions publish while the loop is under way, and may undo what one another did.
-test "however a loop uses a pattern, it keeps few readings, and a wrong one is caught" (
-  uses_in_turn: [Use; 4],
-  upsets: List<Upset>,
-  steps_before: u8,
-) {
-  set_time_limit(120s)
-  earlier = repeated(upsets.size, at => "txn t{at} \{ {upsets[at].text()} }")
-  block = uses_in_turn.map(one => one.text).join(" ")
-  transactions = batch.parse(
-    "batch b {earlier} txn loop \{ set n = 0  for i in 1..60 \{ {block} } }"
-  ).transactions
-  var engine = Engine.new(transactions, 0, balances(100)), in_order = copy engine
-  engine.start(2, upsets.size)
-  for at, upset in upsets {
-    for _ in 0..upset.steps_before + if at == 0 { Int(steps_before) } else { 0 } {
-      if engine.jobs.has(2) { engine.step(2, long_patience) }
-    }
-
-    run(edit engine, at)
-  }
-
-  while engine.jobs.has(2) { engine.step(2, long_patience) }
-  expect engine.keys_kept() < 3000
-
-  engine.settle()
-  if not engine.prefix.is_finished() { run(edit engine, upsets.size) }
-  engine.settle()
-  for position in 0..transactions.size { run(edit in_order, position) }
-  in_order.settle()
-  expect engine.prefix.end == transactions.size and engine.prefix.records == in_order.prefix.records
-  expect engine.kept == 0
-}
-
-type Later = adds | deletes | guesses_wrong
-
-// What it costs to run and validate a reader, once these later transactions have run.
-fn work_of_reader(reader: Use, later: [Later]) -> Int {
-  writers = repeated(later.size, at => {
-    statement = if later[at] is :deletes { "delete balance[i]" } else { "set balance[i] = 1" }
-    guard = if later[at] is :guesses_wrong { "not exists n" } else { "1" }
-    "txn t{at} \{ if {guard} \{ for i in {at * 100}..{at * 100 + 299} \{ {statement} } } }"
-  })
-
-  transactions = batch.parse("""
-    batch b txn first \{ set n = 0  set balance[1] = 2  set balance[250] = 2 }
-    txn reader \{ let i = 1 {reader.text} } {writers}
-    """).transactions
-  var engine = Engine.new(transactions, 0, balances(120))
-  for position in 2..transactions.size { run(edit engine, position) }
-  run(edit engine, 0)
-  for position in 2..transactions.size { engine.validate(1, position) }
-
-  work_before = engine.work()
-  run(edit engine, 1)
-  engine.validate(1, 1)
-  engine.work() - work_before
-}
-
-test "what later transactions have written adds nothing to a pattern's cost" (later: [Later; 3]) {
-  reader = each(Use.count, Use.sum, Use.visit)
-  expect work_of_reader(reader, later) == work_of_reader(reader, [])
 }

@@ -46,3 +46,17 @@ pub fn act_at_random(edit engine: Engine, edit dice: random.Rng, size: Worker) {
     else => engine.settle()
   } catch _ {}
 }
+
+pub fn balances(count: Size) -> Map<Text, Int> {
+  Map.of_pairs(List.filled_by(count, at => ("balance[{at + 1}]", at)))
+}
+
+// A statement that uses those balances. It may refer to the record `n` and the local `i`.
+pub table Use | text: Str {
+  count       | "set n = n * 3 % 1000003 + count(balance[*])"
+  sum         | "set n = n * 3 % 1000003 + sum(balance[*])"
+  visit       | "for id in balance[*] \{ set n = n * 3 % 1000003 + id }"
+  add         | "set balance[1000 + i] = i"
+  change      | "set balance[i] = n % 1000"
+  remove      | "delete balance[i + 30]"
+}
