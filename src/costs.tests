@@ -141,8 +141,11 @@ test "validating long loops of any kind takes up a worker for as long as their r
   expect 0 < validations and (validations - 4) * turns.pow(depth) <= 4 * 8 * rounds
 }
 
-// The numbers are those of the build before long loops were charged in full.
-test "short nested loops keep their traces" {
+// Both audits are short runs, so validating one is only charged for its ranges and the scans that
+// it kept. The fees take about two rounds each, and the audit is validated about every tenth round.
+// Charged for all its loops, the first would be validated just 12 times. Each validation is a line
+// of the trace, which mustn't change, so the counts are exact.
+test "validating short nested loops isn't charged for the scans that they dropped" {
   expect validations_and_rounds([:range, :own, :stored], 7) == (117, 1003)
   expect validations_and_rounds([:stored, :stored], 18) == (96, 1003)
 }
