@@ -9,25 +9,26 @@ pub data Found { value: Int?, writer: Size? }
 
 pub data Read { key: Text, found: Found }
 
-// What a read of a pattern found. The keys that aren't in `writers` were as the prefix left them.
+// What a scan found. The keys that aren't in `writers` were as the prefix left them.
 pub data Matches {
   values: Map<Text, Int>,
   writers: Map<Text, Size>,  // of the provisional versions that it met, including deletions
   prefix_end: Size,
 }
 
-// `own` has the keys that fit the pattern, and that the transaction had written by then.
+// One read of a pattern. `own` has the keys that fit it, and that the transaction had written by
+// then.
 pub data Scan { query: Frozen<Query>, own: Set<Text>, found: Matches }
 
-pub type Guess = record(Read) | family(Frozen<Scan>)
+pub type Guess = record(Read) | scan(Frozen<Scan>)
 
-// A guess that has proved wrong. A pattern's names its first wrong key.
-pub type Wrong = record(Read) | member(Frozen<Scan>, key: Text)
+// A guess that has proved wrong. A scan's names its first wrong key.
+pub type Wrong = record(Read) | scan(Frozen<Scan>, key: Text)
 
 pub fn Wrong.key(self) -> Str {
   match self {
     :record(guess) => guess.key
-    :member(_, key) => key
+    :scan(_, key) => key
   }
 }
 
@@ -35,7 +36,7 @@ pub fn Wrong.key(self) -> Str {
 pub fn Wrong.value(self) -> Int? {
   match self {
     :record(guess) => guess.found.value
-    :member(scan, key) => scan.found.values.get(key)
+    :scan(scan, key) => scan.found.values.get(key)
   }
 }
 
@@ -47,8 +48,8 @@ pub type Attempt {
   pub readonly range_work: Int = 0,  // what the turns of its ranges have cost, in instructions
   pattern_work: Int = 0,  // and what its patterns have
   pub readonly unlisted_work: Int = 0,  // the part of that in loops whose scans `reads` leaves out
-  pub readonly kept: Int = 0,  // how many scans `reads` has, and keys in them
-  is_torn: Bool = false,  // whether two of those contradict each other
+  pub readonly kept_keys: Int = 0,  // how many scans `reads` has, and keys in them
+  has_contradiction: Bool = false,  // whether two of those contradict each other
   last_scans: Map<Pattern, Size> = Map(),  // where each pattern last is in `reads`
 }
   // It has seen nothing but what `reads` lists. So wherever those are right, it's on its way to the
@@ -59,16 +60,14 @@ pub type Attempt {
 
   // A pattern has only been given records that it asked for.
   claim every guess in @reads {
-    guess is not :family(scan) or scan.found.is_in_scope(scan.query, scan.own)
+    guess is not :scan(scan) or scan.found.is_in_scope(scan.query, scan.own)
   }
 
-  claim every guess in @reads {
-    guess is not :family(scan) or @machine.keeps_writes(scan.own)
-  }
+  claim every guess in @reads { guess is not :scan(scan) or @machine.keeps_writes(scan.own) }
 
-  // One that's torn will be found wrong, whatever the records are.
+  // One whose scans contradict each other will be found wrong, whatever the records are.
   claim every records: SpecMap<Text, Int> {
-    not @is_torn or any guess in @reads { not guess.is_right(records) }
+    not @has_contradiction or any guess in @reads { not guess.is_right(records) }
   }
 
 pub spec fn Matches.is_in_scope(self, query: Query, own: Set<Text>) -> Bool {
@@ -78,15 +77,15 @@ pub spec fn Matches.is_in_scope(self, query: Query, own: Set<Text>) -> Bool {
 spec fn Guess.is_right(self, records: SpecMap<Text, Int>) -> Bool {
   match self {
     :record(guess) => records.get(guess.key) == guess.found.value
-    :family(scan) => scan.query.is_answered_by(scan.own, scan.found.values, records)
+    :scan(scan) => scan.query.is_answered_by(scan.own, scan.found.values, records)
   }
 }
 
 pub spec fn Attempt.has_made(self, wrong: Wrong) -> Bool {
   match wrong {
     :record(guess) => @reads.has(:record(guess))
-    :member(scan, key) => scan.query.asks_for(scan.own, key)
-      and any guess in @reads { guess is :family(made) and identical(made, scan) }
+    :scan(scan, key) => scan.query.asks_for(scan.own, key)
+      and any guess in @reads { guess is :scan(made) and identical(made, scan) }
   }
 }
 
@@ -121,7 +120,7 @@ pub fn Attempt.supply_matches(edit self, take found: Matches, cost: Int) {
 
 // Until an attempt has kept this many keys, it keeps each scan that isn't just a repeat. So each
 // can be judged by itself, while a warning leaves another undecided.
-const room_for_keys = 2000
+const room_in_one_attempt = 2000
 
 // A loop may read one pattern at each turn, and a scan for each would soon fill the memory. Once
 // it's short of room, an attempt keeps at most a count and a sum of each, and one contradiction.
@@ -130,7 +129,7 @@ fn Attempt.remember(edit self, query: Frozen<Query>, found: Matches) {
   claim @source == old @source and identical(@machine, old @machine)
   claim @scan_count == old @scan_count
 
-  // What it has kept vouches for this reading, even if that isn't kept.
+  // What it has kept vouches for this scan, even if that isn't kept.
   claim every records: SpecMap<Text, Int> {
     if every guess in @reads { guess.is_right(records) } {
       query.is_answered_by(@machine.written(), found.values, records)
@@ -139,12 +138,12 @@ fn Attempt.remember(edit self, query: Frozen<Query>, found: Matches) {
 
   own_count = @machine.count_set(query.pattern) + @machine.count_deleted(query.pattern)
   size = 1 + own_count + found.values.size + found.writers.size
-  has_room = @kept + size <= room_for_keys
-  if @is_torn and not has_room { return }
+  has_room = @kept_keys + size <= room_in_one_attempt
+  if @has_contradiction and not has_room { return }
 
   var contradicts = false
   if @last_scans.get(query.pattern) is some(at)
-      and @reads[at] is :family(earlier)
+      and @reads[at] is :scan(earlier)
       and earlier.query.pattern == query.pattern {
     is_same = earlier.found.values == found.values
     contradicts = not is_same and not earlier.agrees_with(query, @machine.written(), found.values)
@@ -154,12 +153,12 @@ fn Attempt.remember(edit self, query: Frozen<Query>, found: Matches) {
   }
 
   @last_scans[query.pattern] = @reads.size
-  @reads.push(:family(Frozen.of(Scan { query, own: @machine.own_keys(query.pattern), found })))
-  @kept += size
-  if contradicts { @is_torn = true }
+  @reads.push(:scan(Frozen.of(Scan { query, own: @machine.own_keys(query.pattern), found })))
+  @kept_keys += size
+  if contradicts { @has_contradiction = true }
 }
 
-// Whether a later reading of the same pattern can be right if this one is.
+// Whether a later scan of the same pattern can be right if this one is.
 fn Scan.agrees_with(self, query: Query, own: Set<Text>, values: Map<Text, Int>) -> Bool {
   claim result == (every key: Text {
     (not values.has(key) or @found.values.has(key))
@@ -180,7 +179,7 @@ pub fn Attempt.work(self) -> Int { @range_work + @pattern_work }
 
 // Takes the turns of ranges that come before its next read, or its end. It stops short of one that
 // would take all of its work past the limit.
-pub fn Attempt.count_on(edit self, limit: Int?) {
+pub fn Attempt.take_range_turns(edit self, limit: Int?) {
   claim @source == old @source
   claim if limit is some(most) {
     @range_work == old @range_work or @range_work + @pattern_work <= most
@@ -215,9 +214,9 @@ pub fn Attempt.wrong_read(self, records: Map<Text, Int>, index: Index) -> Wrong?
 
     match guess {
       :record(seen) => if records.get(seen.key) != seen.found.value { return :record(seen) }
-      :family(scan) => if scan.wrong_key(matches_in(records, index, scan.query, scan.own))
+      :scan(scan) => if scan.wrong_key(matches_in(records, index, scan.query, scan.own))
           is some(key) {
-        return :member(scan, key)
+        return :scan(scan, key)
       }
     }
   }

@@ -8,7 +8,7 @@ import ./helpers { Use, balances, family, finish, repeated, run }
 fn Engine.keys_kept(self) -> Int {
   @attempts.values().flat_map(attempt => copy attempt.reads).sum(guess => match guess {
     :record(_) => 0
-    :family(scan) => scan.own.size + scan.found.values.size + scan.found.writers.size
+    :scan(scan) => scan.own.size + scan.found.values.size + scan.found.writers.size
   })
 }
 
@@ -38,7 +38,7 @@ fn Upset.text(self) -> Text {
 }
 
 // The earlier transactions publish while the loop is under way, and may undo what one another did.
-test "however a loop uses a pattern, it keeps few readings, and a wrong one is caught" (
+test "however a loop uses a pattern, it keeps few scans, and a wrong one is caught" (
   uses_in_turn: [Use; 4],
   upsets: List<Upset>,
   steps_before: u8,
@@ -68,7 +68,7 @@ test "however a loop uses a pattern, it keeps few readings, and a wrong one is c
   for position in 0..transactions.size { run(edit in_order, position) }
   in_order.settle()
   expect engine.prefix.end == transactions.size and engine.prefix.records == in_order.prefix.records
-  expect engine.kept == 0
+  expect engine.kept_keys == 0
 }
 
 // Each is deferred at its inner loop, if not before, and keeps what it has read by then.

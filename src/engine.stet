@@ -46,7 +46,7 @@ pub type Engine {
   unchecked_from: Size = 0,  // Those from here on may have missed a new version.
   pub readonly pattern_work: Int = 0,  // what the workers' patterns have cost, in instructions
   range_work: Int = 0,  // and their ranges
-  pub readonly kept: Int = 0,  // the total of the attempts' `kept`
+  pub readonly kept_keys: Int = 0,  // the total of the attempts' `kept_keys`
   confirmed: Size? = none,  // the latest whose run is known to be that of the given order
   sound_end: Size = 0,  // Those before here have ended with such a run, and none stops the batch.
   pub readonly deferred_count: Int = 0,
@@ -75,14 +75,14 @@ pub fn Engine.new(batch: [Transaction], first: Size, take records: Map<Text, Int
 }
 
 // Some tens of megabytes of keys.
-const room_for_scans = 500_000
+const room_in_all_attempts = 500_000
 
 // The earliest work that's waiting for a worker. Later work is likelier to be wasted. While the
 // runs that aren't final hold much from their patterns, only the prefix's next transaction is
 // offered.
 pub fn Engine.next_task(self) -> Task? {
   task = try @earliest_task()
-  if @kept > room_for_scans and task.position() > @prefix.end { none } else { task }
+  if @kept_keys > room_in_all_attempts and task.position() > @prefix.end { none } else { task }
 }
 
 fn Engine.earliest_task(self) -> Task? {
@@ -130,7 +130,8 @@ pub fn Engine.start(edit self, worker: Worker, position: Size) fails Refusal {
   @move(position, :running, change)
 }
 
-// About a thousand short turns of a range, in instructions.
+// How much a run's ranges and patterns may cost before it's long, in instructions. That's about a
+// thousand short turns of a loop.
 pub const usual_patience = 6000
 
 // Some seconds of work.
@@ -181,20 +182,20 @@ pub fn Engine.step(edit self, worker: Worker, patience: Int = usual_patience) fa
     :scans(query) => {
       cost = @cost_of_next(query, position)
       @pattern_work += cost
-      match @survey(query, @attempts[position].machine.written(), position) {
+      match @look_up_scan(query, @attempts[position].machine.written(), position) {
         :found(found) => {
-          @kept -= @attempts[position].kept
+          @kept_keys -= @attempts[position].kept_keys
           @attempts[position].supply_matches(found, cost)
-          @kept += @attempts[position].kept
+          @kept_keys += @attempts[position].kept_keys
           @note(position, :scanned(worker, query))
         }
         :warning(key, writer) => @pause(worker, position, key, writer)
       }
     }
     :yields(_) => {
-      @count_on(position, if @confirmed == position { none } else { some(patience) })
+      @take_range_turns(position, if @confirmed == position { none } else { some(patience) })
       if @attempts[position].machine.status is :yields(_) { @confirm_or_leave(worker, position) }
-      if @jobs.has(worker) { @step(worker, patience) }  // Counting isn't a step of its own.
+      if @jobs.has(worker) { @step(worker, patience) }  // A range's turns aren't a step.
     }
     :ended(outcome) => {
       _ = @jobs.swap_remove(worker)
@@ -206,10 +207,10 @@ pub fn Engine.step(edit self, worker: Worker, patience: Int = usual_patience) fa
   }
 }
 
-fn Engine.count_on(edit self, position: Size, limit: Int?) {
+fn Engine.take_range_turns(edit self, position: Size, limit: Int?) {
   edit attempt = @attempts[position]
   work_before = attempt.range_work
-  attempt.count_on(limit)
+  attempt.take_range_turns(limit)
   @range_work += attempt.range_work - work_before
 }
 
@@ -218,7 +219,7 @@ fn Engine.count_on(edit self, position: Size, limit: Int?) {
 // holds them while it's deferred, so that's only allowed while there's room.
 fn Engine.must_confirm(self, position: Size, query: Query, patience: Int) -> Bool {
   attempt = @attempts[position]
-  limit = if @kept > room_for_scans { patience } else { long_patience }
+  limit = if @kept_keys > room_in_all_attempts { patience } else { long_patience }
   @confirmed != position
     and (query.purpose is :visit(_) or attempt.machine.is_in_loop())
     and (attempt.work() > patience or attempt.work() + @cost_of_next(query, position) > limit)
@@ -302,11 +303,11 @@ fn Engine.check_reads(edit self, position: Size) -> Verdict? {
         }
         :warning(_) => verdict = :undecided
       }
-      :family(scan) => {
+      :scan(scan) => {
         @pattern_work += @cost_of(scan.query, position, scan.own.size)
-        match @survey(scan.query, scan.own, position) {
+        match @look_up_scan(scan.query, scan.own, position) {
           :found(now) => if scan.wrong_key(now.values) is some(key) {
-            @invalidate(position, :member(scan, key), @found_in(now, key))
+            @invalidate(position, :scan(scan, key), @found_in(now, key))
             return none
           }
           :warning(_, _) => verdict = :undecided
@@ -341,7 +342,7 @@ fn Engine.retire(edit self, position: Size) {
 
   attempt = @attempts.swap_remove(position) else panic("an executed transaction has no attempt")
   :ended(outcome) = attempt.machine.status else panic("an executed transaction hasn't ended")
-  @kept -= attempt.kept
+  @kept_keys -= attempt.kept_keys
   for write in outcome.writes() {
     @final_writers[write.key] = position
     if @prefix.index.has_shapes() { @all_writers.get_or_insert(write.key, []).push(position) }
@@ -358,11 +359,11 @@ fn Engine.invalidate(edit self, position: Size, wrong: Wrong, found: Found) {
   claim every key: Text { @versions.get(key, position) is none | some(:warning) }
 
   attempt = @attempts.swap_remove(position) else panic("a wrong transaction has no attempt")
-  @kept -= attempt.kept
+  @kept_keys -= attempt.kept_keys
   dropped = if attempt.machine.status is :ended(:failed(fault)) { some(fault) } else { none }
   cause = match wrong {
     :record(guess) => Cause { guess, found, dropped }
-    :member(scan, key) => {
+    :scan(scan, key) => {
       guess = Read { key, found: @found_in(scan.found, key) }
       Cause { guess, found, dropped, pattern: Frozen.of(scan.query.pattern) }
     }
@@ -376,7 +377,7 @@ fn Engine.invalidate(edit self, position: Size, wrong: Wrong, found: Found) {
 spec fn blames(cause: Cause, wrong: Wrong) -> Bool {
   match wrong {
     :record(guess) => cause.guess == guess and cause.pattern is none
-    :member(scan, key) => cause.guess.key == key
+    :scan(scan, key) => cause.guess.key == key
       and cause.guess.found.value == scan.found.values.get(key)
       and cause.pattern == scan.query.pattern
   }
@@ -396,10 +397,10 @@ spec fn meets_warning(versions: Versions, key: Text, reader: Size) -> Bool {
   versions.latest_before(key, reader)?.version == :warning
 }
 
-type Survey = found(Matches) | warning(key: Text, writer: Size)
+type ScanLookup = found(Matches) | warning(key: Text, writer: Size)
 
 // Lays the versions that a reader sees over the prefix's matches, or finds the first warning.
-fn Engine.survey(self, query: Query, own: Set<Text>, reader: Size) -> Survey {
+fn Engine.look_up_scan(self, query: Query, own: Set<Text>, reader: Size) -> ScanLookup {
   claim if result is :found(found) { found.is_in_scope(query, own) }
   claim match result {
     :found(_) => every key: Text {

@@ -1,4 +1,4 @@
-// Finds the keys that match a pattern, without looking at any others.
+// Finds the keys that match a pattern, without looking at any others. They're its *family*.
 //
 // An index is told beforehand which shapes of pattern it will be asked about, and lists a key once
 // for each that the key fits. So one with no shapes, as a batch without patterns has, does no work.

@@ -176,7 +176,7 @@ fn with_matches(keys: [Text], records: Map<Text, Int>) -> List<Text> {
   by_pattern = Index.of(keys.filter_map(key => patterns.parse(key)?.shape()), records)
   keys.flat_map(key => {
     pattern = patterns.parse(key) else return [copy key]
-    patterns.in_order(by_pattern.keys_matching(pattern))
+    patterns.sorted_by_subscripts(by_pattern.keys_matching(pattern))
   })
 }
 

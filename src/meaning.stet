@@ -58,9 +58,9 @@ pub spec fn effect_after(
     :go_on(skipped, new_stack, new_changes) =>
       effect_from(records, code, at + 1 + skipped, new_stack, new_changes)
     :begin_loop(length, rows, new_stack, new_changes) =>
-      visits(records, code, at + 1, length, rows, 0, new_stack, new_changes)
+      pattern_turns(records, code, at + 1, length, rows, 0, new_stack, new_changes)
     :begin_range(length, first, last, new_stack, new_changes) =>
-      counts(records, code, at + 1, length, first, last, new_stack, new_changes)
+      range_turns(records, code, at + 1, length, first, last, new_stack, new_changes)
     :end_block(new_stack, new_changes) => :block_end(new_stack, new_changes)
     :abort(reason) => :end(:aborted(reason))
     :raise(problem) => :end(:failed(Fault { problem, line: instruction.line }))
@@ -69,7 +69,7 @@ pub spec fn effect_after(
 }
 
 // Runs a loop's block for each row after those that are `done`, and then the code that follows it.
-pub spec fn visits(
+pub spec fn pattern_turns(
   records: SpecMap<Text, Int>,
   code: [Instruction],
   block: Int,
@@ -84,13 +84,13 @@ pub spec fn visits(
   row = rows.get(done) else return effect_from(records, code, block + length, stack, changes)
   match effect_from(records, code, block, stack + row, changes) {
     :block_end(new_stack, new_changes) =>
-      visits(records, code, block, length, rows, done + 1, new_stack, new_changes)
+      pattern_turns(records, code, block, length, rows, done + 1, new_stack, new_changes)
     :end(effect) => :end(effect)
   }
 }
 
 // Runs a loop's block for each number from `first` to `last`, and then the code that follows it.
-pub spec fn counts(
+pub spec fn range_turns(
   records: SpecMap<Text, Int>,
   code: [Instruction],
   block: Int,
@@ -108,7 +108,7 @@ pub spec fn counts(
 
   match effect_from(records, code, block, stack + [first], changes) {
     :block_end(new_stack, new_changes) =>
-      counts(records, code, block, length, first + 1, last, new_stack, new_changes)
+      range_turns(records, code, block, length, first + 1, last, new_stack, new_changes)
     :end(effect) => :end(effect)
   }
 }

@@ -90,6 +90,6 @@ pub fn subscripts_of(key: Str) -> List<Int> {
   if parts_of(key) is some(parts) { parts.subscripts } else { [] }
 }
 
-pub fn in_order(keys: [Text]) -> List<Text> {
+pub fn sorted_by_subscripts(keys: [Text]) -> List<Text> {
   keys.map(key => (subscripts_of(key), copy key)).sorted().map(((_, key)) => key)
 }

@@ -47,7 +47,7 @@ fn Report.line(self, event: Event) -> Text {
       "pause {subject} on w{worker}: {key} has a warning from {label(@batch, writer)}"
     :deferred(worker) => "defer {subject} on w{worker}: it has counted for long ahead of its turn"
     :resumed(worker) => "resume {subject} on w{worker}"
-    :fetched(worker, seen) => "read {subject} on w{worker}: {@reading(seen.key, seen.found)}"
+    :fetched(worker, seen) => "read {subject} on w{worker}: {@describe_read(seen.key, seen.found)}"
     :scanned(worker, query) => "read {subject} on w{worker}: {query.pattern.spelling()}"
     :published(worker, outcome) => "publish {subject} on w{worker}: {describe_outcome(outcome)}"
     :validated(worker, :holds) => "validate {subject} on w{worker}: its reads hold so far"
@@ -59,14 +59,14 @@ fn Report.line(self, event: Event) -> Text {
 }
 
 fn Report.explain(self, cause: Cause) -> Text {
-  guess = @reading(cause.guess.key, cause.guess.found)
-  var text = "it read {guess}, but validation found {@reading(cause.guess.key, cause.found)}"
+  guess = @describe_read(cause.guess.key, cause.guess.found)
+  var text = "it read {guess}, but validation found {@describe_read(cause.guess.key, cause.found)}"
   if cause.pattern is some(pattern) { text = "in {pattern.spelling()} {text}" }
   if cause.dropped is some(fault) { text += "; its error is dropped ({describe_fault(fault)})" }
   text
 }
 
-fn Report.reading(self, key: Str, found: Found) -> Text {
+fn Report.describe_read(self, key: Str, found: Found) -> Text {
   source = if found.writer is some(writer) { label(@batch, writer) } else { "the store" }
   "{describe_record(key, found.value)} from {source}"
 }

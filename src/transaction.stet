@@ -9,7 +9,7 @@ import ./index { Index }
 import ./meaning {
   Effect, Reached, Step, as_effect, effect_after, effect_from, effect_on, exactly, fits, given,
   key_on, numbers_in, ascending, members_in_any_order, only_one_order, matches, members, seen,
-  counts, spelling, step, use_members, visits,
+  range_turns, spelling, step, use_members, pattern_turns,
 }
 import ./patterns { Pattern, Shape, subscripts_of }
 
@@ -261,7 +261,7 @@ pub fn resume_turn(transaction: Transaction, take machine: Machine) -> Machine {
     if (old machine).follows(transaction, records) { result.follows(transaction, records) }
   }
 
-  :yields(_) = machine.status else panic("a machine that isn't counting was told to go on")
+  :yields(_) = machine.status else panic("a machine that isn't in a range was told to go on")
   at = machine.at
   run_from(transaction.code, at + 1, take machine.memory)
 }

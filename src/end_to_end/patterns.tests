@@ -257,7 +257,7 @@ test "a key that a transaction deletes after a scan can still make that scan wro
   })
 }
 
-test "a wrong reading is caught in a loop that reads its pattern again and again" with scenarios {
+test "a wrong scan is caught in a loop that reads its pattern again and again" with scenarios {
   source = `
     batch books
     txn open { set invoice[1] = 10  set invoice[2] = 20  set balance[1] = 10  set balance[2] = 30 }

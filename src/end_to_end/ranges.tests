@@ -136,7 +136,7 @@ test "a range isn't a read, but its ends are" with scenarios {
   })
 }
 
-test "counting takes no step of a schedule" with scenarios {
+test "a range takes no step of a schedule" with scenarios {
   source = `
     batch steps
     txn open { set x[100000] = 7 }

@@ -59,14 +59,14 @@ proof fn same_keys(a: [Text], b: [Text]) {
 }
 
 // Any sort of the same rows gives what `ascending` does.
-pub proof fn only_one_order(in_order: [[Int]], rows: [[Int]]) {
-  require is_permutation(in_order, rows), in_order.sorted((a, b) => a < b)
-  claim identical(in_order, ascending(rows))
+pub proof fn only_one_order(ordered: [[Int]], rows: [[Int]]) {
+  require is_permutation(ordered, rows), ordered.sorted((a, b) => a < b)
+  claim identical(ordered, ascending(rows))
 
   ascending_sorts(rows)
 
   // Two sorted lists of the same rows are the same list.
-  permutation_sorted(ascending(rows), in_order, (a, b) => a < b)
+  permutation_sorted(ascending(rows), ordered, (a, b) => a < b)
 }
 
 proof fn ascending_sorts(rows: [[Int]]) {

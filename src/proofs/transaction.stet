@@ -46,9 +46,9 @@ spec fn unwind(
       inner = loops.last() else return :stuck
       rest = match inner.turns {
         :matches(rows, begun) =>
-          visits(records, code, inner.block, inner.length, rows, begun, stack, changes)
+          pattern_turns(records, code, inner.block, inner.length, rows, begun, stack, changes)
         :numbers(next, last) =>
-          counts(records, code, inner.block, inner.length, next, last, stack, changes)
+          range_turns(records, code, inner.block, inner.length, next, last, stack, changes)
       }
 
       unwind(records, code, loops[..loops.size - 1], rest)
