@@ -449,11 +449,11 @@ const few_keys = 100
 // The reader has written `own` matches, and deleted `deleted` more, which it doesn't look at.
 fn Engine.cost_of(self, query: Query, reader: Size, own: Int, deleted: Int = 0) -> Int {
   base = @prefix.index.count(query.pattern) + own
-  fitting = base + @versions.index.count(query.pattern) + deleted
+  fitting = base + @versions.count(query.pattern) + deleted
   matches = if fitting <= few_keys {
     fitting
   } else {
-    base + @versions.index.count_below(query.pattern, reader)
+    base + @versions.count_before(query.pattern, reader)
   }
 
   1 + matches * (instructions_per_match + if query.purpose is :visit(length) { length } else { 0 })

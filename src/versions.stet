@@ -10,10 +10,12 @@ pub type Version = provisional(Int?) | warning
 
 pub data Tagged { writer: Size, version: Version }
 
+type ByKey = sorted.SortedMap<(Text, Size), Version>
+
 pub type Versions {
-  by_key: sorted.SortedMap<(Text, Size), Version>,
+  by_key: ByKey,
   keys_by_writer: Map<Size, List<Text>>,
-  pub readonly index: RankedIndex,  // of the keys that have any version, by their first writers
+  index: RankedIndex,  // of the keys that have any version, by their first writers
 }
   claim @by_key.is_valid()
 
@@ -27,15 +29,11 @@ pub type Versions {
   claim is_indexed(@by_key, @index)
 
 // Whether each key is ranked by its first writer. Without patterns, nothing needs to be.
-spec fn is_indexed(by_key: sorted.SortedMap<(Text, Size), Version>, index: RankedIndex) -> Bool {
+spec fn is_indexed(by_key: ByKey, index: RankedIndex) -> Bool {
   not index.has_shapes() or every key: Text { is_first_writer(by_key, key, index.rank(key)) }
 }
 
-spec fn is_first_writer(
-  by_key: sorted.SortedMap<(Text, Size), Version>,
-  key: Text,
-  first: Size?,
-) -> Bool {
+spec fn is_first_writer(by_key: ByKey, key: Text, first: Size?) -> Bool {
   (first is not some(writer) or by_key.has((key, writer))) and every other: Size {
     not by_key.has((key, other)) or (first is some(writer) and writer <= other)
   }
@@ -84,6 +82,14 @@ pub fn Versions.keys_before(self, pattern: Pattern, reader: Size) -> List<Text> 
   @index.keys_below(pattern, reader)
 }
 
+// How many keys `keys_before` gives.
+pub fn Versions.count_before(self, pattern: Pattern, reader: Size) -> Int {
+  @index.count_below(pattern, reader)
+}
+
+// How many keys fit a pattern and have a version, whoever wrote it.
+pub fn Versions.count(self, pattern: Pattern) -> Int { @index.count(pattern) }
+
 // Replaces all of a writer's versions, so that none is left from a run that it abandoned.
 pub fn Versions.publish(edit self, writer: Size, writes: [Write]) {
   claim same_but(self, old self, writer)
@@ -107,11 +113,7 @@ pub fn Versions.publish(edit self, writer: Size, writes: [Write]) {
 
     invariant is_indexed(@by_key, @index)
 
-    if @index.has_shapes() {
-      first = first_writer(@by_key, write.key)
-      if first is not some(other) or writer < other { @index.move(write.key, first, writer) }
-    }
-
+    rerank(edit @index, @by_key, write.key, writer, :comes)
     _ = @by_key.put((write.key, writer), :provisional(write.value))
   }
 
@@ -152,14 +154,33 @@ pub fn Versions.withdraw(edit self, writer: Size) {
 
     invariant is_indexed(@by_key, @index)
 
-    if @by_key.remove((key, writer)) is not none and @index.has_shapes() {
-      first = first_writer(@by_key, key)
-      if first is not some(other) or writer < other { @index.move(key, writer, first) }
+    if @by_key.remove((key, writer)) is not none {
+      rerank(edit @index, @by_key, key, writer, :goes)
     }
   }
 }
 
-fn first_writer(by_key: sorted.SortedMap<(Text, Size), Version>, key: Str) -> Size? {
+type Movement = comes | goes
+
+// Keeps a key ranked by its first writer, as one writer's version comes to join `others` or goes
+// from among them. That only changes the rank if none of the others is earlier.
+inline fn rerank(
+  edit index: RankedIndex,
+  others: ByKey,
+  key: Str,
+  writer: Size,
+  version: Movement,
+) {
+  if not index.has_shapes() { return }
+  first_other = first_writer(others, key)
+  if first_other is some(other) and other <= writer { return }
+  match version {
+    :comes => index.move(key, first_other, writer)
+    :goes => index.move(key, writer, first_other)
+  }
+}
+
+fn first_writer(by_key: ByKey, key: Str) -> Size? {
   proved require by_key.is_valid()
   claim is_first_writer(by_key, key, result)
 

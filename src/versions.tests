@@ -46,7 +46,7 @@ test "a key is listed for its pattern until its last version goes" {
   versions.withdraw(first)
   expect versions.keys_before(shape.pattern_for([0]), 2) == ["x[1]"]
   versions.publish(1 - first, [])
-  expect versions.index.count(shape.pattern_for([0])) == 0
+  expect versions.count(shape.pattern_for([0])) == 0
 }
 
 test "a pattern looks at just the keys that earlier writers have" (
@@ -61,7 +61,7 @@ test "a pattern looks at just the keys that earlier writers have" (
     for reader in 0..=4 {
       expected = Set.of(model[..reader].flat_map(keys => copy keys)).keys().sorted()
       expect versions.keys_before(pattern, reader).sorted() == expected
-      expect versions.index.count_below(pattern, reader) == expected.size
+      expect versions.count_before(pattern, reader) == expected.size
     }
   }
 }
