@@ -6,6 +6,7 @@ import ./patterns
 import ./prefix { Prefix, same_commit }
 import ./transaction { Query, Transaction, Write }
 import ./versions { Versions }
+import ./writers { FinalWriters }
 
 // A transaction that pauses keeps its progress but frees its worker. Otherwise every worker could
 // end up waiting for a rerun that none was left to do.
@@ -37,10 +38,9 @@ pub type Engine {
   pub readonly jobs: Map<Worker, Size> = Map(),  // what each busy worker is running
   pub readonly attempts: Map<Size, Attempt> = Map(),
   versions: Versions,
-  final_writers: Map<Text, Size> = Map(),      // who last wrote each record, for the report
-  all_writers: Map<Text, List<Size>> = Map(),  // and who ever did, if the batch has patterns
-  waiters: Map<Size, List<Size>> = Map(),      // who is paused at each transaction's warnings
-  causes: Map<Size, Cause> = Map(),            // one for each invalid transaction
+  final_writers: FinalWriters,
+  waiters: Map<Size, List<Size>> = Map(),  // who is paused at each transaction's warnings
+  causes: Map<Size, Cause> = Map(),        // one for each invalid transaction
   startable: SortedSet<Size>,
   executed: SortedSet<Size> = SortedSet.new(),
   unchecked_from: Size = 0,  // Those from here on may have missed a new version.
@@ -71,7 +71,8 @@ pub fn Engine.new(batch: [Transaction], first: Size, take records: Map<Text, Int
   for position in first..batch.size { _ = startable.add(position) }
   shapes = batch[first..].flat_map(transaction => transaction.shapes())
   prefix = Prefix.new(batch, first, records, shapes)
-  Engine { prefix, stages, versions: Versions.new(shapes), startable }
+  final_writers = FinalWriters.new(has_patterns: not shapes.is_empty())
+  Engine { prefix, stages, versions: Versions.new(shapes), final_writers, startable }
 }
 
 // Some tens of megabytes of keys.
@@ -343,11 +344,7 @@ fn Engine.retire(edit self, position: Size) {
   attempt = @attempts.swap_remove(position) else panic("an executed transaction has no attempt")
   :ended(outcome) = attempt.machine.status else panic("an executed transaction hasn't ended")
   @kept_keys -= attempt.kept_keys
-  for write in outcome.writes() {
-    @final_writers[write.key] = position
-    if @prefix.index.has_shapes() { @all_writers.get_or_insert(write.key, []).push(position) }
-  }
-
+  for write in outcome.writes() { @final_writers.add(write.key, position) }
   @versions.withdraw(position)
   @move(position, :final, :settled(if outcome is :aborted(reason) { reason } else { none }))
 }
@@ -465,15 +462,14 @@ fn Engine.cost_of_next(self, query: Query, reader: Size) -> Int {
   @cost_of(query, reader, machine.count_set(query.pattern), machine.count_deleted(query.pattern))
 }
 
-// What a read of this one key would have found at the time. A scan doesn't list the prefix's
-// deletions, which could far outnumber its records, so their writers are looked up afterward.
+// What a read of this one key would have found at the time.
 fn Engine.found_in(self, found: Matches, key: Str) -> Found {
-  final_writer = @all_writers.get(key)?.last_where(writer => writer < found.prefix_end)
+  final_writer = @final_writers.latest_before(key, found.prefix_end)
   Found { value: found.values.get(key), writer: found.writers.get(key) else final_writer }
 }
 
 fn Engine.final_value(self, key: Str) -> Found {
-  Found { value: @prefix.records.get(key), writer: @final_writers.get(key) }
+  Found { value: @prefix.records.get(key), writer: @final_writers.latest_of(key) }
 }
 
 fn Engine.move(edit self, position: Size, stage: Stage, take change: Change) {

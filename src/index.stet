@@ -93,8 +93,6 @@ pub fn Index.of(shapes: [Shape], records: Map<Text, Int>) -> Index {
   index
 }
 
-pub fn Index.has_shapes(self) -> Bool { @families.has_shapes() }
-
 pub fn Index.add(edit self, key: Str) {
   claim every other: Text { @has(other) == (other == key or (old self).has(other)) }
 
