@@ -136,7 +136,7 @@ fn Attempt.remember(edit self, query: Frozen<Query>, found: Matches) {
     }
   }
 
-  own_count = @machine.count_set(query.pattern) + @machine.count_deleted(query.pattern)
+  own_count = @machine.view().own_count(query.pattern).all
   size = 1 + own_count + found.values.size + found.writers.size
   has_room = @kept_keys + size <= room_in_one_attempt
   if @has_contradiction and not has_room { return }
@@ -153,7 +153,7 @@ fn Attempt.remember(edit self, query: Frozen<Query>, found: Matches) {
   }
 
   @last_scans[query.pattern] = @reads.size
-  @reads.push(:scan(Frozen.of(Scan { query, own: @machine.own_keys(query.pattern), found })))
+  @reads.push(:scan(Frozen.of(Scan { query, own: @machine.view().own_keys(query.pattern), found })))
   @kept_keys += size
   if contradicts { @has_contradiction = true }
 }

@@ -6,6 +6,7 @@ import ./patterns
 import ./prefix { Prefix, same_commit }
 import ./transaction { Query, Transaction, Write }
 import ./versions { Versions }
+import ./view { OwnCount }
 import ./writers { FinalWriters }
 
 // A transaction that pauses keeps its progress but frees its worker. Otherwise every worker could
@@ -305,7 +306,8 @@ fn Engine.check_reads(edit self, position: Size) -> Verdict? {
         :warning(_) => verdict = :undecided
       }
       :scan(scan) => {
-        @pattern_work += @cost_of(scan.query, position, scan.own.size)
+        own = OwnCount { all: scan.own.size, looked_at: scan.own.size }
+        @pattern_work += @cost_of(scan.query, position, own)
         match @look_up_scan(scan.query, scan.own, position) {
           :found(now) => if scan.wrong_key(now.values) is some(key) {
             @invalidate(position, :scan(scan, key), @found_in(now, key))
@@ -443,14 +445,13 @@ const instructions_per_match = 4
 // costs next to nothing, and the workers' timing, and so a small batch's trace, depends on it.
 const few_keys = 100
 
-// The reader has written `own` matches, and deleted `deleted` more, which it doesn't look at.
-fn Engine.cost_of(self, query: Query, reader: Size, own: Int, deleted: Int = 0) -> Int {
-  base = @prefix.index.count(query.pattern) + own
-  fitting = base + @versions.count(query.pattern) + deleted
+fn Engine.cost_of(self, query: Query, reader: Size, own: OwnCount) -> Int {
+  stored = @prefix.index.count(query.pattern)
+  fitting = stored + @versions.count(query.pattern) + own.all
   matches = if fitting <= few_keys {
     fitting
   } else {
-    base + @versions.count_before(query.pattern, reader)
+    stored + @versions.count_before(query.pattern, reader) + own.looked_at
   }
 
   1 + matches * (instructions_per_match + if query.purpose is :visit(length) { length } else { 0 })
@@ -458,8 +459,7 @@ fn Engine.cost_of(self, query: Query, reader: Size, own: Int, deleted: Int = 0) 
 
 // The same for the pattern that a run has stopped at.
 fn Engine.cost_of_next(self, query: Query, reader: Size) -> Int {
-  machine = @attempts[reader].machine
-  @cost_of(query, reader, machine.count_set(query.pattern), machine.count_deleted(query.pattern))
+  @cost_of(query, reader, @attempts[reader].machine.view().own_count(query.pattern))
 }
 
 // What a read of this one key would have found at the time.

@@ -5,13 +5,13 @@
 // two reads. It also stops before each turn of a range, which may go on for long with no read.
 part proofs/transaction
 
-import ./index { Index }
 import ./meaning {
   Effect, Reached, Step, as_effect, effect_after, effect_from, effect_on, exactly, fits, given,
   key_on, numbers_in, ascending, members_in_any_order, only_one_order, matches, members, seen,
   range_turns, spelling, step, use_members, pattern_turns,
 }
 import ./patterns { Pattern, Shape, subscripts_of }
+import ./view { View }
 
 pub data Transaction { name: Text, code: List<Instruction> }
 
@@ -109,28 +109,13 @@ pub spec fn Query.asks_for(self, own: Set<Text>, key: Text) -> Bool {
 pub type Status = needs(Text) | scans(Frozen<Query>) | yields(cost: Size) | ended(Outcome)
 
 pub type Machine { pub readonly status: Status, pub readonly at: Size, memory: Memory }
-  claim if @status is :needs(key) { not @memory.changes.has(key) }
+  claim if @status is :needs(key) { not @memory.view.changes.has(key) }
 
-// `known` has each record that the transaction has read or written, as it now sees it. `changes`
-// is the written part of that, in the form that meaning.stet uses.
 type Memory {
   stack: List<Int> = [],
   loops: List<Loop> = [],  // The innermost is last.
-  known: Map<Text, Int?> = Map(),
-  written: Set<Text> = Set(),
-  set_keys: Index = Index.new([]),      // the written ones that have a value
-  deleted_keys: Index = Index.new([]),  // and the rest, which no pattern has to look at
-  changes: ProofOnly<SpecMap<Text, Int?>> = proof_only(SpecMap<Text, Int?>()),
+  view: View,
 }
-  claim @written.keys() == @changes.keys()
-  claim every key: Text {
-    if @changes.has(key) { @known.get(key) == @changes.get(key) }
-  }
-
-  claim every key: Text {
-    @set_keys.has(key) == (@changes.get(key) is some(some(_)))
-      and @deleted_keys.has(key) == (@changes.get(key) is some(none))
-  }
 
 // A loop that's under way.
 data Loop { block: Size, length: Size, turns: Turns }
@@ -152,33 +137,21 @@ pub spec fn Machine.has_advanced(self, earlier: Machine, code: [Instruction]) ->
 
 // A machine that hasn't ended forgets no write.
 pub spec fn Machine.keeps_writes(self, earlier: Set<Text>) -> Bool {
-  @status is :ended(_) or every key: Text { not earlier.has(key) or @memory.written.has(key) }
+  @status is :ended(_) or every key: Text { not earlier.has(key) or @memory.view.written.has(key) }
 }
 
 pub fn Machine.is_in_loop(self) -> Bool { not @memory.loops.is_empty() }
 
+pub fn Machine.view(self) -> read View { @memory.view }
+
 // The keys that it has set or deleted so far.
-pub fn Machine.written(self) -> read Set<Text> { @memory.written }
-
-// Those of them that fit a pattern.
-pub fn Machine.own_keys(self, pattern: Pattern) -> Set<Text> {
-  claim every key: Text {
-    result.has(key) == (@written().has(key) and matches(pattern.name, pattern.subscripts, key))
-  }
-
-  Set.of(@memory.set_keys.keys_matching(pattern) + @memory.deleted_keys.keys_matching(pattern))
-}
-
-pub fn Machine.count_set(self, pattern: Pattern) -> Int { @memory.set_keys.count(pattern) }
-
-pub fn Machine.count_deleted(self, pattern: Pattern) -> Int { @memory.deleted_keys.count(pattern) }
+pub fn Machine.written(self) -> read Set<Text> { @memory.view.written }
 
 // Runs a transaction up to its first stop, or to its end.
 pub fn start(transaction: Transaction) -> Machine {
   claim every records: SpecMap<Text, Int> { result.follows(transaction, records) }
 
-  empty = Index.new(transaction.shapes())
-  run_from(transaction.code, 0, Memory { set_keys: empty, deleted_keys: empty })
+  run_from(transaction.code, 0, Memory { view: View.new(transaction.shapes()) })
 }
 
 // Supplies the record that the machine needs, and runs up to the next stop, or to the end.
@@ -197,7 +170,7 @@ pub fn resume(transaction: Transaction, take machine: Machine, value: Int?) -> M
   at = machine.at
   instruction = transaction.code[at]
   var memory = take machine.memory
-  memory.known[key] = value
+  memory.view.add_read(key, value)
   if memory.push_record(instruction.action, key, value) is :raise(problem) {
     return ended(:failed(Fault { problem, line: instruction.line }), at)
   }
@@ -225,14 +198,14 @@ pub fn resume_scan(
   at = machine.at
   instruction = transaction.code[at]
   var memory = take machine.memory
-  visible = memory.with_own(found, query.pattern)
+  visible = memory.view.with_own(found, query.pattern)
   prove every records: SpecMap<Text, Int> {
-    if query.is_answered_by(memory.written, old found, records) {
+    if query.is_answered_by(memory.view.written, old found, records) {
       memory.has_found(visible, records, query)
     }
   } by {
     members_in_any_order(
-      visible, records, memory.changes, query.pattern.name, query.pattern.subscripts,
+      visible, records, memory.view.changes, query.pattern.name, query.pattern.subscripts,
     )
   }
 
@@ -271,7 +244,7 @@ fn run_from(code: [Instruction], first: Size, take memory: Memory) -> Machine {
   spec is_behind = every outer in began.loops { first <= outer.block }
   claim result.status is :ended(_)
     or (result.at < code.size and (first <= result.at or not is_behind))
-  claim result.keeps_writes(began.written)
+  claim result.keeps_writes(began.view.written)
   claim every records: SpecMap<Text, Int> {
     if began.agrees(records) {
       result.leads_to(records, code, began.effect(records, code, first))
@@ -287,7 +260,10 @@ fn run_from(code: [Instruction], first: Size, take memory: Memory) -> Machine {
       }
     }
 
-    invariant every key: Text { not began.written.has(key) or memory.written.has(key) }
+    invariant every key: Text {
+      not began.view.written.has(key) or memory.view.written.has(key)
+    }
+
     invariant not is_behind
       or (first <= at and every outer in memory.loops { first <= outer.block })
 
@@ -308,12 +284,11 @@ fn run_from(code: [Instruction], first: Size, take memory: Memory) -> Machine {
     }
   }
 
-  writes = memory.written.map(key => Write { key, value: memory.known[key] })
-  ended(:applied(writes), at)
+  ended(:applied(memory.view.writes()), at)
 }
 
 fn ended(take outcome: Outcome, at: Size) -> Machine {
-  Machine { status: :ended(outcome), at, memory: Memory {} }
+  Machine { status: :ended(outcome), at, memory: Memory { view: View.new([]) } }
 }
 
 type Flow =
@@ -328,14 +303,14 @@ type Flow =
   | raise(Problem)
 
 fn Memory.perform(edit self, action: Action) -> Flow {
-  claim if result is :wait_for(key) { not @changes.has(key) }
-  claim every key: Text { not (old @written).has(key) or @written.has(key) }
+  claim if result is :wait_for(key) { not @view.changes.has(key) }
+  claim every key: Text { not (old @view.written).has(key) or @view.written.has(key) }
   claim identical(@loops, old @loops)
   claim every records: SpecMap<Text, Int> {
     if (old self).agrees(records) {
       @agrees(records)
         and identical(
-          step(records, action, old @stack, old @changes),
+          step(records, action, old @stack, old @view.changes),
           @as_step(records, action, result),
         )
     }
@@ -354,7 +329,7 @@ fn Memory.perform(edit self, action: Action) -> Flow {
     :skip_if_zero(count) => if @pop() == 0 { return :skip(count) }
     :get(form) | :exists(form) => {
       key = @pop_key(form)
-      value = @known.get(key) else return :wait_for(key)
+      value = @view.known.get(key) else return :wait_for(key)
       return @push_record(action, key, value)
     }
     :scan(shape, purpose) => return :wait_for_matches(Frozen.of(@pop_query(shape, purpose)))
@@ -366,9 +341,13 @@ fn Memory.perform(edit self, action: Action) -> Flow {
     :repeat => return :repeat
     :set(form) => {
       number = @pop()
-      @write(form, number)
+      key = @pop_key(form)
+      @view.write(key, number)
     }
-    :delete(form) => @write(form, none)
+    :delete(form) => {
+      key = @pop_key(form)
+      @view.write(key, none)
+    }
     :abort(reason) => return :abort(reason)
     :raise(message) => return :raise(:raised(message))
   }
@@ -413,35 +392,6 @@ fn Memory.pop_query(edit self, shape: Shape, purpose: Purpose) -> Query {
   Query { pattern, purpose }
 }
 
-// These records, and those that the transaction has set and that match the pattern.
-fn Memory.with_own(self, take records: Map<Text, Int>, pattern: Pattern) -> Map<Text, Int> {
-  claim every key: Text {
-    result.get(key)
-      == if matches(pattern.name, pattern.subscripts, key)
-          and @changes.get(key) is some(some(value)) {
-            some(value)
-          } else {
-            (old records).get(key)
-          }
-  }
-
-  keys = @set_keys.keys_matching(pattern)
-  for at, key in keys {
-    invariant every other: Text {
-      records.get(other)
-        == if keys[..at].has(other) and @changes.get(other) is some(some(value)) {
-          some(value)
-        } else {
-          (old records).get(other)
-        }
-    }
-
-    records[key] = @known[key] else panic("a key that was set has no value")
-  }
-
-  records
-}
-
 // Begins the innermost loop's next turn, or ends that loop. Returns the instruction to go on from.
 fn Memory.take_turn(edit self) -> Size {
   edit inner = @loops.last() else panic("the code repeated a block that's in no loop")
@@ -481,20 +431,6 @@ fn total(records: Map<Text, Int>) -> Int? {
   var exact: i128 = 0
   for _, value in records { exact += value }
   Int.of(exact)
-}
-
-fn Memory.write(edit self, form: KeyForm, value: Int?) {
-  key = @pop_key(form)
-  is_new = @written.add(key)
-  if is_new or (@known[key] is none) != (value is none) {
-    if value is none { @deleted_keys.add(key) } else { @set_keys.add(key) }
-    if not is_new {
-      if value is none { @set_keys.remove(key) } else { @deleted_keys.remove(key) }
-    }
-  }
-
-  @known[key] = value
-  @changes = proof_only(@changes.with_entry(key, value))
 }
 
 // The one spelling of a record's key.

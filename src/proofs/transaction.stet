@@ -4,7 +4,7 @@ part of transaction
 // Whether all that it has read is what these records hold.
 spec fn Memory.agrees(self, records: SpecMap<Text, Int>) -> Bool {
   every key: Text {
-    if @known.get(key) is some(value) { value == seen(records, @changes, key) }
+    if @view.known.get(key) is some(value) { value == seen(records, @view.changes, key) }
   }
 }
 
@@ -15,10 +15,10 @@ spec fn Memory.has_found(
   records: SpecMap<Text, Int>,
   query: Query,
 ) -> Bool {
-  keys = members(records, @changes, query.pattern.name, query.pattern.subscripts)
+  keys = members(records, @view.changes, query.pattern.name, query.pattern.subscripts)
   match query.purpose {
     :count => keys.size == visible.size
-    :sum => keys.sum(key => seen(records, @changes, key) else 0)
+    :sum => keys.sum(key => seen(records, @view.changes, key) else 0)
       == visible.entry_list().sum(entry => entry.value)
     :visit(_) => identical(
       ascending(keys.map(key => numbers_in(key))),
@@ -28,7 +28,7 @@ spec fn Memory.has_found(
 }
 
 spec fn Memory.effect(self, records: SpecMap<Text, Int>, code: [Instruction], at: Int) -> Effect {
-  unwind(records, code, @loops, effect_from(records, code, at, @stack, @changes))
+  unwind(records, code, @loops, effect_from(records, code, at, @stack, @view.changes))
 }
 
 // The effect once these loops, which are under way, have run the rest of their turns.
@@ -59,23 +59,23 @@ spec fn unwind(
 // The step that an action has made, once any read that it waits for is answered from these records.
 spec fn Memory.as_step(self, records: SpecMap<Text, Int>, action: Action, flow: Flow) -> Step {
   match flow {
-    :next | :yield(_) => :go_on(0, @stack, @changes)
-    :skip(count) => :go_on(count, @stack, @changes)
-    :begin_range(length, first, last) => :begin_range(length, first, last, @stack, @changes)
-    :repeat => :end_block(@stack, @changes)
+    :next | :yield(_) => :go_on(0, @stack, @view.changes)
+    :skip(count) => :go_on(count, @stack, @view.changes)
+    :begin_range(length, first, last) => :begin_range(length, first, last, @stack, @view.changes)
+    :repeat => :end_block(@stack, @view.changes)
     :abort(reason) => :abort(reason)
     :raise(problem) => :raise(problem)
     :wait_for(key) => {
       value = answer(records, action, key) else return :raise(:missing(key))
-      :go_on(0, @stack + [value], @changes)
+      :go_on(0, @stack + [value], @view.changes)
     }
     :wait_for_matches(query) => @scan_step(records, query)
   }
 }
 
 spec fn Memory.scan_step(self, records: SpecMap<Text, Int>, query: Query) -> Step {
-  keys = members(records, @changes, query.pattern.name, query.pattern.subscripts)
-  use_members(records, query.purpose, keys, @stack, @changes)
+  keys = members(records, @view.changes, query.pattern.name, query.pattern.subscripts)
+  use_members(records, query.purpose, keys, @stack, @view.changes)
 }
 
 // Whether the machine ends in this effect, if it gets its further reads from these records.
@@ -92,7 +92,7 @@ spec fn Machine.leads_to(
       if not @memory.agrees(records) { return false }
       value = answer(records, instruction.action, key)
         else return effect == :failed(Fault { problem: :missing(key), line: instruction.line })
-      rest = effect_from(records, code, @at + 1, @memory.stack + [value], @memory.changes)
+      rest = effect_from(records, code, @at + 1, @memory.stack + [value], @memory.view.changes)
       effect == unwind(records, code, @memory.loops, rest)
     }
     :yields(_) => @memory.agrees(records) and effect == @memory.effect(records, code, @at + 1)
