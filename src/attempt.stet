@@ -110,9 +110,8 @@ pub fn Attempt.supply_matches(edit self, take found: Matches, cost: Int) {
   claim @source == old @source
 
   :scans(query) = copy @machine.status else panic("an attempt that needs no matches was given some")
-  listed_before = @reads.size
-  @remember(query, found)
-  if query.purpose is :visit(_) and @reads.size == listed_before { @unlisted_work += cost }
+  is_kept = @remember(query, found)
+  if query.purpose is :visit(_) and not is_kept { @unlisted_work += cost }
   @machine = transaction.resume_scan(@source, @machine, take found.values)
   @scan_count += 1
   @pattern_work += cost
@@ -122,14 +121,22 @@ pub fn Attempt.supply_matches(edit self, take found: Matches, cost: Int) {
 // can be judged by itself, while a warning leaves another undecided.
 const room_in_one_attempt = 2000
 
-// A loop may read one pattern at each turn, and a scan for each would soon fill the memory. Once
-// it's short of room, an attempt keeps at most a count and a sum of each, and one contradiction.
-fn Attempt.remember(edit self, query: Frozen<Query>, found: Matches) {
+// What a scan adds to the last one that was kept of its pattern.
+type Novelty =
+  | repeat         // It asked the same, and found the same.
+  | implied        // It's right if that one is.
+  | contradiction  // They can't both be right.
+  | new            // There's no such scan, or that was a count and this is a sum.
+
+// Adds a scan to `reads`, or drops it, and returns whether it was kept. A loop may scan at each
+// turn, and keeping them all would soon fill the memory. So once it's short of room, an attempt
+// only adds a count and a sum of each pattern, and one contradiction.
+fn Attempt.remember(edit self, query: Frozen<Query>, found: Matches) -> Bool {
   proved require @machine.status is :scans(_) and found.is_in_scope(query, @machine.written())
   claim @source == old @source and identical(@machine, old @machine)
   claim @scan_count == old @scan_count
 
-  // What it has kept vouches for this scan, even if that isn't kept.
+  // Dropping a scan is safe: if all that was kept is right, then so is this one.
   claim every records: SpecMap<Text, Int> {
     if every guess in @reads { guess.is_right(records) } {
       query.is_answered_by(@machine.written(), found.values, records)
@@ -139,23 +146,47 @@ fn Attempt.remember(edit self, query: Frozen<Query>, found: Matches) {
   own_count = @machine.view().own_count(query.pattern).all
   size = 1 + own_count + found.values.size + found.writers.size
   has_room = @kept_keys + size <= room_in_one_attempt
-  if @has_contradiction and not has_room { return }
 
-  var contradicts = false
-  if @last_scans.get(query.pattern) is some(at)
-      and @reads[at] is :scan(earlier)
-      and earlier.query.pattern == query.pattern {
-    is_same = earlier.found.values == found.values
-    contradicts = not is_same and not earlier.agrees_with(query, @machine.written(), found.values)
-    is_implied = not contradicts and (earlier.query.needs_values() or not query.needs_values())
-    is_repeat = is_same and earlier.query == query and earlier.own.size == own_count
-    if is_implied and (is_repeat or not has_room) { return }
+  // This run will be found wrong anyway.
+  if @has_contradiction and not has_room { return false }
+
+  novelty = @novelty_of(query, found.values, own_count)
+  is_kept = match novelty {
+    :repeat => false
+    :implied => has_room
+    :contradiction | :new => true
   }
 
+  if is_kept { @keep(query, found, size, novelty) }
+  is_kept
+}
+
+fn Attempt.novelty_of(self, query: Query, values: Map<Text, Int>, own_count: Int) -> Novelty {
+  at = @last_scans.get(query.pattern) else return :new
+  :scan(last) = @reads[at] else return :new
+  if last.query.pattern != query.pattern { return :new }
+
+  if last.found.values == values {
+    if last.query.value == query and last.own.size == own_count { return :repeat }
+  } else if not last.agrees_with(query, @machine.written(), values) {
+    return :contradiction
+  }
+
+  if query.needs_values() and not last.query.needs_values() { :new } else { :implied }
+}
+
+inline fn Attempt.keep(
+  edit self,
+  query: Frozen<Query>,
+  found: Matches,
+  size: Int,
+  novelty: Novelty,
+) {
+  own = @machine.view().own_keys(query.pattern)
   @last_scans[query.pattern] = @reads.size
-  @reads.push(:scan(Frozen.of(Scan { query, own: @machine.view().own_keys(query.pattern), found })))
+  @reads.push(:scan(Frozen.of(Scan { query, own, found })))
   @kept_keys += size
-  if contradicts { @has_contradiction = true }
+  if novelty is :contradiction { @has_contradiction = true }
 }
 
 // Whether a later scan of the same pattern can be right if this one is.
