@@ -13,9 +13,11 @@ pub fn FinalWriters.new(has_patterns: Bool) -> FinalWriters { FinalWriters { has
 
 // Writers are added in the batch's order.
 pub fn FinalWriters.add(edit self, key: Str, writer: Size) {
-  edit latest = @latest.get_or_insert(key, writer)
-  if @has_patterns and latest != writer { @earlier.get_or_insert(key, []).push(latest) }
-  latest = writer
+  if @has_patterns and @latest.get(key) is some(previous) {
+    @earlier.get_or_insert(key, []).push(previous)
+  }
+
+  @latest[key] = writer
 }
 
 pub fn FinalWriters.latest_of(self, key: Str) -> Size? { @latest.get(key) }
