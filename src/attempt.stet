@@ -1,4 +1,5 @@
 // One run of a transaction, with every value that it has guessed so far.
+import ./costs { RunCost }
 import ./index { Index }
 import ./meaning { as_effect, effect_on }
 import ./patterns { Pattern }
@@ -45,11 +46,9 @@ pub type Attempt {
   pub readonly machine: Machine,
   pub readonly reads: List<Guess>,
   pub readonly scan_count: Int = 0,  // how often it has read a pattern
-  pub readonly range_work: Int = 0,  // what the turns of its ranges have cost, in instructions
-  pattern_work: Int = 0,  // and what its patterns have
-  pub readonly unlisted_work: Int = 0,  // the part of that in loops whose scans `reads` leaves out
-  pub readonly kept_keys: Int = 0,  // how many scans `reads` has, and keys in them
-  has_contradiction: Bool = false,  // whether two of those contradict each other
+  pub readonly cost: RunCost = RunCost.new(),
+  pub readonly kept_keys: Int = 0,         // how many scans `reads` has, and keys in them
+  has_contradiction: Bool = false,         // whether two of those contradict each other
   last_scans: Map<Pattern, Size> = Map(),  // where each pattern last is in `reads`
 }
   // It has seen nothing but what `reads` lists. So wherever those are right, it's on its way to the
@@ -111,10 +110,9 @@ pub fn Attempt.supply_matches(edit self, take found: Matches, cost: Int) {
 
   :scans(query) = copy @machine.status else panic("an attempt that needs no matches was given some")
   is_kept = @remember(query, found)
-  if query.purpose is :visit(_) and not is_kept { @unlisted_work += cost }
+  @cost.add_scan(query, cost, is_kept)
   @machine = transaction.resume_scan(@source, @machine, take found.values)
   @scan_count += 1
-  @pattern_work += cost
 }
 
 // Until an attempt has kept this many keys, it keeps each scan that isn't just a repeat. So each
@@ -206,25 +204,23 @@ fn Scan.agrees_with(self, query: Query, own: Set<Text>, values: Map<Text, Int>) 
   ) and @found.values.all((key, _) => values.has(key) or own.has(key))
 }
 
-pub fn Attempt.work(self) -> Int { @range_work + @pattern_work }
-
 // Takes the turns of ranges that come before its next read, or its end. It stops short of one that
-// would take all of its work past the limit.
-pub fn Attempt.take_range_turns(edit self, limit: Int?) {
+// would take its whole cost past the limit. Returns what those turns cost.
+pub fn Attempt.take_range_turns(edit self, limit: Int?) -> Int {
   claim @source == old @source
-  claim if limit is some(most) {
-    @range_work == old @range_work or @range_work + @pattern_work <= most
+  claim if limit is some(most) { @cost.ranges == old @cost.ranges or @cost.total() <= most }
+  claim if @machine.status is :yields(length) {
+    limit is some(most) and @cost.total() + length > most
   }
 
-  claim if @machine.status is :yields(cost) {
-    limit is some(most) and @range_work + @pattern_work + cost > most
-  }
-
-  while @machine.status is :yields(cost) {
-    if limit is some(most) and @range_work + @pattern_work + cost > most { return }
-    @range_work += cost
+  cost_before = @cost.ranges
+  while @machine.status is :yields(length) {
+    if limit is some(most) and @cost.total() + length > most { break }
+    @cost.add_turn(length)
     @machine = transaction.resume_turn(@source, @machine)
   }
+
+  @cost.ranges - cost_before
 }
 
 // The first read that these records contradict.

@@ -153,7 +153,7 @@ test "validating short nested loops isn't charged for the scans that they droppe
 type Later = adds | deletes | guesses_wrong
 
 // What it costs to run and validate a reader, once these later transactions have run.
-fn work_of_reader(reader: Use, later: [Later]) -> Int {
+fn cost_of_reader(reader: Use, later: [Later]) -> Int {
   writers = repeated(later.size, at => {
     statement = if later[at] is :deletes { "delete balance[i]" } else { "set balance[i] = 1" }
     guard = if later[at] is :guesses_wrong { "not exists n" } else { "1" }
@@ -169,13 +169,13 @@ fn work_of_reader(reader: Use, later: [Later]) -> Int {
   run(edit engine, 0)
   for position in 2..transactions.size { engine.validate(1, position) }
 
-  work_before = engine.work()
+  cost_before = engine.total_cost
   run(edit engine, 1)
   engine.validate(1, 1)
-  engine.work() - work_before
+  engine.total_cost - cost_before
 }
 
 test "what later transactions have written adds nothing to a pattern's cost" (later: [Later; 3]) {
   reader = each(Use.count, Use.sum, Use.visit)
-  expect work_of_reader(reader, later) == work_of_reader(reader, [])
+  expect cost_of_reader(reader, later) == cost_of_reader(reader, [])
 }

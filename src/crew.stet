@@ -1,12 +1,9 @@
 // Workers that choose their own work, and take turns at it.
 import random
+import ./costs
 import ./engine { Engine }
 import ./events { Worker }
 import ./prefix { same_commit }
-
-// A task ties up its worker for a round for every so many instructions that its transaction has.
-// Otherwise idle workers could validate or rerun a long one after each short one that's before it.
-const instructions_per_round = 32
 
 pub type Crew {
   size: Worker,
@@ -29,10 +26,10 @@ pub fn Crew.play_round(edit self, edit engine: Engine) {
   for worker in engine.jobs.keys().sorted() {
     if @is_away(worker) { continue }
     if edit @dice is some(dice) and dice.below(2) == 0 { continue }
-    (work_before, pattern_work_before) = (engine.work(), engine.pattern_work)
-    engine.step(worker) catch _ { panic("a busy worker couldn't step") }
-    if engine.pattern_work > pattern_work_before { engine.check_running(worker) }
-    @charge(worker, engine.work() - work_before)
+    cost_before = engine.total_cost
+    stepped = engine.step(worker) catch _ { panic("a busy worker couldn't step") }
+    if stepped is :scanned { engine.check_running(worker) }
+    @charge(worker, engine.total_cost - cost_before)
   }
 
   engine.settle()
@@ -45,8 +42,8 @@ pub fn Crew.play_round(edit self, edit engine: Engine) {
 
     task = engine.next_task() else break
     length = engine.prefix.batch[task.position()].code.size
-    @free_at[worker] = @round + length / instructions_per_round
-    work_before = engine.work()
+    @free_at[worker] = @round + costs.in_rounds(length)
+    cost_before = engine.total_cost
     match task {
       :start(position) => engine.start(worker, position)
       :validate(position) => engine.validate(worker, position)
@@ -54,15 +51,13 @@ pub fn Crew.play_round(edit self, edit engine: Engine) {
       panic("the engine refused a task that it offered")
     }
 
-    @charge(worker, engine.work() - work_before)
+    @charge(worker, engine.total_cost - cost_before)
   }
 }
 
 // What a pattern or a range costs is only known afterward, so its worker sits that time out then.
-fn Crew.charge(edit self, worker: Worker, instructions: Int) {
-  if instructions > 0 {
-    @back_at[worker] = @round + instructions / instructions_per_round
-  }
+fn Crew.charge(edit self, worker: Worker, cost: Int) {
+  if cost > 0 { @back_at[worker] = @round + costs.in_rounds(cost) }
 }
 
 fn Crew.is_away(self, worker: Worker) -> Bool { @round < (@back_at.get(worker) else 0) }

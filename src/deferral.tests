@@ -42,7 +42,7 @@ test "a long range isn't deferred if all before it have run, unless one of those
   expect engine.stages == expected
 }
 
-// Its work passes the usual patience in the first loop, or the long patience if that has a long
+// Its cost passes the usual patience in the first loop, or the long patience if that has a long
 // block.
 test "a run is deferred before a pattern that would prolong its loops, and for no other" {
   (statements, stage) = each(
@@ -65,12 +65,12 @@ test "long runs don't each validate all those before them again" {
   transactions = batch.parse("batch b {loops}").transactions
   var engine = Engine.new(transactions, 0, family("b", 1500))
   run(edit engine, 0)
-  (work_of_one, left_out) = (engine.work(), each(1, 20, 40))
+  (cost_of_one, left_out) = (engine.total_cost, each(1, 20, 40))
   for position in 1..40 {
     if position != left_out { run(edit engine, position) }
   }
 
-  expect engine.work() <= 2 * 40 * work_of_one
+  expect engine.total_cost <= 2 * 40 * cost_of_one
 }
 
 // Each would take 30 to the power of 8 turns. `slow` reads for long enough that they all begin.
@@ -164,7 +164,7 @@ test "loops of any kind that only a wrong guess runs cost little, whatever the w
       crew.play_round(edit engine)
     }
 
-    expect engine.work() < 100_000 * size and turn < 100_000
+    expect engine.total_cost < 100_000 * size and turn < 100_000
   }
 
   expect engine.prefix.records == Map.of_pairs([("b[1]", 1), ("b[2]", 1), ("closed", 1)])

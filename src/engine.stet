@@ -1,12 +1,12 @@
 // Runs a batch speculatively. The engine chooses nothing: its caller says which worker does what.
 import sorted { SortedSet }
 import ./attempt { Attempt, Found, Matches, Read, Wrong, matches_in }
+import ./costs
 import ./events { Cause, Change, Event, Verdict, Worker }
 import ./patterns
 import ./prefix { Prefix, same_commit }
 import ./transaction { Query, Transaction, Write }
 import ./versions { Versions }
-import ./view { OwnCount }
 import ./writers { FinalWriters }
 
 // A transaction that pauses keeps its progress but frees its worker. Otherwise every worker could
@@ -45,8 +45,7 @@ pub type Engine {
   startable: SortedSet<Size>,
   executed: SortedSet<Size> = SortedSet.new(),
   unchecked_from: Size = 0,  // Those from here on may have missed a new version.
-  pub readonly pattern_work: Int = 0,  // what the workers' patterns have cost, in instructions
-  range_work: Int = 0,  // and their ranges
+  pub readonly total_cost: Int = 0,  // of all the ranges, scans and validations that were begun
   pub readonly kept_keys: Int = 0,  // the total of the attempts' `kept_keys`
   confirmed: Size? = none,  // the latest whose run is known to be that of the given order
   sound_end: Size = 0,  // Those before here have ended with such a run, and none stops the batch.
@@ -134,14 +133,17 @@ pub fn Engine.start(edit self, worker: Worker, position: Size) fails Refusal {
 
 // How much a run's ranges and patterns may cost before it's long, in instructions. That's about a
 // thousand short turns of a loop.
-pub const usual_patience = 6000
+pub const usual_patience = costs.short_run
 
 // Some seconds of work.
 pub const long_patience = 2000 * usual_patience
 
+pub type Stepped = scanned | other
+
 // A busy worker makes its transaction's next read, or publishes its writes if there's none left.
 // `patience` is how much work the run may have cost, and still go on with its loops on a guess.
-pub fn Engine.step(edit self, worker: Worker, patience: Int = usual_patience) fails Refusal {
+pub fn Engine.step(edit self, worker: Worker, patience: Int = usual_patience) -> ignorable Stepped
+    fails Refusal {
   // A reader pauses if, and only if, the nearest earlier version is a warning.
   claim if (old @jobs).get(worker) is some(reader)
       and (old @attempts)[reader].machine.status is :needs(key) {
@@ -179,25 +181,27 @@ pub fn Engine.step(edit self, worker: Worker, patience: Int = usual_patience) fa
     }
     :scans(query) if @must_confirm(position, query, patience) => {
       @confirm_or_leave(worker, position)
-      if @jobs.has(worker) { @step(worker, patience) }
+      if @jobs.has(worker) { return @step(worker, patience) }
     }
     :scans(query) => {
       cost = @cost_of_next(query, position)
-      @pattern_work += cost
+      @total_cost += cost
       match @look_up_scan(query, @attempts[position].machine.written(), position) {
         :found(found) => {
           @kept_keys -= @attempts[position].kept_keys
           @attempts[position].supply_matches(found, cost)
           @kept_keys += @attempts[position].kept_keys
           @note(position, :scanned(worker, query))
+          return :scanned
         }
         :warning(key, writer) => @pause(worker, position, key, writer)
       }
     }
     :yields(_) => {
-      @take_range_turns(position, if @confirmed == position { none } else { some(patience) })
+      limit = if @confirmed == position { none } else { some(patience) }
+      @total_cost += @attempts[position].take_range_turns(limit)
       if @attempts[position].machine.status is :yields(_) { @confirm_or_leave(worker, position) }
-      if @jobs.has(worker) { @step(worker, patience) }  // A range's turns aren't a step.
+      if @jobs.has(worker) { return @step(worker, patience) }  // A range's turns aren't a step.
     }
     :ended(outcome) => {
       _ = @jobs.swap_remove(worker)
@@ -207,13 +211,8 @@ pub fn Engine.step(edit self, worker: Worker, patience: Int = usual_patience) fa
       for waiter in @waiters.swap_remove(position) else [] { @set_stage(waiter, :resumable) }
     }
   }
-}
 
-fn Engine.take_range_turns(edit self, position: Size, limit: Int?) {
-  edit attempt = @attempts[position]
-  work_before = attempt.range_work
-  attempt.take_range_turns(limit)
-  @range_work += attempt.range_work - work_before
+  :other
 }
 
 // Whether a run's loops are too long for it to read this pattern on a guess. Loops only multiply by
@@ -224,7 +223,8 @@ fn Engine.must_confirm(self, position: Size, query: Query, patience: Int) -> Boo
   limit = if @kept_keys > room_in_all_attempts { patience } else { long_patience }
   @confirmed != position
     and (query.purpose is :visit(_) or attempt.machine.is_in_loop())
-    and (attempt.work() > patience or attempt.work() + @cost_of_next(query, position) > limit)
+    and (attempt.cost.total() > patience
+      or attempt.cost.total() + @cost_of_next(query, position) > limit)
 }
 
 // One wrong guess can make loops last for centuries, and validation can't tell until the earlier
@@ -257,9 +257,6 @@ fn Engine.check_all_before(edit self, position: Size) -> Bool {
   true
 }
 
-// What all patterns and ranges have cost so far, on top of their transactions' own lengths.
-pub fn Engine.work(self) -> Int { @pattern_work + @range_work }
-
 fn Engine.pause(edit self, worker: Worker, position: Size, key: Str, writer: Size) {
   _ = @jobs.swap_remove(worker)
   @waiters.get_or_insert(writer, []).push(position)
@@ -272,12 +269,7 @@ pub fn Engine.validate(edit self, worker: Worker, position: Size) fails Refusal 
   if @jobs.has(worker) { fail Refusal.busy }
   if @stages[position] is not :executed { fail Refusal.wrong_stage(@stages[position]) }
   if @next_unchecked() == position { @unchecked_from = position + 1 }
-
-  // Any turn of a loop may have made reads, and a scan that was kept only pays for its own loop's.
-  // The rest come to little in a short run, whose trace would change if they were charged.
-  attempt = @attempts[position]
-  @range_work += attempt.range_work
-  if attempt.work() > usual_patience { @pattern_work += attempt.unlisted_work }
+  @total_cost += @attempts[position].cost.to_validate()
   if @check_reads(position) is some(verdict) { @note(position, :validated(worker, verdict)) }
 }
 
@@ -306,8 +298,7 @@ fn Engine.check_reads(edit self, position: Size) -> Verdict? {
         :warning(_) => verdict = :undecided
       }
       :scan(scan) => {
-        own = OwnCount { all: scan.own.size, looked_at: scan.own.size }
-        @pattern_work += @cost_of(scan.query, position, own)
+        @total_cost += costs.of_kept_scan(scan, position, @prefix.index, @versions)
         match @look_up_scan(scan.query, scan.own, position) {
           :found(now) => if scan.wrong_key(now.values) is some(key) {
             @invalidate(position, :scan(scan, key), @found_in(now, key))
@@ -438,28 +429,8 @@ fn Engine.look_up_scan(self, query: Query, own: Set<Text>, reader: Size) -> Scan
   :found(Matches { values, writers, prefix_end: @prefix.end })
 }
 
-// A match costs about as much as a key that's spelled out, and a loop's block is repeated for each.
-const instructions_per_match = 4
-
-// A pattern that no more keys fit is charged for them all, even those that it needn't look at. That
-// costs next to nothing, and the workers' timing, and so a small batch's trace, depends on it.
-const few_keys = 100
-
-fn Engine.cost_of(self, query: Query, reader: Size, own: OwnCount) -> Int {
-  stored = @prefix.index.count(query.pattern)
-  fitting = stored + @versions.count(query.pattern) + own.all
-  matches = if fitting <= few_keys {
-    fitting
-  } else {
-    stored + @versions.count_before(query.pattern, reader) + own.looked_at
-  }
-
-  1 + matches * (instructions_per_match + if query.purpose is :visit(length) { length } else { 0 })
-}
-
-// The same for the pattern that a run has stopped at.
 fn Engine.cost_of_next(self, query: Query, reader: Size) -> Int {
-  @cost_of(query, reader, @attempts[reader].machine.view().own_count(query.pattern))
+  costs.of_next_scan(@attempts[reader].machine, query, reader, @prefix.index, @versions)
 }
 
 // What a read of this one key would have found at the time.
