@@ -4,9 +4,9 @@ import ./crew { Crew }
 import ./engine { Engine, long_patience }
 import ./helpers { Use, balances, family, finish, repeated, run }
 
-// How many keys the runs that aren't final have kept from their patterns.
-fn Engine.keys_kept(self) -> Int {
-  @attempts.values().flat_map(attempt => copy attempt.reads).sum(guess => match guess {
+// This counts the keys themselves, and doesn't trust `kept_keys`.
+fn Attempts.keys_in_scans(self) -> Int {
+  @by_position.values().flat_map(attempt => copy attempt.reads).sum(guess => match guess {
     :record(_) => 0
     :scan(scan) => scan.own.size + scan.found.values.size + scan.found.writers.size
   })
@@ -23,7 +23,7 @@ test "a loop that reads a pattern at each turn doesn't keep its records each tim
   transactions = batch.parse("batch b txn t \{ {statement} }").transactions
   var engine = Engine.new(transactions, 0, balances(300))
   run(edit engine, 0)
-  expect engine.keys_kept() < 5000
+  expect engine.attempts.keys_in_scans() < 5000
   engine.settle()
   expect engine.prefix.end == 1
 }
@@ -60,7 +60,7 @@ test "however a loop uses a pattern, it keeps few scans, and a wrong one is caug
   }
 
   while engine.jobs.has(2) { engine.step(2, long_patience) }
-  expect engine.keys_kept() < 3000
+  expect engine.attempts.keys_in_scans() < 3000
 
   engine.settle()
   if not engine.prefix.is_finished() { run(edit engine, upsets.size) }
@@ -68,7 +68,7 @@ test "however a loop uses a pattern, it keeps few scans, and a wrong one is caug
   for position in 0..transactions.size { run(edit in_order, position) }
   in_order.settle()
   expect engine.prefix.end == transactions.size and engine.prefix.records == in_order.prefix.records
-  expect engine.kept_keys == 0
+  expect engine.attempts.kept_keys == 0
 }
 
 // Each is deferred at its inner loop, if not before, and keeps what it has read by then.
@@ -79,7 +79,7 @@ test "many wrong loops over a large pattern don't each keep its records" {
   transactions = batch.parse("batch b txn shut \{ set closed = 1 } {guessers}").transactions
   var engine = Engine.new(transactions, 0, balances(5000))
   for position in 1..=150 { run(edit engine, position) }
-  expect engine.keys_kept() < 510_000
+  expect engine.attempts.keys_in_scans() < 510_000
 
   while not engine.prefix.is_finished() {
     run(edit engine, engine.prefix.end)

@@ -1,6 +1,7 @@
 // Runs a batch speculatively. The engine chooses nothing: its caller says which worker does what.
 import sorted { SortedSet }
-import ./attempt { Attempt, Found, Matches, Read, Wrong, matches_in }
+import ./attempt { Found, Matches, Read, Wrong, matches_in }
+import ./attempts { Attempts }
 import ./costs
 import ./events { Cause, Change, Event, Verdict, Worker }
 import ./patterns
@@ -37,7 +38,7 @@ pub type Engine {
   pub readonly prefix: Prefix,
   pub readonly stages: List<Stage>,
   pub readonly jobs: Map<Worker, Size> = Map(),  // what each busy worker is running
-  pub readonly attempts: Map<Size, Attempt> = Map(),
+  pub readonly attempts: Attempts = Attempts.new(),
   versions: Versions,
   final_writers: FinalWriters,
   waiters: Map<Size, List<Size>> = Map(),  // who is paused at each transaction's warnings
@@ -46,13 +47,12 @@ pub type Engine {
   executed: SortedSet<Size> = SortedSet.new(),
   unchecked_from: Size = 0,  // Those from here on may have missed a new version.
   pub readonly total_cost: Int = 0,  // of all the ranges, scans and validations that were begun
-  pub readonly kept_keys: Int = 0,  // the total of the attempts' `kept_keys`
   confirmed: Size? = none,  // the latest whose run is known to be that of the given order
   sound_end: Size = 0,  // Those before here have ended with such a run, and none stops the batch.
   pub readonly deferred_count: Int = 0,
   pub readonly events: List<Event> = [],
 }
-  claim every position, attempt in @attempts {
+  claim every position, attempt in @attempts.by_position {
     position < @prefix.batch.size and attempt.source == @prefix.batch[position]
   }
 
@@ -75,15 +75,12 @@ pub fn Engine.new(batch: [Transaction], first: Size, take records: Map<Text, Int
   Engine { prefix, stages, versions: Versions.new(shapes), final_writers, startable }
 }
 
-// Some tens of megabytes of keys.
-const room_in_all_attempts = 500_000
-
 // The earliest work that's waiting for a worker. Later work is likelier to be wasted. While the
 // runs that aren't final hold much from their patterns, only the prefix's next transaction is
 // offered.
 pub fn Engine.next_task(self) -> Task? {
   task = try @earliest_task()
-  if @kept_keys > room_in_all_attempts and task.position() > @prefix.end { none } else { task }
+  if @attempts.is_crowded() and task.position() > @prefix.end { none } else { task }
 }
 
 fn Engine.earliest_task(self) -> Task? {
@@ -126,7 +123,7 @@ pub fn Engine.start(edit self, worker: Worker, position: Size) fails Refusal {
     :running | :paused | :deferred | :executed | :final => fail Refusal.wrong_stage(stage)
   }
 
-  if stage is not :resumable { @attempts[position] = Attempt.new(@prefix.batch[position]) }
+  if stage is not :resumable { @attempts.begin(position, @prefix.batch[position]) }
   @jobs[worker] = position
   @move(position, :running, change)
 }
@@ -146,35 +143,35 @@ pub fn Engine.step(edit self, worker: Worker, patience: Int = usual_patience) ->
     fails Refusal {
   // A reader pauses if, and only if, the nearest earlier version is a warning.
   claim if (old @jobs).get(worker) is some(reader)
-      and (old @attempts)[reader].machine.status is :needs(key) {
+      and (old @attempts).at(reader).machine.status is :needs(key) {
     if (old @versions).latest_before(key, reader)?.version == :warning {
       @stages[reader] is :paused and identical(@attempts, old @attempts)
     } else {
       @stages == old @stages
-        and @attempts[reader].reads.size == (old @attempts)[reader].reads.size + 1
+        and @attempts.at(reader).reads.size == (old @attempts).at(reader).reads.size + 1
     }
   }
 
   // So does a pattern's, if that's so of any key that fits it and that it hasn't written.
   claim if (old @jobs).get(worker) is some(reader)
-      and (old @attempts)[reader].machine.status is :scans(query)
+      and (old @attempts).at(reader).machine.status is :scans(query)
       and not (old self).must_confirm(reader, query, patience) {
     if any key: Text {
-      query.asks_for((old @attempts)[reader].machine.written(), key)
+      query.asks_for((old @attempts).at(reader).machine.written(), key)
         and meets_warning(old @versions, key, reader)
     } {
       @stages[reader] is :paused and identical(@attempts, old @attempts)
     } else {
       @stages == old @stages
-        and @attempts[reader].scan_count == (old @attempts)[reader].scan_count + 1
+        and @attempts.at(reader).scan_count == (old @attempts).at(reader).scan_count + 1
     }
   }
 
   position = @jobs.get(worker) else fail Refusal.idle
-  match copy @attempts[position].machine.status {
+  match copy @attempts.at(position).machine.status {
     :needs(key) => match @look_up(key, position) {
       :found(found) => {
-        @attempts[position].supply(found)
+        @attempts.supply(position, found)
         @note(position, :fetched(worker, Read { key, found }))
       }
       :warning(writer) => @pause(worker, position, key, writer)
@@ -186,11 +183,9 @@ pub fn Engine.step(edit self, worker: Worker, patience: Int = usual_patience) ->
     :scans(query) => {
       cost = @cost_of_next(query, position)
       @total_cost += cost
-      match @look_up_scan(query, @attempts[position].machine.written(), position) {
+      match @look_up_scan(query, @attempts.at(position).machine.written(), position) {
         :found(found) => {
-          @kept_keys -= @attempts[position].kept_keys
-          @attempts[position].supply_matches(found, cost)
-          @kept_keys += @attempts[position].kept_keys
+          @attempts.supply_matches(position, found, cost)
           @note(position, :scanned(worker, query))
           return :scanned
         }
@@ -199,8 +194,8 @@ pub fn Engine.step(edit self, worker: Worker, patience: Int = usual_patience) ->
     }
     :yields(_) => {
       limit = if @confirmed == position { none } else { some(patience) }
-      @total_cost += @attempts[position].take_range_turns(limit)
-      if @attempts[position].machine.status is :yields(_) { @confirm_or_leave(worker, position) }
+      @total_cost += @attempts.take_range_turns(position, limit)
+      if @attempts.at(position).machine.status is :yields(_) { @confirm_or_leave(worker, position) }
       if @jobs.has(worker) { return @step(worker, patience) }  // A range's turns aren't a step.
     }
     :ended(outcome) => {
@@ -219,8 +214,8 @@ pub fn Engine.step(edit self, worker: Worker, patience: Int = usual_patience) ->
 // way of such reads, so the first may be as long as its records make it, up to a point. It then
 // holds them while it's deferred, so that's only allowed while there's room.
 fn Engine.must_confirm(self, position: Size, query: Query, patience: Int) -> Bool {
-  attempt = @attempts[position]
-  limit = if @kept_keys > room_in_all_attempts { patience } else { long_patience }
+  attempt = @attempts.at(position)
+  limit = if @attempts.is_crowded() { patience } else { long_patience }
   @confirmed != position
     and (query.purpose is :visit(_) or attempt.machine.is_in_loop())
     and (attempt.cost.total() > patience
@@ -246,7 +241,7 @@ fn Engine.confirm_or_leave(edit self, worker: Worker, position: Size) {
 fn Engine.check_all_before(edit self, position: Size) -> Bool {
   for earlier in max(@prefix.end, @sound_end)..position {
     if @stages[earlier] is not :executed
-        or @attempts[earlier].machine.status is :ended(:failed(_))
+        or @attempts.at(earlier).machine.status is :ended(:failed(_))
         or @check_reads(earlier) != :holds {
       return false
     }
@@ -269,7 +264,7 @@ pub fn Engine.validate(edit self, worker: Worker, position: Size) fails Refusal 
   if @jobs.has(worker) { fail Refusal.busy }
   if @stages[position] is not :executed { fail Refusal.wrong_stage(@stages[position]) }
   if @next_unchecked() == position { @unchecked_from = position + 1 }
-  @total_cost += @attempts[position].cost.to_validate()
+  @total_cost += @attempts.at(position).cost.to_validate()
   if @check_reads(position) is some(verdict) { @note(position, :validated(worker, verdict)) }
 }
 
@@ -279,16 +274,16 @@ const scans_before_first_check = 16
 // doubled, and gives the run up if a read is wrong.
 pub fn Engine.check_running(edit self, worker: Worker) {
   position = @jobs.get(worker) else return
-  count = @attempts[position].scan_count
+  count = @attempts.at(position).scan_count
   if count < scans_before_first_check or (count & (count - 1)) != 0 { return }
-  if @attempts[position].machine.status is :ended(_) or @confirmed == position { return }
+  if @attempts.at(position).machine.status is :ended(_) or @confirmed == position { return }
   if @check_reads(position) is none { _ = @jobs.swap_remove(worker) }
 }
 
 // Returns none if a read is wrong, and then the transaction has to rerun.
 fn Engine.check_reads(edit self, position: Size) -> Verdict? {
   var verdict = Verdict.holds
-  for guess in @attempts[position].reads {
+  for guess in @attempts.at(position).reads {
     match guess {
       :record(seen) => match @look_up(seen.key, position) {
         :found(found) => if found.value != seen.found.value {
@@ -317,7 +312,7 @@ fn Engine.check_reads(edit self, position: Size) -> Verdict? {
 pub fn Engine.settle(edit self) {
   while not @prefix.is_finished() and @stages[@prefix.end] is :executed {
     position = @prefix.end
-    if @prefix.extend(@attempts[position]) is some(wrong) {
+    if @prefix.extend(@attempts.at(position)) is some(wrong) {
       return @invalidate(position, wrong, @final_value(wrong.key()))
     }
 
@@ -334,22 +329,20 @@ pub fn Engine.settle(edit self) {
 fn Engine.retire(edit self, position: Size) {
   claim every key: Text { @versions.get(key, position) is none }
 
-  attempt = @attempts.swap_remove(position) else panic("an executed transaction has no attempt")
+  attempt = @attempts.remove(position)
   :ended(outcome) = attempt.machine.status else panic("an executed transaction hasn't ended")
-  @kept_keys -= attempt.kept_keys
   for write in outcome.writes() { @final_writers.add(write.key, position) }
   @versions.withdraw(position)
   @move(position, :final, :settled(if outcome is :aborted(reason) { reason } else { none }))
 }
 
 fn Engine.invalidate(edit self, position: Size, wrong: Wrong, found: Found) {
-  proved require @attempts.get(position) is some(run) and run.has_made(wrong)
+  proved require @attempts.by_position.get(position) is some(run) and run.has_made(wrong)
   proved require found.value != wrong.value()
   claim @causes.get(position) is some(cause) and blames(cause, wrong) and cause.found == found
   claim every key: Text { @versions.get(key, position) is none | some(:warning) }
 
-  attempt = @attempts.swap_remove(position) else panic("a wrong transaction has no attempt")
-  @kept_keys -= attempt.kept_keys
+  attempt = @attempts.remove(position)
   dropped = if attempt.machine.status is :ended(:failed(fault)) { some(fault) } else { none }
   cause = match wrong {
     :record(guess) => Cause { guess, found, dropped }
@@ -430,7 +423,7 @@ fn Engine.look_up_scan(self, query: Query, own: Set<Text>, reader: Size) -> Scan
 }
 
 fn Engine.cost_of_next(self, query: Query, reader: Size) -> Int {
-  costs.of_next_scan(@attempts[reader].machine, query, reader, @prefix.index, @versions)
+  costs.of_next_scan(@attempts.at(reader).machine, query, reader, @prefix.index, @versions)
 }
 
 // What a read of this one key would have found at the time.
