@@ -2,7 +2,6 @@
 import random
 import ./batch
 import ./crew { Crew }
-import ./engine { Engine, Refusal, Stage }
 import ./helpers { CrewSize, Over, act_at_random, family, finish, repeated, run }
 import ./story { check_story }
 
@@ -17,13 +16,13 @@ test "a long range is deferred ahead of its turn, and then goes on from where it
   var engine = Engine.new(transactions, 0, Map.of_pairs([("years", 1), ("term", 12000)]))
   run(edit engine, 1)
   run(edit engine, 0)
-  expect engine.stages == [:executed, :deferred] and engine.deferred_count == 1
+  expect engine.stages == [:executed, :deferred] and engine.deferrals.waiting == 1
   expect engine.start(1, 1) fails Refusal.wrong_stage(:deferred)
 
   engine.settle()
   run(edit engine, 1)
   engine.settle()
-  expect engine.prefix.records["last"] == 12000 and engine.deferred_count == 0
+  expect engine.prefix.records["last"] == 12000 and engine.deferrals.waiting == 0
   expect engine.take_events().count(event => event.change is :fetched(_, _)) == 2
 }
 

@@ -1,4 +1,6 @@
 // Runs a batch speculatively. The engine chooses nothing: its caller says which worker does what.
+part deferral
+
 import sorted { SortedSet }
 import ./attempt { Found, Matches, Read, Wrong, matches_in }
 import ./attempts { Attempts }
@@ -6,7 +8,7 @@ import ./costs
 import ./events { Cause, Change, Event, Verdict, Worker }
 import ./patterns
 import ./prefix { Prefix, same_commit }
-import ./transaction { Query, Transaction, Write }
+import ./transaction { Outcome, Query, Transaction, Write }
 import ./versions { Versions }
 import ./writers { FinalWriters }
 
@@ -45,11 +47,9 @@ pub type Engine {
   causes: Map<Size, Cause> = Map(),        // one for each invalid transaction
   startable: SortedSet<Size>,
   executed: SortedSet<Size> = SortedSet.new(),
-  unchecked_from: Size = 0,  // Those from here on may have missed a new version.
+  unchecked_from: Size = 0,          // Those from here on may have missed a new version.
   pub readonly total_cost: Int = 0,  // of all the ranges, scans and validations that were begun
-  confirmed: Size? = none,  // the latest whose run is known to be that of the given order
-  sound_end: Size = 0,  // Those before here have ended with such a run, and none stops the batch.
-  pub readonly deferred_count: Int = 0,
+  deferrals: Deferrals = Deferrals {},
   pub readonly events: List<Event> = [],
 }
   claim every position, attempt in @attempts.by_position {
@@ -128,17 +128,10 @@ pub fn Engine.start(edit self, worker: Worker, position: Size) fails Refusal {
   @move(position, :running, change)
 }
 
-// How much a run's ranges and patterns may cost before it's long, in instructions. That's about a
-// thousand short turns of a loop.
-pub const usual_patience = costs.short_run
-
-// Some seconds of work.
-pub const long_patience = 2000 * usual_patience
-
 pub type Stepped = scanned | other
 
 // A busy worker makes its transaction's next read, or publishes its writes if there's none left.
-// `patience` is how much work the run may have cost, and still go on with its loops on a guess.
+// A run that has cost more than `patience` may be deferred instead, as deferral.stet says.
 pub fn Engine.step(edit self, worker: Worker, patience: Int = usual_patience) -> ignorable Stepped
     fails Refusal {
   // A reader pauses if, and only if, the nearest earlier version is a warning.
@@ -155,7 +148,7 @@ pub fn Engine.step(edit self, worker: Worker, patience: Int = usual_patience) ->
   // So does a pattern's, if that's so of any key that fits it and that it hasn't written.
   claim if (old @jobs).get(worker) is some(reader)
       and (old @attempts).at(reader).machine.status is :scans(query)
-      and not (old self).must_confirm(reader, query, patience) {
+      and not (old self).must_confirm(reader, patience) {
     if any key: Text {
       query.asks_for((old @attempts).at(reader).machine.written(), key)
         and meets_warning(old @versions, key, reader)
@@ -168,94 +161,61 @@ pub fn Engine.step(edit self, worker: Worker, patience: Int = usual_patience) ->
   }
 
   position = @jobs.get(worker) else fail Refusal.idle
+  if not @reach_step(worker, position, patience) { return :other }
   match copy @attempts.at(position).machine.status {
-    :needs(key) => match @look_up(key, position) {
-      :found(found) => {
-        @attempts.supply(position, found)
-        @note(position, :fetched(worker, Read { key, found }))
-      }
-      :warning(writer) => @pause(worker, position, key, writer)
-    }
-    :scans(query) if @must_confirm(position, query, patience) => {
-      @confirm_or_leave(worker, position)
-      if @jobs.has(worker) { return @step(worker, patience) }
-    }
-    :scans(query) => {
-      cost = @cost_of_next(query, position)
-      @total_cost += cost
-      match @look_up_scan(query, @attempts.at(position).machine.written(), position) {
-        :found(found) => {
-          @attempts.supply_matches(position, found, cost)
-          @note(position, :scanned(worker, query))
-          return :scanned
-        }
-        :warning(key, writer) => @pause(worker, position, key, writer)
-      }
-    }
-    :yields(_) => {
-      limit = if @confirmed == position { none } else { some(patience) }
-      @total_cost += @attempts.take_range_turns(position, limit)
-      if @attempts.at(position).machine.status is :yields(_) { @confirm_or_leave(worker, position) }
-      if @jobs.has(worker) { return @step(worker, patience) }  // A range's turns aren't a step.
-    }
-    :ended(outcome) => {
-      _ = @jobs.swap_remove(worker)
-      @versions.publish(position, outcome.writes())
-      @unchecked_from = min(@unchecked_from, position)
-      @move(position, :executed, :published(worker, outcome))
-      for waiter in @waiters.swap_remove(position) else [] { @set_stage(waiter, :resumable) }
-    }
+    :needs(key) => @read_record(worker, position, key)
+    :scans(query) => return @scan(worker, position, query)
+    :ended(outcome) => @publish(worker, position, outcome)
+    :yields(_) => panic("a run hasn't reached its step")
   }
 
   :other
 }
 
-// Whether a run's loops are too long for it to read this pattern on a guess. Loops only multiply by
-// way of such reads, so the first may be as long as its records make it, up to a point. It then
-// holds them while it's deferred, so that's only allowed while there's room.
-fn Engine.must_confirm(self, position: Size, query: Query, patience: Int) -> Bool {
-  attempt = @attempts.at(position)
-  limit = if @attempts.is_crowded() { patience } else { long_patience }
-  @confirmed != position
-    and (query.purpose is :visit(_) or attempt.machine.is_in_loop())
-    and (attempt.cost.total() > patience
-      or attempt.cost.total() + @cost_of_next(query, position) > limit)
-}
-
-// One wrong guess can make loops last for centuries, and validation can't tell until the earlier
-// transactions have run, for which they may need this very worker. So a long run only keeps its
-// worker if it's the one that the given order makes.
-fn Engine.confirm_or_leave(edit self, worker: Worker, position: Size) {
-  if not @check_all_before(position) {
-    _ = @jobs.swap_remove(worker)
-    @deferred_count += 1
-    @move(position, :deferred, :deferred(worker))
-  } else if @check_reads(position) is none {
-    _ = @jobs.swap_remove(worker)
-  } else {
-    @confirmed = position
-  }
-}
-
-// Whether all the earlier transactions could be final just as they are, and none stops the batch.
-fn Engine.check_all_before(edit self, position: Size) -> Bool {
-  for earlier in max(@prefix.end, @sound_end)..position {
-    if @stages[earlier] is not :executed
-        or @attempts.at(earlier).machine.status is :ended(:failed(_))
-        or @check_reads(earlier) != :holds {
-      return false
+fn Engine.read_record(edit self, worker: Worker, position: Size, take key: Text) {
+  match @look_up(key, position) {
+    :found(found) => {
+      @attempts.supply(position, found)
+      @note(position, :fetched(worker, Read { key, found }))
     }
-
-    @sound_end = earlier + 1
+    :warning(writer) => @pause(worker, position, key, writer)
   }
+}
 
-  true
+fn Engine.scan(edit self, worker: Worker, position: Size, take query: Frozen<Query>) -> Stepped {
+  proved require @attempts.at(position).machine.status is :scans(next) and identical(next, query)
+
+  cost = @cost_of_next_scan(query, position)
+  @total_cost += cost
+  match @look_up_scan(query, @attempts.at(position).machine.written(), position) {
+    :found(found) => {
+      @attempts.supply_matches(position, found, cost)
+      @note(position, :scanned(worker, query))
+      :scanned
+    }
+    :warning(key, writer) => {
+      @pause(worker, position, key, writer)
+      :other
+    }
+  }
+}
+
+fn Engine.cost_of_next_scan(self, query: Query, reader: Size) -> Int {
+  costs.of_next_scan(@attempts.at(reader).machine, query, reader, @prefix.index, @versions)
 }
 
 fn Engine.pause(edit self, worker: Worker, position: Size, key: Str, writer: Size) {
   _ = @jobs.swap_remove(worker)
   @waiters.get_or_insert(writer, []).push(position)
   @move(position, :paused, :paused(worker, key, writer))
+}
+
+fn Engine.publish(edit self, worker: Worker, position: Size, take outcome: Outcome) {
+  _ = @jobs.swap_remove(worker)
+  @versions.publish(position, outcome.writes())
+  @unchecked_from = min(@unchecked_from, position)
+  @move(position, :executed, :published(worker, outcome))
+  for waiter in @waiters.swap_remove(position) else [] { @set_stage(waiter, :resumable) }
 }
 
 // A free worker repeats a transaction's reads. That finds a wrong one early, but a pass isn't
@@ -276,7 +236,7 @@ pub fn Engine.check_running(edit self, worker: Worker) {
   position = @jobs.get(worker) else return
   count = @attempts.at(position).scan_count
   if count < scans_before_first_check or (count & (count - 1)) != 0 { return }
-  if @attempts.at(position).machine.status is :ended(_) or @confirmed == position { return }
+  if @attempts.at(position).machine.status is :ended(_) or @is_confirmed(position) { return }
   if @check_reads(position) is none { _ = @jobs.swap_remove(worker) }
 }
 
@@ -319,10 +279,7 @@ pub fn Engine.settle(edit self) {
     if @prefix.fault is none { @retire(position) }
   }
 
-  if @stages.get(@prefix.end) is some(:deferred) {
-    @deferred_count -= 1
-    @set_stage(@prefix.end, :resumable)
-  }
+  @release_deferred()
 }
 
 // Forgets what was provisional about a transaction that has joined the prefix.
@@ -420,10 +377,6 @@ fn Engine.look_up_scan(self, query: Query, own: Set<Text>, reader: Size) -> Scan
   }
 
   :found(Matches { values, writers, prefix_end: @prefix.end })
-}
-
-fn Engine.cost_of_next(self, query: Query, reader: Size) -> Int {
-  costs.of_next_scan(@attempts.at(reader).machine, query, reader, @prefix.index, @versions)
 }
 
 // What a read of this one key would have found at the time.

@@ -1,6 +1,6 @@
 // A schedule says what the workers do, a step on each line. README.md lists the steps.
 import ./batch { Batch, find_hiding_cr, hidden_by_cr }
-import ./engine { Engine, Refusal, long_patience, usual_patience }
+import ./engine { Engine, Refusal }
 import ./events { Worker }
 import ./prefix { same_commit }
 
@@ -66,9 +66,7 @@ const events_at_once = 1000
 pub fn perform(edit engine: Engine, worker: Worker, work: Work) -> Work? fails Refusal {
   claim same_commit(engine.prefix, old engine.prefix)
 
-  // A step should do as it's told if it can. But a deferred run keeps all that it has written, and
-  // several long ones would fill the memory.
-  patience = if engine.deferred_count == 0 { long_patience } else { usual_patience }
+  patience = engine.patience_for_schedule()
   match work {
     :start(position) | :run(position) => engine.start(worker, position)
     :step | :finish => engine.step(worker, patience)
