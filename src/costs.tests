@@ -51,7 +51,7 @@ fn Part.source(self, name: Str) -> Text {
 
 // Everything else runs before the first transaction, and so with the old rate.
 fn run_all_but_first(edit engine: Engine, patience: Int = usual_patience) {
-  for position in 1..engine.stages.size { run(edit engine, position, patience) }
+  for position in 1..engine.agenda.stages.size { run(edit engine, position, patience) }
 }
 
 // While `levy` reruns, each fee pauses at the one before it. They then go on one at a time.

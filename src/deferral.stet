@@ -81,7 +81,7 @@ fn Engine.confirm(edit self, worker: Worker, position: Size) -> Bool {
 // Whether all the earlier transactions could be final just as they are, and none stops the batch.
 fn Engine.check_all_before(edit self, position: Size) -> Bool {
   for earlier in max(@prefix.end, @deferrals.sound_end)..position {
-    if @stages[earlier] is not :executed
+    if @agenda.stages[earlier] is not :executed
         or @attempts.at(earlier).machine.status is :ended(:failed(_))
         or @check_reads(earlier) != :holds {
       return false
@@ -95,8 +95,8 @@ fn Engine.check_all_before(edit self, position: Size) -> Bool {
 
 // A deferred run may resume once the prefix has reached it.
 fn Engine.release_deferred(edit self) {
-  if @stages.get(@prefix.end) is some(:deferred) {
+  if @agenda.stages.get(@prefix.end) is some(:deferred) {
     @deferrals.waiting -= 1
-    @set_stage(@prefix.end, :resumable)
+    @agenda.set_stage(@prefix.end, :resumable)
   }
 }

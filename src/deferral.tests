@@ -16,7 +16,7 @@ test "a long range is deferred ahead of its turn, and then goes on from where it
   var engine = Engine.new(transactions, 0, Map.of_pairs([("years", 1), ("term", 12000)]))
   run(edit engine, 1)
   run(edit engine, 0)
-  expect engine.stages == [:executed, :deferred] and engine.deferrals.waiting == 1
+  expect engine.agenda.stages == [:executed, :deferred] and engine.deferrals.waiting == 1
   expect engine.start(1, 1) fails Refusal.wrong_stage(:deferred)
 
   engine.settle()
@@ -38,7 +38,7 @@ test "a long range isn't deferred if all before it have run, unless one of those
     [:executed, :invalid, :deferred]
   }
 
-  expect engine.stages == expected
+  expect engine.agenda.stages == expected
 }
 
 // Its cost passes the usual patience in the first loop, or the long patience if that has a long
@@ -55,7 +55,7 @@ test "a run is deferred before a pattern that would prolong its loops, and for n
   transactions = batch.parse("batch b txn first \{} txn t \{ {statements} }").transactions
   var engine = Engine.new(transactions, 0, family("b", 2000))
   run(edit engine, 1)
-  expect engine.stages[1] == stage
+  expect engine.agenda.stages[1] == stage
 }
 
 // Nothing is settled, as under a schedule with no `commit`. One transaction may be left out.

@@ -1,7 +1,7 @@
 // Runs a batch speculatively. The engine chooses nothing: its caller says which worker does what.
 part deferral
 
-import sorted { SortedSet }
+import ./agenda { Agenda, Stage, Task }
 import ./attempt { Found, Matches, Read, Wrong, matches_in }
 import ./attempts { Attempts }
 import ./costs
@@ -12,42 +12,18 @@ import ./transaction { Outcome, Query, Transaction, Write }
 import ./versions { Versions }
 import ./writers { FinalWriters }
 
-// A transaction that pauses keeps its progress but frees its worker. Otherwise every worker could
-// end up waiting for a rerun that none was left to do.
-pub table Stage | description: Str {
-  fresh         | "hasn't begun"
-  running       | "is running"
-  paused        | "is paused at a warning"
-  deferred      | "is deferred until those before it are final"
-  resumable     | "is ready to resume"
-  executed      | "has run, and no read has proved wrong"
-  invalid       | "has to rerun"
-  final         | "is final"
-}
-
 // A step that makes no sense just now. It changes nothing.
 pub type Refusal = busy | idle | wrong_stage(Stage)
 
-pub type Task = start(Size) | validate(Size)
-
-pub fn Task.position(self) -> Size {
-  match self {
-    :start(position) | :validate(position) => position
-  }
-}
-
 pub type Engine {
   pub readonly prefix: Prefix,
-  pub readonly stages: List<Stage>,
+  pub readonly agenda: Agenda,
   pub readonly jobs: Map<Worker, Size> = Map(),  // what each busy worker is running
   pub readonly attempts: Attempts = Attempts.new(),
   versions: Versions,
   final_writers: FinalWriters,
   waiters: Map<Size, List<Size>> = Map(),  // who is paused at each transaction's warnings
-  causes: Map<Size, Cause> = Map(),        // one for each invalid transaction
-  startable: SortedSet<Size>,
-  executed: SortedSet<Size> = SortedSet.new(),
-  unchecked_from: Size = 0,          // Those from here on may have missed a new version.
+  causes: Map<Size, Cause> = Map(),  // one for each invalid transaction
   pub readonly total_cost: Int = 0,  // of all the ranges, scans and validations that were begun
   deferrals: Deferrals = Deferrals {},
   pub readonly events: List<Event> = [],
@@ -66,35 +42,19 @@ pub fn Engine.new(batch: [Transaction], first: Size, take records: Map<Text, Int
   claim result.prefix.batch == batch and identical(result.prefix.initial, SpecMap.of(old records))
   claim result.prefix.first == first and result.prefix.saved_end == first
 
-  stages = List.filled_by(batch.size, at => if at < first { Stage.final } else { Stage.fresh })
-  var startable = SortedSet<Size>()
-  for position in first..batch.size { _ = startable.add(position) }
+  agenda = Agenda.new(batch.size, first)
   shapes = batch[first..].flat_map(transaction => transaction.shapes())
   prefix = Prefix.new(batch, first, records, shapes)
   final_writers = FinalWriters.new(has_patterns: not shapes.is_empty())
-  Engine { prefix, stages, versions: Versions.new(shapes), final_writers, startable }
+  Engine { prefix, agenda, versions: Versions.new(shapes), final_writers }
 }
 
 // The earliest work that's waiting for a worker. Later work is likelier to be wasted. While the
 // runs that aren't final hold much from their patterns, only the prefix's next transaction is
 // offered.
 pub fn Engine.next_task(self) -> Task? {
-  task = try @earliest_task()
+  task = try @agenda.earliest_task()
   if @attempts.is_crowded() and task.position() > @prefix.end { none } else { task }
-}
-
-fn Engine.earliest_task(self) -> Task? {
-  to_start = @startable.first()
-  if @next_unchecked() is some(position) and not (to_start is some(other) and other < position) {
-    return :validate(position)
-  }
-
-  :start(try to_start)
-}
-
-fn Engine.next_unchecked(self) -> Size? {
-  var later = @executed.iter().at_least(@unchecked_from)
-  try later.next()
 }
 
 // What has happened since the last call.
@@ -106,8 +66,9 @@ pub fn Engine.take_unsaved(edit self) -> List<Write> { @prefix.take_unsaved() }
 // A free worker begins, reruns or resumes a transaction.
 pub fn Engine.start(edit self, worker: Worker, position: Size) fails Refusal {
   claim succeeds
-    == (not (old @jobs).has(worker) and (old @stages)[position] is :fresh | :invalid | :resumable)
-  claim if succeeds and (old @stages)[position] is :invalid {
+    == (not (old @jobs).has(worker)
+      and (old @agenda.stages)[position] is :fresh | :invalid | :resumable)
+  claim if succeeds and (old @agenda.stages)[position] is :invalid {
     @events == old @events + [Event { position, change: :reran(worker, (old @causes)[position]) }]
   }
 
@@ -115,7 +76,7 @@ pub fn Engine.start(edit self, worker: Worker, position: Size) fails Refusal {
   claim identical(@versions, old @versions)
 
   if @jobs.has(worker) { fail Refusal.busy }
-  stage = @stages[position]
+  stage = @agenda.stages[position]
   change: Change = match stage {
     :fresh => :began(worker)
     :invalid => :reran(worker, @causes.swap_remove(position) else panic("a rerun has no cause"))
@@ -138,9 +99,9 @@ pub fn Engine.step(edit self, worker: Worker, patience: Int = usual_patience) ->
   claim if (old @jobs).get(worker) is some(reader)
       and (old @attempts).at(reader).machine.status is :needs(key) {
     if (old @versions).latest_before(key, reader)?.version == :warning {
-      @stages[reader] is :paused and identical(@attempts, old @attempts)
+      @agenda.stages[reader] is :paused and identical(@attempts, old @attempts)
     } else {
-      @stages == old @stages
+      @agenda.stages == old @agenda.stages
         and @attempts.at(reader).reads.size == (old @attempts).at(reader).reads.size + 1
     }
   }
@@ -153,9 +114,9 @@ pub fn Engine.step(edit self, worker: Worker, patience: Int = usual_patience) ->
       query.asks_for((old @attempts).at(reader).machine.written(), key)
         and meets_warning(old @versions, key, reader)
     } {
-      @stages[reader] is :paused and identical(@attempts, old @attempts)
+      @agenda.stages[reader] is :paused and identical(@attempts, old @attempts)
     } else {
-      @stages == old @stages
+      @agenda.stages == old @agenda.stages
         and @attempts.at(reader).scan_count == (old @attempts).at(reader).scan_count + 1
     }
   }
@@ -213,17 +174,20 @@ fn Engine.pause(edit self, worker: Worker, position: Size, key: Str, writer: Siz
 fn Engine.publish(edit self, worker: Worker, position: Size, take outcome: Outcome) {
   _ = @jobs.swap_remove(worker)
   @versions.publish(position, outcome.writes())
-  @unchecked_from = min(@unchecked_from, position)
+  @agenda.recheck_from(position)
   @move(position, :executed, :published(worker, outcome))
-  for waiter in @waiters.swap_remove(position) else [] { @set_stage(waiter, :resumable) }
+  for waiter in @waiters.swap_remove(position) else [] { @agenda.set_stage(waiter, :resumable) }
 }
 
 // A free worker repeats a transaction's reads. That finds a wrong one early, but a pass isn't
 // final, since the transactions before it can still change.
 pub fn Engine.validate(edit self, worker: Worker, position: Size) fails Refusal {
   if @jobs.has(worker) { fail Refusal.busy }
-  if @stages[position] is not :executed { fail Refusal.wrong_stage(@stages[position]) }
-  if @next_unchecked() == position { @unchecked_from = position + 1 }
+  if @agenda.stages[position] is not :executed {
+    fail Refusal.wrong_stage(@agenda.stages[position])
+  }
+
+  @agenda.mark_checked(position)
   @total_cost += @attempts.at(position).cost.to_validate()
   if @check_reads(position) is some(verdict) { @note(position, :validated(worker, verdict)) }
 }
@@ -270,7 +234,7 @@ fn Engine.check_reads(edit self, position: Size) -> Verdict? {
 
 // Extends the validated prefix, up to a transaction that hasn't run, guessed wrong or really fails.
 pub fn Engine.settle(edit self) {
-  while not @prefix.is_finished() and @stages[@prefix.end] is :executed {
+  while not @prefix.is_finished() and @agenda.stages[@prefix.end] is :executed {
     position = @prefix.end
     if @prefix.extend(@attempts.at(position)) is some(wrong) {
       return @invalidate(position, wrong, @final_value(wrong.key()))
@@ -390,19 +354,9 @@ fn Engine.final_value(self, key: Str) -> Found {
 }
 
 fn Engine.move(edit self, position: Size, stage: Stage, take change: Change) {
-  @set_stage(position, stage)
+  @agenda.set_stage(position, stage)
   @note(position, change)
 }
-
-fn Engine.set_stage(edit self, position: Size, stage: Stage) {
-  was = replace(edit @stages[position], stage)
-  if was.is_startable() { _ = @startable.remove(position) }
-  if was is :executed { _ = @executed.remove(position) }
-  if stage.is_startable() { _ = @startable.add(position) }
-  if stage is :executed { _ = @executed.add(position) }
-}
-
-fn Stage.is_startable(self) -> Bool { self is :fresh | :resumable | :invalid }
 
 fn Engine.note(edit self, position: Size, take change: Change) {
   @events.push(Event { position, change })

@@ -23,13 +23,13 @@ test "a wrong read turns writes into warnings, which pause a reader until the re
   run(edit engine, 0)
   engine.validate(1, 1)
   run(edit engine, 2)
-  expect engine.stages == [:executed, :invalid, :paused]
+  expect engine.agenda.stages == [:executed, :invalid, :paused]
   expect engine.start(1, 2) fails Refusal.wrong_stage(:paused)
 
   // The warning stays for as long as the rerun takes.
   engine.start(2, 1)
   engine.step(2)
-  expect engine.stages[2] == :paused
+  expect engine.agenda.stages[2] == :paused
   engine.step(2)
   run(edit engine, 2)
   engine.settle()
@@ -135,7 +135,7 @@ test "a key that had already been written can't make a pattern wrong" {
   after_wrong_guess(reader, (edit engine) => {
     for position in [2, 0] { run(edit engine, position) }
     engine.validate(1, 2)
-    expect engine.stages[2] == stage
+    expect engine.agenda.stages[2] == stage
   })
 }
 

@@ -37,7 +37,7 @@ pub fn finish(edit engine: Engine, size: Worker, seed: Int?, rounds: Int = 2000)
 // One worker action, chosen blindly, and often refused.
 pub fn act_at_random(edit engine: Engine, edit dice: random.Rng, size: Worker) {
   worker = 1 + dice.below(size)
-  position = dice.below(engine.stages.size)
+  position = dice.below(engine.agenda.stages.size)
   match dice.below(10) {
     0..=2 => engine.start(worker, position)
     3..=5 => engine.step(worker)

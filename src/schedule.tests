@@ -34,15 +34,15 @@ test "a step is one read, and a finish is all the rest" {
   var engine = Engine.new(given.transactions, 0, Map())
   for work in [Work.start(0), Work.step, Work.step] { _ = perform(edit engine, 1, work) }
   expect perform(edit engine, 2, :run(1)) is none
-  expect engine.stages == [:running, :executed]
+  expect engine.agenda.stages == [:running, :executed]
 
   expect perform(edit engine, 1, :finish) is none
-  expect engine.stages == [:executed, :executed]
+  expect engine.agenda.stages == [:executed, :executed]
   expect perform(edit engine, 1, :finish) fails Refusal.idle
 
   var other = Engine.new(given.transactions, 0, Map())
   for work in [Work.start(0), Work.finish] { _ = perform(edit other, 1, work) }
-  expect other.stages == [:executed, :fresh]
+  expect other.agenda.stages == [:executed, :fresh]
 }
 
 type Letter = hash | cr | space | word
