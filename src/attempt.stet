@@ -173,13 +173,13 @@ fn Attempt.novelty_of(self, query: Query, values: Map<Text, Int>, own_count: Int
   if query.needs_values() and not last.query.needs_values() { :new } else { :implied }
 }
 
-inline fn Attempt.keep(
-  edit self,
-  query: Frozen<Query>,
-  found: Matches,
-  size: Int,
-  novelty: Novelty,
-) {
+fn Attempt.keep(edit self, query: Frozen<Query>, found: Matches, size: Int, novelty: Novelty) {
+  proved require @machine.status is :scans(_) and found.is_in_scope(query, @machine.written())
+  proved require novelty is not :contradiction or every records: SpecMap<Text, Int> {
+    not query.is_answered_by(@machine.written(), found.values, records)
+      or any guess in @reads { not guess.is_right(records) }
+  }
+
   own = @machine.view().own_keys(query.pattern)
   @last_scans[query.pattern] = @reads.size
   @reads.push(:scan(Frozen.of(Scan { query, own, found })))
@@ -208,9 +208,12 @@ fn Scan.agrees_with(self, query: Query, own: Set<Text>, values: Map<Text, Int>) 
 // would take its whole cost past the limit. Returns what those turns cost.
 pub fn Attempt.take_range_turns(edit self, limit: Int?) -> Int {
   claim @source == old @source
-  claim if limit is some(most) { @cost.ranges == old @cost.ranges or @cost.total() <= most }
+  claim if limit is some(most) {
+    @cost.ranges == old @cost.ranges or @cost.ranges + @cost.scans <= most
+  }
+
   claim if @machine.status is :yields(length) {
-    limit is some(most) and @cost.total() + length > most
+    limit is some(most) and @cost.ranges + @cost.scans + length > most
   }
 
   cost_before = @cost.ranges

@@ -33,12 +33,16 @@ pub fn Attempts.remove(edit self, position: Size) -> Attempt {
 }
 
 pub fn Attempts.supply(edit self, position: Size, found: Found) {
+  claim @by_position[position].reads.size == (old @by_position)[position].reads.size + 1
+
   @by_position[position].supply(found)
 }
 
 pub fn Attempts.supply_matches(edit self, position: Size, take found: Matches, cost: Int) {
-  proved require @at(position).machine.status is :scans(query)
-    and found.is_in_scope(query, @at(position).machine.written())
+  proved require @by_position.get(position) is some(run)
+    and run.machine.status is :scans(query)
+    and found.is_in_scope(query, run.machine.written())
+  claim @by_position[position].scan_count == (old @by_position)[position].scan_count + 1
 
   edit attempt = @by_position[position]
   kept_before = attempt.kept_keys

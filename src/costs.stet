@@ -20,7 +20,7 @@ pub const short_run = 6000
 // What one run has cost so far, on top of its transaction's own length.
 pub type RunCost {
   pub readonly ranges: Int = 0,
-  scans: Int = 0,
+  pub readonly scans: Int = 0,
   dropped_loops: Int = 0,  // the part of `scans` that's for loops whose scans weren't kept
 }
 

@@ -50,8 +50,18 @@ fn Engine.is_confirmed(self, position: Size) -> Bool { @deferrals.confirmed == p
 // Takes a run up to its next step, through any turns of ranges, which aren't steps themselves.
 // Returns false if it was long and has had to give up its worker instead.
 fn Engine.reach_step(edit self, worker: Worker, position: Size, patience: Int) -> Bool {
-  if @attempts.at(position).machine.status is :yields(_) {
-    @take_range_turns(position, if @is_confirmed(position) { none } else { some(patience) })
+  // A short run that's already at its step is left alone.
+  claim if (old @attempts).by_position.get(position) is some(run)
+      and run.machine.status is not :yields(_)
+      and not (old self).must_confirm(position, patience) {
+    result and identical(self, old self)
+  }
+
+  match @attempts.at(position).machine.status {
+    :needs(_) | :ended(_) => return true
+    :scans(_) => {}
+    :yields(_) =>
+      @take_range_turns(position, if @is_confirmed(position) { none } else { some(patience) })
   }
 
   if not @must_confirm(position, patience) { return true }

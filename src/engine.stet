@@ -97,27 +97,29 @@ pub fn Engine.step(edit self, worker: Worker, patience: Int = usual_patience) ->
     fails Refusal {
   // A reader pauses if, and only if, the nearest earlier version is a warning.
   claim if (old @jobs).get(worker) is some(reader)
-      and (old @attempts).at(reader).machine.status is :needs(key) {
+      and (old @attempts).by_position[reader].machine.status is :needs(key) {
     if (old @versions).latest_before(key, reader)?.version == :warning {
       @agenda.stages[reader] is :paused and identical(@attempts, old @attempts)
     } else {
       @agenda.stages == old @agenda.stages
-        and @attempts.at(reader).reads.size == (old @attempts).at(reader).reads.size + 1
+        and @attempts.by_position[reader].reads.size
+          == (old @attempts).by_position[reader].reads.size + 1
     }
   }
 
   // So does a pattern's, if that's so of any key that fits it and that it hasn't written.
   claim if (old @jobs).get(worker) is some(reader)
-      and (old @attempts).at(reader).machine.status is :scans(query)
+      and (old @attempts).by_position[reader].machine.status is :scans(query)
       and not (old self).must_confirm(reader, patience) {
     if any key: Text {
-      query.asks_for((old @attempts).at(reader).machine.written(), key)
+      query.asks_for((old @attempts).by_position[reader].machine.written(), key)
         and meets_warning(old @versions, key, reader)
     } {
       @agenda.stages[reader] is :paused and identical(@attempts, old @attempts)
     } else {
       @agenda.stages == old @agenda.stages
-        and @attempts.at(reader).scan_count == (old @attempts).at(reader).scan_count + 1
+        and @attempts.by_position[reader].scan_count
+          == (old @attempts).by_position[reader].scan_count + 1
     }
   }
 
@@ -144,7 +146,9 @@ fn Engine.read_record(edit self, worker: Worker, position: Size, take key: Text)
 }
 
 fn Engine.scan(edit self, worker: Worker, position: Size, take query: Frozen<Query>) -> Stepped {
-  proved require @attempts.at(position).machine.status is :scans(next) and identical(next, query)
+  proved require @attempts.by_position.get(position) is some(run)
+    and run.machine.status is :scans(next)
+    and identical(next, query)
 
   cost = @cost_of_next_scan(query, position)
   @total_cost += cost
@@ -166,6 +170,8 @@ fn Engine.cost_of_next_scan(self, query: Query, reader: Size) -> Int {
 }
 
 fn Engine.pause(edit self, worker: Worker, position: Size, key: Str, writer: Size) {
+  claim position < @agenda.stages.size and @agenda.stages[position] is :paused
+
   _ = @jobs.swap_remove(worker)
   @waiters.get_or_insert(writer, []).push(position)
   @move(position, :paused, :paused(worker, key, writer))
