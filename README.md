@@ -202,8 +202,8 @@ transaction's own writes, patterns and their order, and ranges. They share the f
 into its name and subscripts, which is proved to give back what the key was made from.
 
 These proofs begin once the batch has been parsed and the store has been loaded, and end where a commit
-is handed to the store. Nothing is proved about time or memory, or that a run gets to its end without a
-panic.
+is handed to the store. So parsing, loading and what the store's file then holds are only tested. Nothing
+is proved about time or memory, or that a run gets to its end without a panic.
 
 ### Proved about single steps
 Each of these is proved of one step. That the engine takes the step whenever it should is only tested.

@@ -145,14 +145,14 @@ fn Attempt.remember(edit self, query: Frozen<Query>, found: Matches) -> Bool {
   size = 1 + own_count + found.values.size + found.writers.size
   has_room = @kept_keys + size <= room_in_one_attempt
 
-  // This run will be found wrong anyway.
+  // The scans that it has kept can't all be right, so this run will be found wrong anyway.
   if @has_contradiction and not has_room { return false }
 
   novelty = @novelty_of(query, found.values, own_count)
   is_kept = match novelty {
-    :repeat => false
-    :implied => has_room
-    :contradiction | :new => true
+    :repeat => false               // Validating the last one validates this.
+    :implied => has_room           // The same, but by itself it could be judged sooner.
+    :contradiction | :new => true  // Nothing else would show that it's wrong.
   }
 
   if is_kept { @keep(query, found, size, novelty) }
@@ -175,6 +175,8 @@ fn Attempt.novelty_of(self, query: Query, values: Map<Text, Int>, own_count: Int
 
 fn Attempt.keep(edit self, query: Frozen<Query>, found: Matches, size: Int, novelty: Novelty) {
   proved require @machine.status is :scans(_) and found.is_in_scope(query, @machine.written())
+
+  // A contradiction is only noted if this scan and the kept reads can't all be right.
   proved require novelty is not :contradiction or every records: SpecMap<Text, Int> {
     not query.is_answered_by(@machine.written(), found.values, records)
       or any guess in @reads { not guess.is_right(records) }

@@ -12,8 +12,8 @@ type Deferrals {
   sound_end: Size = 0,      // Those before here have ended rightly, and none stops the batch.
 }
 
-// A *patience* is how much a run's ranges and scans may cost before it's long. This is the
-// workers'.
+// A *patience* is how much a run's ranges and scans may cost before it's long. Workers that choose
+// their own work always use this one.
 pub const usual_patience = costs.short_run
 
 // Some seconds of work.
